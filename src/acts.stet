@@ -1,0 +1,60 @@
+// The documents that the repository holds. A law and an amendment have the same shape, an act with
+// numbered sections, so the changes that amend a law can also amend an amendment.
+import json { Json }
+import time { Date }
+
+// An id becomes a file's name, so it has to be short, and distinct on a disk that ignores case.
+pub type ActId = Text where is_act_id(it), "must be 1 to 200 lower-case letters, digits or hyphens"
+pub type SectionNumber = Text where is_section_number(it), "must be a number such as 12 or 12A"
+pub type Name = Text where not it.is_blank() and not it.has_controls(), "must be one line of text"
+pub type Words = Text where not it.is_blank(), "can't be blank"
+
+// `amends` and `amended_by` are the repository's index, and cover all dates.
+pub data Act is Json {
+  id: ActId,
+  title: Name,
+  effective: Date,
+  amends: Set<ActId> = Set(),
+  amended_by: Set<ActId> = Set(),
+  sections: Map<SectionNumber, Content>,
+}
+
+// What a section says.
+pub type Content = text(Text) | amend(Instruction)
+
+pub data Instruction { act: ActId, section: SectionNumber, change: Change }
+
+pub type Change =
+  | insert(Content)
+  | replace(Content)
+  | replace_words(Replacement)
+  | renumber(SectionNumber)
+  | repeal
+
+pub data Replacement { find: Words, put: Text }
+
+// The repository's answer for an id.
+pub type Source = found(Frozen<Act>) | missing | unreadable(Text)
+
+const digits = ascii_set("0123456789")
+
+fn is_act_id(text: Str) -> Bool {
+  1 <= text.size <= 200 and text.bytes.all(byte => byte is 'a'..='z' | '0'..='9' | '-')
+}
+
+fn is_section_number(text: Str) -> Bool {
+  suffix = text.bytes[text.bytes.skip(0, digits)..]
+  text.get(0) is some('1'..='9') and suffix.all(byte => byte is 'A'..='Z')
+}
+
+// A sort key that puts 9 before 9A, and 9A before 10.
+pub fn section_order(number: Str) -> (Int, Str) { (number.bytes.skip(0, digits), number) }
+
+// An unknown field makes an act unreadable, since it may be a misspelled `amended_by`, or a
+// condition that this program would otherwise ignore.
+pub fn parse(id: Str, body: [u8]) -> Source {
+  act = json.decode_strict<Act>(body) catch e { return :unreadable("{e}") }
+  if act.id != id { return :unreadable("it calls itself {act.id}") }
+
+  :found(Frozen.of(act))
+}

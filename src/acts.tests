@@ -1,0 +1,62 @@
+const fees = `
+  {"id": "fees", "title": "Fees Act", "effective": "2020-04-01",
+  "amends": ["harbor"], "amended_by": ["correction"], "sections": {
+  "1": {"text": "This is the Fees Act."},
+  "2": {"amend": {"act": "harbor", "section": "2A", "change": {"insert": {"text": "New."}}}},
+  "3": {"amend": {"act": "harbor", "section": "3", "change": {"replace": {"text": "Other."}}}},
+  "4": {"amend": {"act": "harbor", "section": "4",
+    "change": {"replace_words": {"find": "ten", "put": "twenty"}}}},
+  "5": {"amend": {"act": "harbor", "section": "5", "change": {"renumber": "7"}}},
+  "6": {"amend": {"act": "harbor", "section": "6", "change": "repeal"}}}}
+  `
+
+test "an act is read with each kind of change" {
+  :found(act) = parse("fees", fees) else panic("the sample is readable")
+  expect "{act.effective}" == "2020-04-01"
+  expect act.amends.keys() == ["harbor"] and act.amended_by.keys() == ["correction"]
+
+  changes = act.sections.filter_map((_, content) => {
+    if content is :amend(instruction) { some(instruction.change) } else { none }
+  })
+
+  expect changes == [
+    :insert(:text("New.")),
+    :replace(:text("Other.")),
+    :replace_words(Replacement { find: "ten", put: "twenty" }),
+    :renumber("7"),
+    :repeal,
+  ]
+}
+
+test "a doubtful act is unreadable" {
+  (good, bad) = each(
+    (`"id": "fees"`, `"id": "other"`),
+    (`"amended_by"`, `"ammended_by"`),
+    (`"correction"`, `"../correction"`),
+    (`"correction"`, `"Correction"`),
+    (`"2020-04-01"`, `"2020-02-30"`),
+    (`"Fees Act"`, `"Fees\nAct"`),
+    (`"2": `, `"1": `),
+    (`"2A"`, `"02"`),
+    (`"2A"`, `"2A1"`),
+    (`"2A"`, `""`),
+    (`"ten"`, `" "`),
+    (`"repeal"`, `"suspend"`),
+  )
+  expect parse("fees", fees.replace(good, bad)) is :unreadable(_)
+}
+
+test "an act that's cut short is unreadable" {
+  for size in 0..fees.size { expect parse("fees", fees.bytes[..size]) is :unreadable(_) }
+}
+
+test "instructions nested without end are unreadable, and don't overflow the stack" {
+  opening = `{"amend": {"act": "a", "section": "1", "change": {"insert": `
+  nested = opening.repeat(20_000) + `{"text": "New."}` + `}}}`.repeat(20_000)
+  expect parse("fees", fees.replace(`{"text": "New."}`, nested)) is :unreadable(_)
+}
+
+test "sections sort by number, and then by letters" {
+  numbers: List<Text> = ["10", "9B", "100", "9", "9AA", "9A"]
+  expect numbers.sorted_by(number => section_order(number)) == ["9", "9A", "9AA", "9B", "10", "100"]
+}
