@@ -1,0 +1,118 @@
+// An act's sections, and what one change does to them.
+import time { Date }
+import ./acts { ActId, Change, Content, Replacement, SectionNumber, Words }
+import ./wording
+
+pub data Citation { act: ActId, section: SectionNumber }
+
+// A change to one section, with the section of the amendment that makes it.
+pub data Step { effective: Date, source: Citation, section: SectionNumber, change: Change }
+
+// The history stays with a section when it's renumbered or repealed.
+pub data Section { content: Content, history: List<Step> = [] }
+
+pub type Sections {
+  pub readonly in_force: Map<SectionNumber, Section>,
+  pub readonly repealed: List<(SectionNumber, Section)> = [],
+}
+
+// Why a step can't be applied.
+pub type Misfit =
+  | no_such_section
+  | number_taken(SectionNumber)
+  | words_absent(Words)
+  | words_ambiguous(Words)
+
+pub fn Sections.as_enacted(contents: Map<SectionNumber, Content>) -> Sections {
+  var in_force = Map<SectionNumber, Section>()
+  for number, content in contents { in_force[number] = Section { content } }
+  Sections { in_force }
+}
+
+pub fn Sections.apply(edit self, step: Step) {
+  claim if fails { identical(self, old self) }
+
+  // No other section is changed, overwritten or lost, and none appears from nowhere.
+  claim every number, section in old @in_force {
+    number == step.section or @in_force.get(number) == section
+  }
+
+  claim every number, _ in @in_force { (old @in_force).has(number) or number == step.destination() }
+
+  // The step goes at the end of the section's history, wherever the section ends up.
+  claim if succeeds and step.change is not :repeal {
+    @repealed == old @repealed
+      and @in_force.get(step.destination()) is some(section)
+      and section.history == (old self).history_of(step.section) + [step]
+  }
+
+  claim if succeeds and step.change is :repeal {
+    not @in_force.has(step.section)
+      and @repealed.last() is some(entry)
+      and @repealed == old @repealed + [entry]
+      and entry.1.history == (old self).history_of(step.section) + [step]
+  }
+
+  var section = Section { content: @content_after(step) }
+  if @in_force.swap_remove(step.section) is some(earlier) { section.history = earlier.history }
+  section.history.push(step)
+
+  match step.change {
+    :repeal => @repealed.push((step.section, section))
+    :renumber(number) => @in_force[number] = section
+    :insert(_) | :replace(_) | :replace_words(_) => @in_force[step.section] = section
+  }
+}
+
+// The section's number after the step.
+spec fn Step.destination(self) -> SectionNumber {
+  if @change is :renumber(number) { number } else { @section }
+}
+
+spec fn Sections.history_of(self, number: SectionNumber) -> [Step] {
+  if @in_force.get(number) is some(section) { section.history } else { [] }
+}
+
+// Returns what the step's section will say, or fails if the step doesn't fit.
+fn Sections.content_after(self, step: Step) -> Content {
+  current = @in_force.get(step.section) else {
+    :insert(content) = step.change else fail Misfit.no_such_section
+    return content
+  }
+
+  match step.change {
+    :insert(_) => fail Misfit.number_taken(step.section)
+    :renumber(number) if @in_force.has(number) => fail Misfit.number_taken(number)
+    :renumber(_) | :repeal => current.content
+    :replace(new_content) => new_content
+    :replace_words(replacement) => reworded(current.content, replacement)
+  }
+}
+
+// An instruction's words are those that it puts into its own target, however deeply it's nested.
+fn reworded(content: Content, replacement: Replacement) -> Content {
+  match content {
+    :text(text) => :text(reworded_text(text, replacement))
+    :amend(instruction) => {
+      change: Change = match instruction.change {
+        :insert(inner) => :insert(reworded(inner, replacement))
+        :replace(inner) => :replace(reworded(inner, replacement))
+        :replace_words(inner) => {
+          :replace_words(Replacement { ..inner, put: reworded_text(inner.put, replacement) })
+        }
+        :renumber(_) | :repeal => fail Misfit.words_absent(replacement.find)
+      }
+
+      :amend(acts.Instruction { ..instruction, change })
+    }
+  }
+}
+
+fn reworded_text(text: Str, replacement: Replacement) -> Text {
+  wording.replaced(text, replacement) catch mismatch {
+    match mismatch {
+      :absent => fail Misfit.words_absent(replacement.find)
+      :ambiguous => fail Misfit.words_ambiguous(replacement.find)
+    }
+  }
+}
