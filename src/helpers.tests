@@ -1,6 +1,6 @@
 // Short ways to write the acts that tests need.
 import time { Date }
-import ./acts { ActId, Change, Content, Instruction, Replacement, SectionNumber, Words }
+import ./acts { Act, ActId, Change, Content, Instruction, Replacement, SectionNumber, Words }
 
 pub fn date(text: Str) -> Date { Date.read(text) else panic("a test's date is valid") }
 
@@ -8,4 +8,22 @@ pub fn words(find: Words, put: Text) -> Change { :replace_words(Replacement { fi
 
 pub fn amend(act: ActId, section: SectionNumber, change: Change) -> Content {
   :amend(Instruction { act, section, change })
+}
+
+// The sections are numbered from 1, and `amends` lists their targets.
+pub fn new_act(id: ActId, effective: Str, contents: [Content], amended_by: [ActId] = []) -> Act {
+  var act = Act {
+    id,
+    title: "The {id} act",
+    effective: date(effective),
+    amended_by: Set.of(amended_by),
+    sections: Map(),
+  }
+
+  for index, content in contents {
+    act.sections["{index + 1}"] = content
+    if content is :amend(instruction) { act.amends.add(instruction.act) }
+  }
+
+  act
 }

@@ -1,0 +1,83 @@
+// Works out how one act stood on a day, given how each of its amendments stood on that day.
+import time { Date }
+import ./acts { Act, ActId }
+import ./sections { Citation, Misfit, Sections, Step }
+
+pub type Consolidated {
+  pub readonly act: Frozen<Act>,
+  pub readonly sections: Sections,
+  // What this act, as amended, does to each of the others.
+  pub readonly steps_by_target: Map<ActId, List<Step>>,
+}
+
+// The first step that didn't fit. Those after it can't be judged.
+pub data Conflict { step: Step, misfit: Misfit }
+
+pub fn consolidate(
+  act: Frozen<Act>,
+  amendments: [Frozen<Consolidated>],
+  day: Date,
+) -> Consolidated {
+  claim before Sections.apply(_, step) { step.effective <= day }
+
+  var steps = List<Step>()
+  for amendment in amendments {
+    // It has none for this act if they've been repealed, or haven't been inserted yet.
+    if amendment.steps_by_target.get(act.id) is some(more) { steps.extend(more) }
+  }
+
+  var amended = Sections.as_enacted(act.sections)
+  for step in in_order_of_effect(steps, day) {
+    amended.apply(step) catch misfit { fail Conflict { step, misfit } }
+  }
+
+  Consolidated { act, steps_by_target: steps_of(act, amended), sections: amended }
+}
+
+// Returns the steps that have taken effect by the end of the day.
+fn in_order_of_effect(steps: [Step], day: Date) -> List<Step> {
+  claim is_permutation(result, steps.filter(step => step.effective <= day))
+  claim every step in result { step.effective <= day }
+  claim every i in 1..result.size { result[i - 1].effective <= result[i].effective }
+
+  var due = steps.filter(step => step.effective <= day)
+  due.sort_with(goes_before)
+  due
+}
+
+fn goes_before(a: Step, b: Step) -> Bool {
+  if a.effective != b.effective { return a.effective < b.effective }
+  if a.source.act != b.source.act { return a.source.act < b.source.act }
+
+  acts.section_order(a.source.section) < acts.section_order(b.source.section)
+}
+
+// The order in which steps were gathered makes no difference.
+pub proof fn order_of_arrival_is_ignored(a: [Step], b: [Step], day: Date) {
+  require is_permutation(a, b)
+
+  // A section of an amendment holds just one instruction.
+  require every x in b {
+    every y in b { x.source != y.source or identical(x, y) }
+  }
+
+  claim in_order_of_effect(a, day) == in_order_of_effect(b, day)
+
+  permutation_sorted(in_order_of_effect(a, day), in_order_of_effect(b, day), goes_before)
+}
+
+// An instruction takes effect with its own act, even if a later one inserted or altered it.
+fn steps_of(act: Act, amended: Sections) -> Map<ActId, List<Step>> {
+  var steps = Map<ActId, List<Step>>()
+  for number, section in amended.in_force {
+    :amend(instruction) = section.content else continue
+    steps.get_or_insert(instruction.act, []).push(Step {
+      effective: act.effective,
+      source: Citation { act: act.id, section: number },
+      section: instruction.section,
+      change: instruction.change,
+    })
+  }
+
+  steps
+}
