@@ -50,6 +50,14 @@ fn is_section_number(text: Str) -> Bool {
 // A sort key that puts 9 before 9A, and 9A before 10.
 pub fn section_order(number: Str) -> (Int, Str) { (number.bytes.skip(0, digits), number) }
 
+pub fn Act.is_in_force(self, day: Date) -> Bool { @effective <= day }
+
+// The amendments without which this act can't be read as of a day. An act that isn't in force yet
+// does nothing, whatever has been done to it.
+pub fn Act.prerequisites(self, day: Date) -> List<ActId> {
+  if @is_in_force(day) { @amended_by.keys() } else { [] }
+}
+
 // An unknown field makes an act unreadable, since it may be a misspelled `amended_by`, or a
 // condition that this program would otherwise ignore.
 pub fn parse(id: Str, body: [u8]) -> Source {

@@ -27,3 +27,16 @@ pub fn new_act(id: ActId, effective: Str, contents: [Content], amended_by: [ActI
 
   act
 }
+
+// A law whose one section says "Pay 10."
+pub fn new_law(id: ActId, amended_by: [ActId] = []) -> Act {
+  new_act(id, "2010-01-01", [:text("Pay 10.")], amended_by)
+}
+
+pub fn source_in(library: [Act], id: Str) -> acts.Source {
+  if library.first_where(act => act.id == id) is some(found) {
+    :found(Frozen.of(found))
+  } else {
+    :missing
+  }
+}
