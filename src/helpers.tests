@@ -1,6 +1,7 @@
 // Short ways to write the acts that tests need.
 import time { Date }
 import ./acts { Act, ActId, Change, Content, Instruction, Replacement, SectionNumber, Words }
+import ./schedule { Findings, Schedule }
 
 pub fn date(text: Str) -> Date { Date.read(text) else panic("a test's date is valid") }
 
@@ -39,4 +40,26 @@ pub fn source_in(library: [Act], id: Str) -> acts.Source {
   } else {
     :missing
   }
+}
+
+// Runs a schedule to its end. Each choice picks which of the fetches and consolidations that are
+// under way finishes next. When the choices run out, the oldest does.
+pub fn findings_for(library: [Act], laws: [ActId], day: Date, choices: [u8] = []) -> Findings {
+  var plan = Schedule.new(laws, day), fetches = List<ActId>(), jobs = List<schedule.Job>(), turn = 0
+  while not plan.is_done() {
+    while plan.next_fetch() is some(id) { fetches.push(id) }
+    while plan.next_job() is some(job) { jobs.push(job) }
+
+    choice = Int(choices.get(turn) else 0) % (fetches.size + jobs.size)
+    turn += 1
+    if choice < fetches.size {
+      id = fetches.remove(choice)
+      plan.finish_fetch(id, source_in(library, id))
+    } else {
+      job = jobs.remove(choice - fetches.size)
+      plan.finish_job(job.act.id, job.run())
+    }
+  }
+
+  plan.findings
 }

@@ -15,6 +15,14 @@ pub data Findings {
   conflicts: Map<ActId, Conflict> = Map(),
 }
 
+pub fn Findings.act(self, id: Str) -> Frozen<Act>? {
+  if @sources.get(id) is some(:found(act)) { act } else { none }
+}
+
+pub fn Findings.prerequisites(self, id: Str) -> List<ActId> {
+  if @act(id) is some(act) { act.prerequisites(@day) } else { [] }
+}
+
 pub type Schedule {
   pub readonly findings: Findings,
   wanted: Set<ActId> = Set(),
