@@ -1,0 +1,67 @@
+import ./acts { Act, Words }
+import ./helpers { amend, date, findings_for, new_act, new_law, words }
+
+fn verdicts(library: [Act], laws: [ActId], day: Str = "2022-01-01") -> Text {
+  license = License { customer: "Ann", as_of: date(day), laws: Set.of(laws) }
+  snapshot = judge(license, findings_for(library, laws, license.as_of))
+  lines = snapshot.verdicts.map(((law, verdict)) => match verdict {
+    :delivered(_) => "{law} delivered"
+    :not_in_force(from) => "{law} from {from}"
+    :faulty(culprits) => "{law} lacks {culprits.join("+")}"
+  })
+
+  lines.join(", ")
+}
+
+// One amendment changes two laws, and is itself amended, by an act that's amended too.
+fn library(in_mills: Words = "10", in_correction: Words = "12") -> List<Act> {
+  [
+    new_law("bees"),
+    new_law("harbor", ["fees"]),
+    new_law("mills", ["fees"]),
+    new_act(
+      "fees",
+      "2020-01-01",
+      [amend("harbor", "1", words("10", "20")), amend("mills", "1", words(in_mills, "30"))],
+      ["correction"],
+    ),
+    new_act("correction", "2021-01-01", [amend("fees", "1", words("20", "12"))], ["errata"]),
+    new_act("errata", "2021-06-01", [amend("correction", "1", words(in_correction, "13"))]),
+  ]
+}
+
+const all_laws: List<ActId> = ["mills", "bees", "harbor"]
+
+test "sound laws are delivered, and only if they're licensed" {
+  expect verdicts(library(), all_laws) == "bees delivered, harbor delivered, mills delivered"
+  expect verdicts(library(), ["mills"]) == "mills delivered"
+  expect verdicts(library(), []) == ""
+}
+
+test "a missing act withholds every law that depends on it, and no other" {
+  missing = each("fees", "correction", "errata")
+  expect verdicts(library().filter(act => act.id != missing), all_laws)
+    == "bees delivered, harbor lacks {missing}, mills lacks {missing}"
+}
+
+test "absent words in an amendment withhold its laws, from the day that they're needed" {
+  expect verdicts(library(in_correction: "99"), all_laws, day: "2021-06-01")
+    == "bees delivered, harbor lacks errata, mills lacks errata"
+  expect verdicts(library(in_correction: "99"), all_laws, day: "2021-05-31")
+    == "bees delivered, harbor delivered, mills delivered"
+}
+
+test "absent words in one licensed law withhold the amendment's other laws" {
+  expect verdicts(library(in_mills: "99"), all_laws)
+    == "bees delivered, harbor lacks fees, mills lacks fees"
+  expect verdicts(library(in_mills: "99"), ["harbor"]) == "harbor delivered"
+}
+
+test "a law is withheld if it's missing, or not in force yet" {
+  expect verdicts(library(), ["bees", "roads"], day: "2009-12-31")
+    == "bees from 2010-01-01, roads lacks roads"
+}
+
+test "every act at fault is named" {
+  expect verdicts([new_law("harbor", ["b", "a"])], ["harbor"]) == "harbor lacks a+b"
+}
