@@ -1,0 +1,98 @@
+// Writes out a finished law, and the history of each of its sections.
+import json { quote }
+import ./acts { Act, Change, Content, SectionNumber }
+import ./consolidation { Consolidated }
+import ./schedule { Findings }
+import ./sections { Citation, Section }
+
+pub fn law_text(law: Consolidated) -> Text {
+  var text = ""
+  for number in numbers_in_order(law) {
+    wording = match law.sections.in_force[number].content {
+      :text(words) => words
+      :amend(instruction) =>
+        "In {instruction.act}, {describe(instruction.section, instruction.change)}."
+    }
+
+    // Later lines are indented, so that none can pass for the start of a section.
+    text.add("\n{number}. {wording.replace("\n", "\n    ")}\n")
+  }
+
+  text
+}
+
+pub fn history_text(law: Consolidated, findings: Findings) -> Text {
+  var text = ""
+  for number in numbers_in_order(law) {
+    text.add("\nSection {number}\n")
+    text.add(section_history(law.act, number, law.sections.in_force[number], findings))
+  }
+
+  for (number, section) in law.sections.repealed {
+    text.add("\nFormer section {number}\n")
+    text.add(section_history(law.act, number, section, findings))
+  }
+
+  text
+}
+
+fn numbers_in_order(law: Consolidated) -> List<SectionNumber> {
+  law.sections.in_force.keys().sorted_by(number => acts.section_order(number))
+}
+
+fn section_history(act: Act, number: SectionNumber, section: Section, findings: Findings) -> Text {
+  var text = ""
+  first = section.history.first()
+  if first?.change is not some(:insert(_)) {
+    original = first?.section else number
+    text.add(
+      "  {act.effective} enacted as section {original}: {describe_content(act.sections[original])}\n"
+    )
+  }
+
+  for step in section.history {
+    text.add("  {step.effective} {cite(step.source)}: {describe(step.section, step.change)}\n")
+    text.add(alterations(step.source, findings))
+  }
+
+  text
+}
+
+// Lists what was done to an amendment's section, then what was done to the sections that did that,
+// and so on. The list is flat, since such a chain can be any length.
+fn alterations(source: Citation, findings: Findings) -> Text {
+  var text = "", pending = Deque<Citation>()
+  pending.push_back(source)
+  while pending.pop_front() is some(altered) {
+    for step in findings.consolidated[altered.act].sections.in_force[altered.section].history {
+      change = describe(step.section, step.change)
+      text.add(
+        "    as altered {step.effective} by {cite(step.source)}: in {altered.act}, {change}\n"
+      )
+      pending.push_back(step.source)
+    }
+  }
+
+  text
+}
+
+pub fn cite(citation: Citation) -> Text { "{citation.act} s. {citation.section}" }
+
+fn describe(section: SectionNumber, change: Change) -> Text {
+  match change {
+    :insert(content) => "insert as section {section} {describe_content(content)}"
+    :replace(content) => "replace section {section} with {describe_content(content)}"
+    :replace_words(words) =>
+      "replace {quote(words.find)} with {quote(words.put)} in section {section}"
+    :renumber(number) => "renumber section {section} as {number}"
+    :repeal => "repeal section {section}"
+  }
+}
+
+fn describe_content(content: Content) -> Text {
+  match content {
+    :text(words) => quote(words)
+    :amend(instruction) =>
+      "[in {instruction.act}, {describe(instruction.section, instruction.change)}]"
+  }
+}
