@@ -1,0 +1,81 @@
+// Lays a snapshot out as the folder that the customer gets.
+import file_trees
+import json { quote }
+import system
+import ./faults { Fault }
+import ./sections { Misfit, Step }
+import ./snapshot { Snapshot }
+import ./texts
+
+pub data File { name: Text, text: Text }
+
+pub fn files_of(snapshot: Snapshot) -> List<File> {
+  notice = "As of {snapshot.findings.day}. Licensed to {snapshot.customer}.\n"
+  var files = List<File>(), delivered = "", withheld = ""
+  for (id, verdict) in snapshot.verdicts {
+    match verdict {
+      :delivered(law) => {
+        heading = "{law.act.title}\n{notice}"
+        files.push(File { name: "laws/{id}.txt", text: heading + texts.law_text(law) })
+        history = texts.history_text(law, snapshot.findings)
+        files.push(File { name: "histories/{id}.txt", text: heading + history })
+        delivered.add("{id}: {law.act.title}\n")
+      }
+      :not_in_force(effective) => withheld.add("{id}\n  {id} takes effect on {effective}\n")
+      :faulty(culprits) => {
+        reasons = culprits.flat_map(culprit => {
+          snapshot.faults[culprit].map(fault => "  {culprit} {describe_fault(fault)}\n")
+        })
+
+        // An act's faults were found in order of arrival.
+        withheld.add("{id}\n{reasons.sorted().join("")}")
+      }
+    }
+  }
+
+  files.push(File { name: "contents.txt", text: "Laws delivered\n{notice}\n{or_none(delivered)}" })
+  files.push(File { name: "withheld.txt", text: "Laws withheld\n{notice}\n{or_none(withheld)}" })
+  files
+}
+
+// Creates the folder, which appears whole or not at all.
+pub fn save(files: [File], folder: Path) {
+  options = system.TreeOptions {
+    max_total_bytes: Size.largest(),
+    max_entries: Size.largest(),
+    mode: 0o666,
+  }
+
+  file_trees.save_tree_with(folder, options, (edit tree) => {
+    for file in files { tree.add_file(file.name, add => add(file.text)) }
+  })
+}
+
+fn or_none(lines: Str) -> Str {
+  if lines.is_empty() { "None.\n" } else { lines }
+}
+
+// The rest of a sentence that begins with the id of the act at fault.
+fn describe_fault(fault: Fault) -> Text {
+  match fault {
+    :missing => "is missing from the repository"
+    :unreadable(reason) => "is unreadable: {reason}"
+    :conflict(target, conflict) => {
+      reason = describe_misfit(conflict.step, conflict.misfit)
+      "s. {conflict.step.source.section} can't be applied to {target}: {reason}"
+    }
+    :circular => "amends itself, directly or through other acts"
+    :omits_amendment(other) => "doesn't list {other}, which says that it amends it"
+    :lists_unrelated(other) => "lists {other}, which doesn't say that it amends it"
+    :omits_target(other) => "has an instruction for {other}, but doesn't say that it amends it"
+  }
+}
+
+fn describe_misfit(step: Step, misfit: Misfit) -> Text {
+  match misfit {
+    :no_such_section => "there's no section {step.section}"
+    :number_taken(number) => "there's already a section {number}"
+    :words_absent(words) => "section {step.section} doesn't have the words {quote(words)}"
+    :words_ambiguous(words) => "section {step.section} has the words {quote(words)} more than once"
+  }
+}
