@@ -1,5 +1,6 @@
 import ./acts { Act, ActId }
 import ./helpers { amend, date, findings_for, new_act, new_law, words }
+import ./model { Model }
 
 fn delivery_of(library: [Act], laws: [ActId], choices: [u8] = []) -> List<File> {
   license = snapshot.License { customer: "Ann", as_of: date("2022-01-01"), laws: Set.of(laws) }
@@ -47,4 +48,53 @@ test "withheld laws get no files, and their reasons keep one order" (choices: Li
     roads
       tolls is missing from the repository
     `
+}
+
+// ## Invented libraries
+
+// Checks each law against the model, and returns the delivery.
+fn check_against_model(library: List<Act>) -> List<File> {
+  files = delivery_of(library, model.laws)
+  for law in model.laws {
+    expected = Model { library, day: date("2022-01-01") }.delivered(law).map(clauses => {
+      var text = "The {law} act\nAs of 2022-01-01. Licensed to Ann.\n"
+      for clause in clauses {
+        :text(wording) = clause.content else panic("an invented law has no instructions")
+        text.add("\n{clause.number}. {wording}\n")
+      }
+
+      text
+    })
+
+    expect files.first_where(file => file.name == "laws/{law}.txt")?.text == expected
+    expect files[files.size - 1].text.lines().has(law) == (expected is none)
+  }
+
+  files
+}
+
+test "the laws delivered, and their texts, are the model's" {
+  var delivered = 0, altered = 0
+  for seed in 0..1000 {
+    files = check_against_model(model.invent_library(u32(seed)))
+    delivered += files.count(file => file.name.starts_with("laws/"))
+    altered += files.count(file => file.text.contains("as altered"))
+  }
+
+  // The libraries have plenty of each outcome, so the comparison means something.
+  expect 1000 < delivered < 2500 and altered > 100
+}
+
+test "the order of arrival never changes a byte" (seed: u32, choices: [u8; 16]) {
+  library = model.invent_library(seed)
+  expect delivery_of(library, model.laws.reversed(), choices) == check_against_model(library)
+}
+
+test "a delivery is the same as if later amendments had never been made" (seed: u32) {
+  library = model.invent_library(seed)
+  later = Set.of(library.filter(act => act.effective.year > 2022).map(act => act.id))
+  earlier = library
+    .filter(act => not later.has(act.id))
+    .map(act => Act { ..act, amended_by: act.amended_by.difference(later) })
+  expect delivery_of(earlier, model.laws) == delivery_of(library, model.laws)
 }
