@@ -1,0 +1,43 @@
+// Fetches acts from the repository, which serves each one at acts/ID.json.
+import system
+import web
+import ./acts { ActId, Source }
+
+pub type Repository { api: web.Client }
+
+// The repository neither sent an act nor said that it's missing. This ends the run, since
+// withholding a law for it would make the delivery depend on luck.
+pub data Outage { id: ActId, reason: Text }
+
+pub fn at(url: Url, timeout: Duration) -> Repository {
+  retry = web.Retry {
+    max_attempts: 4,
+    first_delay: 500ms,
+    statuses: [408, 429, 500, 502, 503, 504],
+  }
+
+  Repository { api: web.Client { site: web.site(url), timeout, retry } }
+}
+
+pub fn Repository.fetch(self, id: ActId) -> Source {
+  // Only the repository's own word makes an act missing.
+  claim if succeeds and result is :missing {
+    any web.Client.send(_, _, _) returned answer {
+      answer is :response(reply) and (reply.status == 404 or reply.status == 410)
+    }
+  }
+
+  sent = @api.send("/acts/{id}.json", web.Request { max_body: system.no_limit })
+  :response(response) = sent else fail Outage { id, reason: sent.describe() }
+  if response.status is 404 | 410 { return :missing }
+  if response.status != 200 {
+    fail Outage { id, reason: "the status was {response.status}" }
+  }
+
+  source = acts.parse(id, response.body)
+  if source is :unreadable(problem) and response.maybe_truncated {
+    fail Outage { id, reason: "the reply gave no length, and may have been cut short: {problem}" }
+  }
+
+  source
+}

@@ -1,0 +1,27 @@
+const bees = `{"id": "bees", "title": "Bees Act", "effective": "2010-01-01", "sections": {}}`
+
+fn fetch_given(replies: List<web.SendResult>) -> Source {
+  with Http = web.FakeHttp { replies } { at("https://laws.example", 30s).fetch("bees") }
+}
+
+test "an act is found, missing or unreadable" {
+  expect fetch_given([web.reply(200, bees)]) is :found(_)
+  expect fetch_given([web.reply(404)]) is :missing
+  expect fetch_given([web.reply(410)]) is :missing
+  expect fetch_given([web.reply(200, "[]")]) is :unreadable(_)
+}
+
+test "a passing failure is tried again" {
+  expect fetch_given([web.reply(500), :timed_out, web.reply(429), web.reply(200, bees)])
+    is :found(_)
+}
+
+test "a lasting failure is an outage, and not a missing act" {
+  reply = each(web.reply(503), web.reply(403), web.reply(302), web.SendResult.timed_out)
+  expect fetch_given(List.filled(4, reply)) fails Outage { id: "bees", .. }
+}
+
+test "a reply that may have been cut short is an outage, and not an unreadable act" {
+  reply = web.Response { status: 200, body: copy bees.bytes[..20], maybe_truncated: true }
+  expect fetch_given([:response(reply)]) fails Outage { id: "bees", .. }
+}
