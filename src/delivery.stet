@@ -9,6 +9,12 @@ import ./texts
 
 pub data File { name: Text, text: Text }
 
+const tree_options = system.TreeOptions {
+  max_total_bytes: Size.largest(),
+  max_entries: Size.largest(),
+  mode: 0o666,
+}
+
 pub fn files_of(snapshot: Snapshot) -> List<File> {
   notice = "As of {snapshot.findings.day}. Licensed to {snapshot.customer}.\n"
   var files = List<File>(), delivered = "", withheld = ""
@@ -40,15 +46,17 @@ pub fn files_of(snapshot: Snapshot) -> List<File> {
 
 // Creates the folder, which appears whole or not at all.
 pub fn save(files: [File], folder: Path) {
-  options = system.TreeOptions {
-    max_total_bytes: Size.largest(),
-    max_entries: Size.largest(),
-    mode: 0o666,
-  }
-
-  file_trees.save_tree_with(folder, options, (edit tree) => {
+  file_trees.save_tree_with(folder, tree_options, (edit tree) => {
     for file in files { tree.add_file(file.name, add => add(file.text)) }
   })
+}
+
+type Abandoned {}
+
+// Begins a save and abandons it, so that a folder which exists already, or can't be created, is
+// reported before all the slow fetching.
+pub fn check_destination(folder: Path) {
+  file_trees.save_tree_with(folder, tree_options, _ => fail Abandoned {}) catch Abandoned(_) {}
 }
 
 fn or_none(lines: Str) -> Str {

@@ -3,7 +3,7 @@ import json { quote }
 import ./acts { Act, Change, Content, SectionNumber }
 import ./consolidation { Consolidated }
 import ./schedule { Findings }
-import ./sections { Citation, Section }
+import ./sections { Citation, Section, Step }
 
 pub fn law_text(law: Consolidated) -> Text {
   var text = ""
@@ -42,7 +42,7 @@ fn numbers_in_order(law: Consolidated) -> List<SectionNumber> {
 
 fn section_history(act: Act, number: SectionNumber, section: Section, findings: Findings) -> Text {
   var text = ""
-  first = section.history.first()
+  first: read Step? = section.history.first()
   if first?.change is not some(:insert(_)) {
     original = first?.section else number
     text.add(
