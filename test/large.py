@@ -1,0 +1,68 @@
+#!/usr/bin/env python3
+"""Runs the built program on repositories that are large in each way: test/large.py [SIZE]"""
+import json
+import os
+import subprocess
+import sys
+import time
+from pathlib import Path
+
+sys.dont_write_bytecode = True
+sys.path.insert(0, str(Path(__file__).resolve().parent.parent / "sample"))
+import serve
+
+SIZE = int(sys.argv[1]) if len(sys.argv) > 1 else 2000
+
+
+def publish(act_id, contents, amended_by=()):
+    act = {
+        "id": act_id,
+        "title": act_id,
+        "effective": "2020-01-01",
+        "amends": sorted({content["amend"]["act"] for content in contents if "amend" in content}),
+        "amended_by": list(amended_by),
+        "sections": {str(number): content for number, content in enumerate(contents, 1)},
+    }
+    Path(f"acts/{act_id}.json").write_text(json.dumps(act))
+
+
+def replace(act_id, find, put, section=1):
+    change = {"replace_words": {"find": str(find), "put": str(put)}}
+    return {"amend": {"act": act_id, "section": str(section), "change": change}}
+
+
+def check(name, laws, last_line):
+    Path("license.json").write_text(json.dumps({"customer": "Ann", "as_of": "2022-01-01", "laws": laws}))
+    start = time.monotonic()
+    command = [os.environ["PROGRAM"], "license.json", "--repository", os.environ["URL"], "-o", name]
+    subprocess.run(command, check=True, timeout=300)
+    print(f"{name}: {time.monotonic() - start:.1f} s", flush=True)
+    for law in laws:
+        assert Path(f"{name}/laws/{law}.txt").read_text().splitlines()[-1] == last_line, law
+
+
+Path("acts").mkdir()
+serve.start(".", int(os.environ["PORT"]), max_delay=0)
+fee = {"text": "Pay 0."}
+
+laws = [f"law-{i}" for i in range(SIZE)]
+for law in laws:
+    publish(law, [fee], ["omnibus"])
+publish("omnibus", [replace(law, 0, 1) for law in laws])
+check("many-laws", laws, "1. Pay 1.")
+
+rises = [f"rise-{i:09}" for i in range(SIZE)]
+publish("busy", [fee], reversed(rises))
+for i, rise in enumerate(rises):
+    publish(rise, [replace("busy", i, i + 1)])
+check("many-amendments", ["busy"], f"1. Pay {SIZE}.")
+
+publish("link-0", [fee], ["link-1"])
+for i in range(1, SIZE + 1):
+    publish(f"link-{i}", [replace(f"link-{i - 1}", i - 1, i)], [f"link-{i + 1}"] if i < SIZE else [])
+check("long-chain", ["link-0"], f"1. Pay {SIZE}.")
+
+sections = range(1, 10 * SIZE + 1)
+publish("code", [fee for _ in sections], ["revision"])
+publish("revision", [replace("code", 0, 1, section) for section in sections])
+check("many-sections", ["code"], f"{sections[-1]}. Pay 1.")
