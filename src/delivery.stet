@@ -2,7 +2,7 @@
 import file_trees
 import json { quote }
 import system
-import ./faults { Fault }
+import ./faults { Fault, Faults }
 import ./sections { Misfit, Step }
 import ./snapshot { Snapshot }
 import ./texts
@@ -27,16 +27,13 @@ pub fn files_of(snapshot: Snapshot) -> List<File> {
         files.push(File { name: "histories/{id}.txt", text: heading + history })
         delivered.add("{id}: {law.act.title}\n")
       }
-      :not_in_force(effective) => withheld.add("{id}\n  {id} takes effect on {effective}\n")
-      :faulty(culprits) => {
-        reasons = culprits.flat_map(culprit => {
-          snapshot.faults[culprit].map(fault => "  {culprit} {describe_fault(fault)}\n")
-        })
-
-        // An act's faults were found in order of arrival.
-        withheld.add("{id}\n{reasons.sorted().join("")}")
-      }
+      :not_in_force(effective) => withheld.add("{id}: not in force until {effective}\n")
+      :faulty(culprits) => withheld.add("{id}: because of {culprits.join(", ")}\n")
     }
+  }
+
+  if not snapshot.faults.is_empty() {
+    withheld.add("\nActs at fault\n{fault_list(snapshot.faults)}")
   }
 
   files.push(File { name: "contents.txt", text: "Laws delivered\n{notice}\n{or_none(delivered)}" })
@@ -61,6 +58,15 @@ pub fn check_destination(folder: Path) {
 
 fn or_none(lines: Str) -> Str {
   if lines.is_empty() { "None.\n" } else { lines }
+}
+
+// Each fault is given once, however many laws it withholds. They're sorted because they were found
+// in order of arrival.
+fn fault_list(at_fault: Faults) -> Text {
+  at_fault.keys()
+    .flat_map(id => at_fault[id].map(fault => "  {id} {describe_fault(fault)}\n"))
+    .sorted()
+    .join("")
 }
 
 // The rest of a sentence that begins with the id of the act at fault.

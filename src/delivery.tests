@@ -37,17 +37,23 @@ test "withheld laws get no files, and their reasons keep one order" (choices: Li
     Laws withheld
     As of 2022-01-01. Licensed to Ann.
 
-    airships
-      airships takes effect on 2030-01-01
-    harbor
+    airships: not in force until 2030-01-01
+    harbor: because of fees
+    mills: because of fees
+    roads: because of tolls
+
+    Acts at fault
       fees s. 1 can't be applied to mills: there's no section 7
       fees s. 2 can't be applied to harbor: section 1 doesn't have the words "11"
-    mills
-      fees s. 1 can't be applied to mills: there's no section 7
-      fees s. 2 can't be applied to harbor: section 1 doesn't have the words "11"
-    roads
       tolls is missing from the repository
     `
+}
+
+test "the list of laws withheld grows with the faults, and not with their square" {
+  laws = List.filled_by(100, i => new_law("law-{i}", ["omnibus"]))
+  omnibus = new_act("omnibus", "2020-01-01", laws.map(law => amend(law.id, "7", :repeal)))
+  files = delivery_of(laws + [omnibus], laws.map(law => law.id))
+  expect files[1].text.count("there's no section 7") == 100
 }
 
 // ## Invented libraries
@@ -67,7 +73,7 @@ fn check_against_model(library: List<Act>) -> List<File> {
     })
 
     expect files.first_where(file => file.name == "laws/{law}.txt")?.text == expected
-    expect files[files.size - 1].text.lines().has(law) == (expected is none)
+    expect files[files.size - 1].text.contains("\n{law}: because of ") == (expected is none)
   }
 
   files

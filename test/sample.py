@@ -27,9 +27,11 @@ WITHHELD = """\
 Laws withheld
 As of 2022-01-01. Licensed to Quill & Tern LLP.
 
-mills-act
+mills-act: because of mills-2018
+roads-act: because of tolls-2019
+
+Acts at fault
   mills-2018 s. 1 can't be applied to mills-act: section 1 doesn't have the words "one sack in twelve"
-roads-act
   tolls-2019 is missing from the repository
 """
 
