@@ -9,6 +9,8 @@ SPEC.md is a brief, so each of these was decided without the owner.
 - **Does altering an amendment reach back?** Yes. Once the alteration is in force, the amendment is
   read as altered, and keeps its own place in the order of effect. If a later amendment relied on
   the old words, its words aren't there, and the law is withheld.
+- **Does repealing an amendment's section undo its change?** Yes, for the same reason, and the
+  change drops out of the law's history. Many legal systems would let the change stand.
 - **What if a missing amendment would have taken effect after the day?** Its date is missing with
   it, so the laws that list it are withheld.
 - **Which of two amendments of the same day goes first?** The one whose id sorts first, byte by
@@ -25,3 +27,17 @@ SPEC.md is a brief, so each of these was decided without the owner.
 5. A change touches only the section that it names, and shows in that section's history.
 6. Each licensed law is either delivered or listed as withheld, and no other law is delivered.
 7. The customer never gets half a delivery, and an outage never passes for a missing amendment.
+
+## Other rules
+- Target words match exactly, including case and spaces, and never as part of a word or a number:
+  "ten" isn't in "often", "five" in "twenty-five", "owner" in "owner's", or "10" in "10,000".
+- A repealed section leaves the text, stays in the history as a former section, and frees its number.
+- An instruction that's inserted into an amendment takes effect with that amendment. No change can
+  move an act's date.
+- An amendment may take effect before the act that it changes.
+- Work on an act stops at the first change that doesn't fit, so later ones aren't reported.
+- The acts that alter an amendment aren't fetched unless that amendment is in force.
+- An act with an unknown field, a repeated name or another act's id is unreadable. If such a reply
+  gave no length, it may have been cut short, so it counts as an outage.
+- A timeout, a lost connection, or a status of 408, 429, 500, 502, 503 or 504 gets up to four
+  attempts. Redirects aren't followed.
