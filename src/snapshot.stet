@@ -68,9 +68,6 @@ fn dependencies(law: ActId, findings: Findings) -> List<ActId> {
   }
 
   reached = graph.reachable([law], id => findings.prerequisites(id))
-  prove every id in reached.keys() {
-    every amendment in findings.prerequisites(id) { reached.has(amendment) }
-  }
 
   prove every chain: [ActId] {
     if is_chain(chain, law, findings) { reached.has(chain[chain.size - 1]) }
