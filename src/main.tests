@@ -117,6 +117,7 @@ test "whatever fails, a delivery that appears is the right one" {
 }
 
 test "a crash leaves the whole delivery or none" {
+  set_time_limit(120s)
   with_tool(command => check_all_or_nothing(command))
 }
 
