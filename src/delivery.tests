@@ -62,24 +62,19 @@ test "the list of laws withheld grows with the faults, and not with their square
 fn check_against_model(library: List<Act>) -> List<File> {
   files = delivery_of(library, model.laws)
   for law in model.laws {
-    expected = Model { library, day: date("2022-01-01") }.delivered(law).map(clauses => {
-      var text = "The {law} act\nAs of 2022-01-01. Licensed to Ann.\n"
-      for clause in clauses {
-        :text(wording) = clause.content else panic("an invented law has no instructions")
-        text.add("\n{clause.number}. {wording}\n")
-      }
-
-      text
-    })
-
-    expect files.first_where(file => file.name == "laws/{law}.txt")?.text == expected
+    heading = "The {law} act\nAs of 2022-01-01. Licensed to Ann.\n"
+    expected = Model { library, day: date("2022-01-01") }.delivered(law)
+    expect files.first_where(file => file.name == "laws/{law}.txt")?.text
+      == expected.map(((wording, _)) => heading + wording)
+    expect files.first_where(file => file.name == "histories/{law}.txt")?.text
+      == expected.map(((_, history)) => heading + history)
     expect files[files.size - 1].text.contains("\n{law}: because of ") == (expected is none)
   }
 
   files
 }
 
-test "the laws delivered, and their texts, are the model's" {
+test "the laws delivered, their texts and their histories are the model's" {
   var delivered = 0, altered = 0
   for seed in 0..1000 {
     files = check_against_model(model.invent_library(u32(seed)))

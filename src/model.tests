@@ -53,16 +53,24 @@ fn invent_instruction(edit rng: random.Rng, target: Act) -> Content {
 // ## The model
 
 pub data Model { library: List<Act>, day: Date }
-pub data Clause { number: Int, content: Content }
-type Reading = clauses(List<Clause>) | spoiled_by(ActId) | unknown
 
-// The law's sections in order, or none if it's withheld from a license for all the `laws`.
-pub fn Model.delivered(self, law: ActId) -> List<Clause>? {
+// A section as it stands. `enacted` is the line that its history begins with, if it's an original.
+data Clause { number: Int, content: Content, enacted: Text = "", events: List<Event> = [] }
+
+// An instruction that was carried out, and the events that had shaped that instruction.
+data Event { effective: Date, source: Text, instruction: Instruction, shaped_by: List<Event> }
+
+data Standing { clauses: List<Clause>, former: List<Clause> = [] }
+type Reading = stands(Standing) | spoiled_by(ActId) | unknown
+
+// The law's text and its history, or none if it's withheld from a license for all the `laws`.
+pub fn Model.delivered(self, law: ActId) -> (Text, Text)? {
   for id in laws.flat_map(other => @needs(other)) {
     if @reading(id) is :spoiled_by(culprit) and @needs(law).has(culprit) { return none }
   }
 
-  if @reading(law) is :clauses(clauses) { clauses } else { none }
+  :stands(standing) = @reading(law) else return none
+  (standing.wording(), standing.history())
 }
 
 fn Model.needs(self, id: ActId, path: [ActId] = []) -> List<ActId> {
@@ -77,37 +85,61 @@ fn Model.reading(self, id: ActId, path: [ActId] = []) -> Reading {
   listed = @library.filter(other => act.amended_by.has(other.id))
   if path.has(id) or listed.size < act.amended_by.size { return :unknown }
 
-  var due = List<(ActId, Instruction)>()
+  var due = List<(ActId, Event)>()
   for amendment in listed.sorted_by(other => "{other.effective} {other.id}") {
     if amendment.effective > @day { continue }
-    :clauses(clauses) = @reading(amendment.id, path + [id]) else return :unknown
-    for clause in clauses {
-      if clause.content is :amend(order) and order.act == id { due.push((amendment.id, order)) }
+    :stands(standing) = @reading(amendment.id, path + [id]) else return :unknown
+    for clause in standing.clauses {
+      :amend(instruction) = clause.content else continue
+      if instruction.act != id { continue }
+      due.push(
+        (
+          amendment.id,
+          Event {
+            effective: amendment.effective,
+            source: "{amendment.id} s. {clause.number}",
+            instruction,
+            shaped_by: clause.events,
+          },
+        )
+      )
     }
   }
 
-  var clauses = act.sections.map((number, content) => Clause { number: to_int(number), content })
-  for (source, instruction) in due {
-    clauses = carry_out(clauses, instruction) else return :spoiled_by(source)
+  var standing = Standing {
+    clauses: act.sections.map((number, content) => Clause {
+      number: to_int(number),
+      content,
+      enacted: "  {act.effective} enacted as section {number}: {quoted(content)}\n",
+    }),
   }
 
-  :clauses(clauses.sorted_by(clause => clause.number))
+  for (source, event) in due {
+    standing = standing.after(event) else return :spoiled_by(source)
+  }
+
+  standing.clauses.sort_by(clause => clause.number)
+  :stands(standing)
 }
 
-fn carry_out(clauses: [Clause], instruction: Instruction) -> List<Clause>? {
-  number = to_int(instruction.section)
-  named = clauses.filter(clause => clause.number == number)
-  others = clauses.filter(clause => clause.number != number)
-  if named.is_empty() != (instruction.change is :insert(_)) { return none }
+fn Standing.after(self, event: Event) -> Standing? {
+  change = event.instruction.change
+  number = to_int(event.instruction.section)
+  named = @clauses.filter(clause => clause.number == number)
+  others = @clauses.filter(clause => clause.number != number)
+  if named.is_empty() != (change is :insert(_)) { return none }
 
-  match instruction.change {
-    :insert(content) | :replace(content) => others + [Clause { number, content }]
-    :replace_words(swap) =>
-      others + [Clause { number, content: try reword(named[0].content, swap) }]
-    :renumber(to) if clauses.any(clause => clause.number == to_int(to)) => none
-    :renumber(to) => others + [Clause { number: to_int(to), content: named[0].content }]
-    :repeal => others
+  var clause = copy named.first() else Clause { number, content: :text("") }
+  clause.events.push(event)
+  match change {
+    :insert(content) | :replace(content) => clause.content = content
+    :replace_words(swap) => clause.content = try reword(clause.content, swap)
+    :renumber(to) if @clauses.any(other => other.number == to_int(to)) => return none
+    :renumber(to) => clause.number = to_int(to)
+    :repeal => return Standing { clauses: others, former: @former + [clause] }
   }
+
+  Standing { clauses: others + [clause], former: @former }
 }
 
 fn reword(content: Content, replacement: Replacement) -> Content? {
@@ -131,4 +163,60 @@ fn swap_word(text: Str, replacement: Replacement) -> Text? {
 
 fn to_int(number: Str) -> Int {
   number.to_int() else panic("an invented number has no letters")
+}
+
+// ## Writing it out
+
+fn Standing.wording(self) -> Text {
+  lines = @clauses.map(clause => {
+    :text(wording) = clause.content else panic("an invented law has no instructions")
+    "\n{clause.number}. {wording}\n"
+  })
+
+  lines.join("")
+}
+
+fn Standing.history(self) -> Text {
+  current = @clauses.map(clause => "\nSection {clause.number}\n{clause.history()}")
+  former = @former.map(clause => "\nFormer section {clause.number}\n{clause.history()}")
+  current.join("") + former.join("")
+}
+
+fn Clause.history(self) -> Text {
+  entries = @events.map(event => {
+    "  {event.effective} {event.source}: {in_words(event.instruction)}\n"
+      + alterations(event.shaped_by)
+  })
+
+  @enacted + entries.join("")
+}
+
+// These events, then all that shaped them, and so on.
+fn alterations(events: [Event]) -> Text {
+  if events.is_empty() { return "" }
+
+  lines = events.map(event => {
+    change = "in {event.instruction.act}, {in_words(event.instruction)}"
+    "    as altered {event.effective} by {event.source}: {change}\n"
+  })
+
+  lines.join("") + alterations(events.flat_map(event => event.shaped_by))
+}
+
+fn in_words(instruction: Instruction) -> Text {
+  section = "section {instruction.section}"
+  match instruction.change {
+    :insert(content) => "insert as {section} {quoted(content)}"
+    :replace(content) => "replace {section} with {quoted(content)}"
+    :replace_words(swap) => "replace \"{swap.find}\" with \"{swap.put}\" in {section}"
+    :renumber(to) => "renumber {section} as {to}"
+    :repeal => "repeal {section}"
+  }
+}
+
+fn quoted(content: Content) -> Text {
+  match content {
+    :text(wording) => "\"{wording}\""
+    :amend(instruction) => "[in {instruction.act}, {in_words(instruction)}]"
+  }
 }
