@@ -1,10 +1,11 @@
 import ./acts { Act, ActId }
 import ./helpers { amend, date, findings_for, new_act, new_law, words }
+import ./invented { Case }
 import ./model { Model }
 
 fn delivery_of(library: [Act], laws: [ActId], choices: [u8] = []) -> List<File> {
   license = snapshot.License { customer: "Ann", as_of: date("2022-01-01"), laws: Set.of(laws) }
-  files_of(snapshot.judge(license, findings_for(library, laws, license.as_of, choices)))
+  delivery_for(Case { library, license }, choices)
 }
 
 test "a delivery has each law's text and history, and both lists" {
@@ -56,46 +57,62 @@ test "the list of laws withheld grows with the faults, and not with their square
   expect files[1].text.count("there's no section 7") == 100
 }
 
-// ## Invented libraries
+// ## Invented repositories
+
+fn delivery_for(case: Case, choices: [u8] = []) -> List<File> {
+  findings = findings_for(case.library, case.license.laws.keys(), case.license.as_of, choices)
+  files_of(snapshot.judge(case.license, findings))
+}
 
 // Checks each law against the model, and returns the delivery.
-fn check_against_model(library: List<Act>) -> List<File> {
-  files = delivery_of(library, model.laws)
+fn check_against_model(case: Case) -> List<File> {
+  files = delivery_for(case)
+  model = Model { library: case.library, laws: case.license.laws.keys(), day: case.license.as_of }
   for law in model.laws {
-    heading = "The {law} act\nAs of 2022-01-01. Licensed to Ann.\n"
-    expected = Model { library, day: date("2022-01-01") }.delivered(law)
+    heading = "The {law} act\nAs of {model.day}. Licensed to Ann.\n"
+    expected = model.delivered(law)
     expect files.first_where(file => file.name == "laws/{law}.txt")?.text
       == expected.map(((wording, _)) => heading + wording)
     expect files.first_where(file => file.name == "histories/{law}.txt")?.text
       == expected.map(((_, history)) => heading + history)
-    expect files[files.size - 1].text.contains("\n{law}: because of ") == (expected is none)
+    expect files[files.size - 1].text.contains("\n{law}: ") == (expected is none)
   }
 
   files
 }
 
 test "the laws delivered, their texts and their histories are the model's" {
-  var delivered = 0, altered = 0
-  for seed in 0..1000 {
-    files = check_against_model(model.invent_library(u32(seed)))
-    delivered += files.count(file => file.name.starts_with("laws/"))
-    altered += files.count(file => file.text.contains("as altered"))
-  }
+  files = List
+    .filled_by(2000, seed => check_against_model(invented.case(u32(seed))))
+    .flat_map(delivery => delivery)
 
-  // The libraries have plenty of each outcome, so the comparison means something.
-  expect 1000 < delivered < 2500 and altered > 100
+  // The cases have plenty of each outcome, so the comparison means something.
+  expect files.count(file => file.name.starts_with("laws/")) > 2000
+  for sign in [
+    "because of",
+    "not in force until",
+    "as altered",
+    "Former section",
+    "\n9AA. ",
+    ". In harbor, ",
+    `replace "the red ship" with`,
+  ] {
+    expect (sign, files.count(file => file.text.contains(sign)) > 100) == (sign, true)
+  }
 }
 
 test "the order of arrival never changes a byte" (seed: u32, choices: [u8; 16]) {
-  library = model.invent_library(seed)
-  expect delivery_of(library, model.laws.reversed(), choices) == check_against_model(library)
+  case = invented.case(seed)
+  var reordered = copy case
+  reordered.license.laws = Set.of(case.license.laws.keys().reversed())
+  expect delivery_for(reordered, choices) == check_against_model(case)
 }
 
 test "a delivery is the same as if later amendments had never been made" (seed: u32) {
-  library = model.invent_library(seed)
-  later = Set.of(library.filter(act => act.effective.year > 2022).map(act => act.id))
-  earlier = library
-    .filter(act => not later.has(act.id))
+  case = invented.case(seed)
+  later = Set.of(case.library.filter(act => act.effective > case.license.as_of).map(act => act.id))
+  earlier = case.library
+    .filter(act => not later.has(act.id) or case.license.laws.has(act.id))
     .map(act => Act { ..act, amended_by: act.amended_by.difference(later) })
-  expect delivery_of(earlier, model.laws) == delivery_of(library, model.laws)
+  expect delivery_for(Case { ..case, library: earlier }) == delivery_for(case)
 }

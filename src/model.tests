@@ -1,61 +1,18 @@
-// A slow, recursive reading of the spec, and invented libraries to try it on. It shares only its
-// types with the program. It knows only plain section numbers, and words with spaces between them.
-import random
+// A slow, recursive reading of the spec. It shares only its types with the program. It knows only
+// words with spaces between them, and none that need escaping.
 import time { Date }
-import ./acts { Act, ActId, Change, Content, Instruction, Replacement, SectionNumber }
-import ./helpers { amend, new_act, words }
+import ./acts { Act, ActId, Content, Instruction, Replacement, SectionNumber }
+import ./helpers { amend, words }
 
-// ## Invented libraries
-
-pub const laws: List<ActId> = ["harbor", "bees", "mills"]
-const amendments: List<ActId> = ["d", "a", "e", "c", "b"]
-
-// Amendments take effect on New Year's Day of 2020 to 2023, so there are many ties. A few are
-// missing or circular.
-pub fn invent_library(seed: u32) -> List<Act> {
-  var rng = random.new(seed)
-  var library = laws.map(id => new_act(id, "2010-01-01", List.filled(3, Content.text("red blue"))))
-  for id in amendments {
-    contents = List.filled_by(1 + rng.below(2), _ => {
-      target = library[rng.below(library.size)]
-      if rng.below(40) == 0 {
-        return amend(amendments[rng.below(amendments.size)], "1", :repeal)
-      }
-
-      invent_instruction(edit rng, target)
-    })
-
-    library.push(new_act(id, "{2020 + rng.below(4)}-01-01", contents))
-  }
-
-  indexed = library.map(act => {
-    amended_by = library.filter(other => other.amends.has(act.id)).map(other => other.id)
-    Act { ..act, amended_by: Set.of(amended_by) }
-  })
-
-  indexed.filter(_ => rng.below(30) != 0)
-}
-
-fn invent_instruction(edit rng: random.Rng, target: Act) -> Content {
-  existing: SectionNumber = "{1 + rng.below(target.sections.size)}"
-  unused: SectionNumber = "{9 + rng.below(2)}"
-  word = if rng.below(4) == 0 { "blue" } else { "red" }
-  match rng.below(9) {
-    0 => amend(target.id, unused, :insert(target.sections["1"]))
-    1 => amend(target.id, existing, :replace(target.sections["1"]))
-    2 => amend(target.id, existing, :renumber(unused))
-    3 => amend(target.id, existing, :repeal)
-    4 => amend(target.id, existing, words(word, "blue"))
-    else => amend(target.id, existing, words(word, "{word} x{rng.below(100)}"))
-  }
-}
-
-// ## The model
-
-pub data Model { library: List<Act>, day: Date }
+pub data Model { library: List<Act>, laws: List<ActId>, day: Date }
 
 // A section as it stands. `enacted` is the line that its history begins with, if it's an original.
-data Clause { number: Int, content: Content, enacted: Text = "", events: List<Event> = [] }
+data Clause {
+  number: SectionNumber,
+  content: Content,
+  enacted: Text = "",
+  events: List<Event> = [],
+}
 
 // An instruction that was carried out, and the events that had shaped that instruction.
 data Event { effective: Date, source: Text, instruction: Instruction, shaped_by: List<Event> }
@@ -63,9 +20,10 @@ data Event { effective: Date, source: Text, instruction: Instruction, shaped_by:
 data Standing { clauses: List<Clause>, former: List<Clause> = [] }
 type Reading = stands(Standing) | spoiled_by(ActId) | unknown
 
-// The law's text and its history, or none if it's withheld from a license for all the `laws`.
+// The law's text and its history, or none if it's withheld.
 pub fn Model.delivered(self, law: ActId) -> (Text, Text)? {
-  for id in laws.flat_map(other => @needs(other)) {
+  if @library.any(act => act.id == law and act.effective > @day) { return none }
+  for id in @laws.flat_map(other => @needs(other)) {
     if @reading(id) is :spoiled_by(culprit) and @needs(law).has(culprit) { return none }
   }
 
@@ -108,7 +66,7 @@ fn Model.reading(self, id: ActId, path: [ActId] = []) -> Reading {
 
   var standing = Standing {
     clauses: act.sections.map((number, content) => Clause {
-      number: to_int(number),
+      number,
       content,
       enacted: "  {act.effective} enacted as section {number}: {quoted(content)}\n",
     }),
@@ -118,13 +76,13 @@ fn Model.reading(self, id: ActId, path: [ActId] = []) -> Reading {
     standing = standing.after(event) else return :spoiled_by(source)
   }
 
-  standing.clauses.sort_by(clause => clause.number)
+  standing.clauses.sort_by(clause => rank(clause.number))
   :stands(standing)
 }
 
 fn Standing.after(self, event: Event) -> Standing? {
   change = event.instruction.change
-  number = to_int(event.instruction.section)
+  number = event.instruction.section
   named = @clauses.filter(clause => clause.number == number)
   others = @clauses.filter(clause => clause.number != number)
   if named.is_empty() != (change is :insert(_)) { return none }
@@ -134,8 +92,8 @@ fn Standing.after(self, event: Event) -> Standing? {
   match change {
     :insert(content) | :replace(content) => clause.content = content
     :replace_words(swap) => clause.content = try reword(clause.content, swap)
-    :renumber(to) if @clauses.any(other => other.number == to_int(to)) => return none
-    :renumber(to) => clause.number = to_int(to)
+    :renumber(to) if @clauses.any(other => other.number == to) => return none
+    :renumber(to) => clause.number = to
     :repeal => return Standing { clauses: others, former: @former + [clause] }
   }
 
@@ -144,33 +102,40 @@ fn Standing.after(self, event: Event) -> Standing? {
 
 fn reword(content: Content, replacement: Replacement) -> Content? {
   match content {
-    :text(text) => :text(try swap_word(text, replacement))
+    :text(text) => :text(try swap_words(text, replacement))
     :amend(order) => amend(order.act, order.section, match order.change {
       :insert(inner) => :insert(try reword(inner, replacement))
       :replace(inner) => :replace(try reword(inner, replacement))
-      :replace_words(inner) => words(inner.find, try swap_word(inner.put, replacement))
+      :replace_words(inner) => words(inner.find, try swap_words(inner.put, replacement))
       :renumber(_) | :repeal => return none
     })
   }
 }
 
-fn swap_word(text: Str, replacement: Replacement) -> Text? {
-  parts = text.words().list()
-  if parts.count(part => part == replacement.find) != 1 { return none }
+fn swap_words(text: Str, replacement: Replacement) -> Text? {
+  parts = text.split(' ').list()
+  target = replacement.find.split(' ').list()
+  var readings = List<Text>()
+  for at in 0..parts.size {
+    if parts[at..].first_items(target.size) == target[..] {
+      readings.push((parts[..at] + [replacement.put[..]] + parts[at + target.size..]).join(" "))
+    }
+  }
 
-  parts.map(part => if part == replacement.find { replacement.put[..] } else { part }).join(" ")
+  if readings is [only] { only } else { none }
 }
 
-fn to_int(number: Str) -> Int {
-  number.to_int() else panic("an invented number has no letters")
+fn rank(number: Str) -> (Int, Text) {
+  letters = number.chars.filter(char => not char.is_digit()).map(char => "{char}").join("")
+  (number.trim_suffix(letters).to_int() else panic("a number begins with digits"), letters)
 }
 
 // ## Writing it out
 
 fn Standing.wording(self) -> Text {
-  lines = @clauses.map(clause => {
-    :text(wording) = clause.content else panic("an invented law has no instructions")
-    "\n{clause.number}. {wording}\n"
+  lines = @clauses.map(clause => match clause.content {
+    :text(wording) => "\n{clause.number}. {wording}\n"
+    :amend(instruction) => "\n{clause.number}. In {instruction.act}, {in_words(instruction)}.\n"
   })
 
   lines.join("")

@@ -1,15 +1,16 @@
 import sim
 import ./acts { Act }
 import ./helpers { amend, date, findings_for, new_act, new_law, source_in, words }
-import ./model
+import ./invented
 
 fn gather_slowly(
   library: [Act],
   laws: [ActId],
   fetchers: FetcherCount,
   delay: concurrent fn(Str) -> Duration,
+  day: Date = date("2022-01-01"),
 ) -> Findings {
-  gather(laws, date("2022-01-01"), fetchers, id => {
+  gather(laws, day, fetchers, id => {
     if tasks.sleep(delay(id)) is not :woke { fail NoAnswer {} }
     source_in(library, id)
   })
@@ -42,15 +43,17 @@ test "a chain of amendments is followed while a slow law is still being fetched"
 }
 
 test "many tasks find just what one would" (seed: u32, delays: [u8; 8]) {
-  library = model.invent_library(seed)
-  together = gather_slowly(library, model.laws, 3, id => 1ms * Int(delays[id[0] % 8]))
-  expect together == findings_for(library, model.laws, date("2022-01-01"))
+  case = invented.case(seed)
+  (laws, day) = (case.license.laws.keys(), case.license.as_of)
+  together = gather_slowly(case.library, laws, 3, id => 1ms * Int(delays[id[0] % 8]), day)
+  expect together == findings_for(case.library, laws, day)
 }
 
 test "no order of the tasks loses work or hangs" {
-  library = model.invent_library(1)
-  together = simulate(only: [], () => gather_slowly(library, model.laws, 3, _ => 1ms))
-  expect together == findings_for(library, model.laws, date("2022-01-01"))
+  library = invented.case(1).library
+  laws = library.map(act => act.id)
+  together = simulate(only: [], () => gather_slowly(library, laws, 3, _ => 1ms))
+  expect together == findings_for(library, laws, date("2022-01-01"))
 }
 
 type Unplugged {}

@@ -1,0 +1,89 @@
+// Invents repositories, and licenses for them, to compare the program with the model.
+import random
+import ./acts { Act, ActId, Content, SectionNumber, Words }
+import ./helpers { amend, date, new_act, words }
+import ./snapshot { License }
+
+pub data Case { library: List<Act>, license: License }
+
+const laws: List<ActId> = ["harbor", "bees", "mills"]
+const amendments: List<ActId> = ["d", "a-9", "e", "a-10", "b"]
+
+// There are few dates, so there are many ties. Some days are one of them, or the day before.
+const dates: List<Text> = ["2020-01-01", "2020-02-29", "2020-02-29", "2021-01-01", "2023-01-01"]
+
+const days: List<Text> = [
+  "2019-12-31", "2020-02-28", "2020-02-29", "2020-12-31", "2021-01-01", "2022-01-01", "2023-01-01",
+  "9999-12-31",
+]
+
+// Neither of these is in order, either as it stands or as plain text.
+const enacted_numbers: List<SectionNumber> = ["10", "9A", "9"]
+const spare_numbers: List<SectionNumber> = ["2", "9AA", "9B", "10A", "100"]
+
+// Each text has some of the targets once. It has others twice, or only as part of a word.
+const wordings: List<Text> = ["the red ship", "the red ship bred", "red-hot or the red ship or"]
+const targets: List<Words> = ["red", "red", "red", "red", "red ship", "the red ship", "ship", "or"]
+
+pub fn case(seed: u32) -> Case {
+  var rng = random.new(seed)
+  var library = laws.map(id => invent_law(edit rng, id))
+  for id in amendments { library.push(invent_amendment(edit rng, id, library)) }
+
+  var licensed = laws.filter(_ => rng.below(5) != 0) + amendments.filter(_ => rng.below(8) == 0)
+  rng.shuffle(edit licensed)
+  Case {
+    library: indexed(library).filter(_ => rng.below(40) != 0),
+    license: License { customer: "Ann", as_of: date(pick(edit rng, days)), laws: Set.of(licensed) },
+  }
+}
+
+fn pick<T: Copy>(edit rng: random.Rng, choices: [T]) -> T { choices[rng.below(choices.size)] }
+
+// A few laws come into force late, and may be amended before that.
+fn invent_law(edit rng: random.Rng, id: ActId) -> Act {
+  var law = new_act(id, if rng.below(8) == 0 { pick(edit rng, dates) } else { "2010-01-01" }, [])
+  for number in enacted_numbers { law.sections[number] = :text(pick(edit rng, wordings)) }
+  law
+}
+
+// It amends earlier acts, apart from a rare instruction that may close a circle.
+fn invent_amendment(edit rng: random.Rng, id: ActId, earlier: [Act]) -> Act {
+  var act = new_act(id, pick(edit rng, dates), [])
+  for number in enacted_numbers[..1 + rng.below(3)] {
+    content = if rng.below(60) == 0 {
+      amend(pick(edit rng, amendments), "10", :repeal)
+    } else {
+      invent_instruction(edit rng, pick(edit rng, earlier))
+    }
+
+    if content is :amend(instruction) { act.amends.add(instruction.act) }
+    act.sections[number] = content
+  }
+
+  act
+}
+
+fn invent_instruction(edit rng: random.Rng, target: Act) -> Content {
+  // A few name a section that only another instruction could have made, or one that's in the way.
+  is_rash = rng.below(30) == 0
+  existing = pick(edit rng, if is_rash { spare_numbers } else { target.sections.keys() })
+  unused = pick(edit rng, if is_rash { target.sections.keys() } else { spare_numbers })
+  content = pick(edit rng, target.sections.values())
+  find = pick(edit rng, targets)
+  amend(target.id, existing, match rng.below(9) {
+    0 | 1 => return amend(target.id, unused, :insert(content))
+    2 => :replace(content)
+    3 => :renumber(unused)
+    4 => :repeal
+    5 => words(find, pick(edit rng, ["blue", ""]))
+    else => words(find, "{find} x{rng.below(100)}")
+  })
+}
+
+fn indexed(library: [Act]) -> List<Act> {
+  library.map(act => {
+    amended_by = library.filter(other => other.amends.has(act.id)).map(other => other.id)
+    Act { ..act, amended_by: Set.of(amended_by) }
+  })
+}
