@@ -12,7 +12,7 @@ SPEC.md is a brief, so each of these was decided without the owner.
 - **Does repealing an amendment's section undo its change?** Yes, for the same reason, and the
   change drops out of the law's history. Many legal systems would let the change stand.
 - **What if a missing amendment would have taken effect after the day?** Its date is missing with
-  it, so the laws that list it are withheld.
+  it, so the laws that list it are withheld. The same goes for one that's unreadable.
 - **Which of two amendments of the same day goes first?** The one whose id sorts first, byte by
   byte, so `act-10` goes before `act-9`.
 - **What does "licensed" ask for?** A license names the customer, the day and the laws, and no other

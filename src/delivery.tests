@@ -1,5 +1,5 @@
 import ./acts { Act, ActId }
-import ./helpers { amend, date, findings_for, new_act, new_law, words }
+import ./helpers { amend, date, findings_for, garbled, new_act, new_law, words }
 import ./invented { Case }
 import ./model { Model }
 
@@ -64,41 +64,40 @@ fn delivery_for(case: Case, choices: [u8] = []) -> List<File> {
   files_of(snapshot.judge(case.license, findings))
 }
 
-// Checks each law against the model, and returns the delivery.
+// Checks every file against the model, and returns the delivery.
 fn check_against_model(case: Case) -> List<File> {
   files = delivery_for(case)
   model = Model { library: case.library, laws: case.license.laws.keys(), day: case.license.as_of }
-  for law in model.laws {
-    heading = "The {law} act\nAs of {model.day}. Licensed to Ann.\n"
-    expected = model.delivered(law)
-    expect files.first_where(file => file.name == "laws/{law}.txt")?.text
-      == expected.map(((wording, _)) => heading + wording)
-    expect files.first_where(file => file.name == "histories/{law}.txt")?.text
-      == expected.map(((_, history)) => heading + history)
-    expect files[files.size - 1].text.contains("\n{law}: ") == (expected is none)
-  }
-
+  expect files.map(file => (file.name, file.text)) == model.delivery()
   files
 }
 
-test "the laws delivered, their texts and their histories are the model's" {
+test "a whole delivery is the model's, byte for byte" {
   files = List
-    .filled_by(2000, seed => check_against_model(invented.case(u32(seed))))
+    .filled_by(5000, seed => check_against_model(invented.case(u32(seed))))
     .flat_map(delivery => delivery)
 
   // The cases have plenty of each outcome, so the comparison means something.
-  expect files.count(file => file.name.starts_with("laws/")) > 2000
-  for sign in [
-    "because of",
-    "not in force until",
+  expect files.count(file => file.name.starts_with("laws/")) > 5000
+  signs = [
     "as altered",
     "Former section",
     "\n9AA. ",
     ". In harbor, ",
     `replace "the red ship" with`,
-  ] {
-    expect (sign, files.count(file => file.text.contains(sign)) > 100) == (sign, true)
-  }
+    "not in force until",
+    "is missing",
+    "is unreadable",
+    "amends itself",
+    "doesn't list",
+    "which doesn't say",
+    "has an instruction for",
+    "there's no section",
+    "there's already",
+    "doesn't have the words",
+    "more than once",
+  ]
+  expect signs.filter(sign => files.count(file => file.text.contains(sign)) <= 100).is_empty()
 }
 
 test "the order of arrival never changes a byte" (seed: u32, choices: [u8; 16]) {
@@ -108,9 +107,16 @@ test "the order of arrival never changes a byte" (seed: u32, choices: [u8; 16]) 
   expect delivery_for(reordered, choices) == check_against_model(case)
 }
 
+test "an unreadable amendment withholds its law, whatever its date may be" {
+  fees = Act { ..new_act("fees", "2030-01-01", []), title: garbled }
+  files = delivery_of([new_law("harbor", ["fees"]), fees], ["harbor"])
+  expect files[1].text.contains("harbor: because of fees")
+}
+
 test "a delivery is the same as if later amendments had never been made" (seed: u32) {
   case = invented.case(seed)
-  later = Set.of(case.library.filter(act => act.effective > case.license.as_of).map(act => act.id))
+  readable = case.library.filter(act => act.title != garbled)
+  later = Set.of(readable.filter(act => act.effective > case.license.as_of).map(act => act.id))
   earlier = case.library
     .filter(act => not later.has(act.id) or case.license.laws.has(act.id))
     .map(act => Act { ..act, amended_by: act.amended_by.difference(later) })

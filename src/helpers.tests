@@ -34,12 +34,12 @@ pub fn new_law(id: ActId, amended_by: [ActId] = []) -> Act {
   new_act(id, "2010-01-01", [:text("Pay 10.")], amended_by)
 }
 
+// An act with this title stands for one that the repository has, but that can't be read.
+pub const garbled = "Garbled"
+
 pub fn source_in(library: [Act], id: Str) -> acts.Source {
-  if library.first_where(act => act.id == id) is some(found) {
-    :found(Frozen.of(found))
-  } else {
-    :missing
-  }
+  found = library.first_where(act => act.id == id) else return :missing
+  if found.title == garbled { :unreadable("it's garbled") } else { :found(Frozen.of(found)) }
 }
 
 // Runs a schedule to its end. Each choice picks which of the fetches and consolidations that are

@@ -1,7 +1,7 @@
 // Invents repositories, and licenses for them, to compare the program with the model.
 import random
 import ./acts { Act, ActId, Content, SectionNumber, Words }
-import ./helpers { amend, date, new_act, words }
+import ./helpers { amend, date, garbled, new_act, words }
 import ./snapshot { License }
 
 pub data Case { library: List<Act>, license: License }
@@ -33,7 +33,7 @@ pub fn case(seed: u32) -> Case {
   var licensed = laws.filter(_ => rng.below(5) != 0) + amendments.filter(_ => rng.below(8) == 0)
   rng.shuffle(edit licensed)
   Case {
-    library: indexed(library).filter(_ => rng.below(40) != 0),
+    library: indexed(library).filter_map(act => perhaps_damaged(edit rng, act)),
     license: License { customer: "Ann", as_of: date(pick(edit rng, days)), laws: Set.of(licensed) },
   }
 }
@@ -86,4 +86,20 @@ fn indexed(library: [Act]) -> List<Act> {
     amended_by = library.filter(other => other.amends.has(act.id)).map(other => other.id)
     Act { ..act, amended_by: Set.of(amended_by) }
   })
+}
+
+// A few acts are lost or unreadable, or have an entry too many or too few in their index.
+fn perhaps_damaged(edit rng: random.Rng, take act: Act) -> Act? {
+  other = pick(edit rng, laws + amendments)
+  match rng.below(100) {
+    0 | 1 => return none
+    2 => act.title = garbled
+    3 => _ = act.amends.add(other)
+    4 => _ = act.amended_by.add(other)
+    5 | 6 => act.amends = Set.of(act.amends.keys().filter(_ => rng.below(2) == 0))
+    7 => act.amended_by = Set.of(act.amended_by.keys().filter(_ => rng.below(2) == 0))
+    else => {}
+  }
+
+  act
 }

@@ -2,7 +2,7 @@
 // words with spaces between them, and none that need escaping.
 import time { Date }
 import ./acts { Act, ActId, Content, Instruction, Replacement, SectionNumber }
-import ./helpers { amend, words }
+import ./helpers { amend, garbled, words }
 
 pub data Model { library: List<Act>, laws: List<ActId>, day: Date }
 
@@ -18,30 +18,96 @@ data Clause {
 data Event { effective: Date, source: Text, instruction: Instruction, shaped_by: List<Event> }
 
 data Standing { clauses: List<Clause>, former: List<Clause> = [] }
-type Reading = stands(Standing) | spoiled_by(ActId) | unknown
+type Reading = stands(Standing) | spoiled_by(ActId, Text) | unknown
 
-// The law's text and its history, or none if it's withheld.
-pub fn Model.delivered(self, law: ActId) -> (Text, Text)? {
-  if @library.any(act => act.id == law and act.effective > @day) { return none }
-  for id in @laws.flat_map(other => @needs(other)) {
-    if @reading(id) is :spoiled_by(culprit) and @needs(law).has(culprit) { return none }
+// Why an instruction can't be carried out.
+type Objection = no_section | taken(Text) | absent(Text) | repeated(Text)
+
+// The name and the text of each file in Ann's delivery.
+pub fn Model.delivery(self) -> List<(Text, Text)> {
+  notice = "As of {@day}. Licensed to Ann.\n"
+  faults = @needs(@laws).flat_map(id => @faults_shown_by(id))
+  var files = List<(Text, Text)>(), delivered = "", withheld = ""
+  for law in @laws.sorted() {
+    culprits = @needs([law]).filter(id => faults.any(fault => fault.0 == id))
+    if not culprits.is_empty() {
+      withheld.add("{law}: because of {culprits.sorted().join(", ")}\n")
+    } else if @act(law) is some(act) and act.effective > @day {
+      withheld.add("{law}: not in force until {act.effective}\n")
+    } else {
+      :stands(standing) = @reading(law) else panic("a law with no fault can be read")
+      files.push(("laws/{law}.txt", "The {law} act\n{notice}{standing.wording()}"))
+      files.push(("histories/{law}.txt", "The {law} act\n{notice}{standing.history()}"))
+      delivered.add("{law}: The {law} act\n")
+    }
   }
 
-  :stands(standing) = @reading(law) else return none
-  (standing.wording(), standing.history())
+  reasons = faults.map(((id, reason)) => "  {id} {reason}\n").sorted().join("")
+  if reasons != "" { withheld.add("\nActs at fault\n{reasons}") }
+  if delivered == "" { delivered = "None.\n" }
+  if withheld == "" { withheld = "None.\n" }
+
+  files.push(("contents.txt", "Laws delivered\n{notice}\n{delivered}"))
+  files.push(("withheld.txt", "Laws withheld\n{notice}\n{withheld}"))
+  files
 }
 
-fn Model.needs(self, id: ActId, path: [ActId] = []) -> List<ActId> {
-  act = @library.first_where(each_act => each_act.id == id) else return [id]
-  if act.effective > @day or path.has(id) { return [] }
+// ## Which acts matter, and which are at fault
 
-  act.amended_by.keys().flat_map(next => @needs(next, path + [id])) + [id]
+fn Model.act(self, id: Str) -> Act? {
+  @library.first_where(act => act.id == id and act.title != garbled)
 }
+
+fn Model.amendments_of(self, id: Str) -> List<ActId> {
+  if @act(id) is some(act) and act.effective <= @day { act.amended_by.keys() } else { [] }
+}
+
+// These acts, their amendments, and so on.
+fn Model.needs(self, ids: [ActId]) -> List<ActId> {
+  more = Set.of(ids + ids.flat_map(id => @amendments_of(id))).keys()
+  if more.size == ids.size { more } else { @needs(more) }
+}
+
+// Each fault that a look at this act shows, with the act that's to blame.
+fn Model.faults_shown_by(self, id: ActId) -> List<(ActId, Text)> {
+  if not @library.any(act => act.id == id) { return [(id, "is missing from the repository")] }
+  act = @act(id) else return [(id, "is unreadable: it's garbled")]
+
+  var faults = List<(ActId, Text)>()
+  if @reading(id) is :spoiled_by(culprit, reason) { faults.push((culprit, reason)) }
+  if act.effective > @day { return faults }
+
+  if @needs(@amendments_of(id)).has(id) {
+    faults.push((id, "amends itself, directly or through other acts"))
+  }
+
+  for other in @needs(@laws).filter_map(needed => @act(needed)) {
+    if other.effective > @day { continue }
+    match (act.amended_by.has(other.id), other.amends.has(id)) {
+      (true, false) => faults.push((id, "lists {other.id}, which doesn't say that it amends it"))
+      (false, true) => faults.push((id, "doesn't list {other.id}, which says that it amends it"))
+      else => {}
+    }
+  }
+
+  :stands(standing) = @reading(id) else return faults
+  targets = standing.clauses.filter_map(clause => {
+    if clause.content is :amend(instruction) { some(instruction.act) } else { none }
+  })
+
+  for target in Set.of(targets).difference(act.amends) {
+    faults.push((id, "has an instruction for {target}, but doesn't say that it amends it"))
+  }
+
+  faults
+}
+
+// ## How an act stands
 
 fn Model.reading(self, id: ActId, path: [ActId] = []) -> Reading {
-  act = @library.first_where(each_act => each_act.id == id) else return :unknown
-  listed = @library.filter(other => act.amended_by.has(other.id))
-  if path.has(id) or listed.size < act.amended_by.size { return :unknown }
+  act = @act(id) else return :unknown
+  listed = @amendments_of(id).filter_map(other => @act(other))
+  if path.has(id) or listed.size < @amendments_of(id).size { return :unknown }
 
   var due = List<(ActId, Event)>()
   for amendment in listed.sorted_by(other => "{other.effective} {other.id}") {
@@ -73,26 +139,31 @@ fn Model.reading(self, id: ActId, path: [ActId] = []) -> Reading {
   }
 
   for (source, event) in due {
-    standing = standing.after(event) else return :spoiled_by(source)
+    standing = standing.after(event) catch objection {
+      cited = event.source.trim_prefix("{source} ")
+      reason = objection.in_words(event.instruction.section)
+      return :spoiled_by(source, "{cited} can't be applied to {id}: {reason}")
+    }
   }
 
   standing.clauses.sort_by(clause => rank(clause.number))
   :stands(standing)
 }
 
-fn Standing.after(self, event: Event) -> Standing? {
+fn Standing.after(self, event: Event) -> Standing {
   change = event.instruction.change
   number = event.instruction.section
   named = @clauses.filter(clause => clause.number == number)
   others = @clauses.filter(clause => clause.number != number)
-  if named.is_empty() != (change is :insert(_)) { return none }
+  if named.is_empty() and change is not :insert(_) { fail Objection.no_section }
+  if not named.is_empty() and change is :insert(_) { fail Objection.taken(number) }
 
   var clause = copy named.first() else Clause { number, content: :text("") }
   clause.events.push(event)
   match change {
     :insert(content) | :replace(content) => clause.content = content
-    :replace_words(swap) => clause.content = try reword(clause.content, swap)
-    :renumber(to) if @clauses.any(other => other.number == to) => return none
+    :replace_words(swap) => clause.content = reword(clause.content, swap)
+    :renumber(to) if @clauses.any(other => other.number == to) => fail Objection.taken(to)
     :renumber(to) => clause.number = to
     :repeal => return Standing { clauses: others, former: @former + [clause] }
   }
@@ -100,19 +171,19 @@ fn Standing.after(self, event: Event) -> Standing? {
   Standing { clauses: others + [clause], former: @former }
 }
 
-fn reword(content: Content, replacement: Replacement) -> Content? {
+fn reword(content: Content, replacement: Replacement) -> Content {
   match content {
-    :text(text) => :text(try swap_words(text, replacement))
+    :text(text) => :text(swap_words(text, replacement))
     :amend(order) => amend(order.act, order.section, match order.change {
-      :insert(inner) => :insert(try reword(inner, replacement))
-      :replace(inner) => :replace(try reword(inner, replacement))
-      :replace_words(inner) => words(inner.find, try swap_words(inner.put, replacement))
-      :renumber(_) | :repeal => return none
+      :insert(inner) => :insert(reword(inner, replacement))
+      :replace(inner) => :replace(reword(inner, replacement))
+      :replace_words(inner) => words(inner.find, swap_words(inner.put, replacement))
+      :renumber(_) | :repeal => fail Objection.absent(replacement.find)
     })
   }
 }
 
-fn swap_words(text: Str, replacement: Replacement) -> Text? {
+fn swap_words(text: Str, replacement: Replacement) -> Text {
   parts = text.split(' ').list()
   target = replacement.find.split(' ').list()
   var readings = List<Text>()
@@ -122,7 +193,11 @@ fn swap_words(text: Str, replacement: Replacement) -> Text? {
     }
   }
 
-  if readings is [only] { only } else { none }
+  match readings {
+    [] => fail Objection.absent(replacement.find)
+    [only] => only
+    else => fail Objection.repeated(replacement.find)
+  }
 }
 
 fn rank(number: Str) -> (Int, Text) {
@@ -183,5 +258,14 @@ fn quoted(content: Content) -> Text {
   match content {
     :text(wording) => "\"{wording}\""
     :amend(instruction) => "[in {instruction.act}, {in_words(instruction)}]"
+  }
+}
+
+fn Objection.in_words(self, section: Str) -> Text {
+  match self {
+    :no_section => "there's no section {section}"
+    :taken(number) => "there's already a section {number}"
+    :absent(target) => "section {section} doesn't have the words \"{target}\""
+    :repeated(target) => "section {section} has the words \"{target}\" more than once"
   }
 }
