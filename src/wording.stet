@@ -6,12 +6,18 @@ import ./acts { Replacement, Words }
 pub type Mismatch = absent | ambiguous
 
 pub fn replaced(text: Str, replacement: Replacement) -> Text {
-  // The target words were there, and nothing else has changed.
-  claim if succeeds {
-    any at in 0..text.size {
-      appears_at(text.bytes, replacement.find.bytes, at)
-        and result.bytes
-          == text.bytes[..at] + replacement.put.bytes + text.bytes[at + replacement.find.size..]
+  spec find = replacement.find
+
+  claim if succeeds { is_replaced(text, replacement, result) }
+
+  // It's refused only if they stand whole nowhere, or in two places.
+  claim if fails :absent {
+    every at in 0..text.size { not stands_at(text, find, at) }
+  }
+
+  claim if fails :ambiguous {
+    any second in 0..text.size {
+      stands_at(text, find, second) and any first in 0..second { stands_at(text, find, first) }
     }
   }
 
@@ -21,12 +27,38 @@ pub fn replaced(text: Str, replacement: Replacement) -> Text {
   "{text[..start]}{replacement.put}{text[start + replacement.find.size..]}"
 }
 
+// Whether the target words stood whole in just one place, and nothing else has changed.
+pub spec fn is_replaced(was: Str, replacement: Replacement, now: Str) -> Bool {
+  any at in 0..was.size {
+    stands_only_at(was, replacement.find, at)
+      and now.bytes
+        == was.bytes[..at] + replacement.put.bytes + was.bytes[at + replacement.find.size..]
+  }
+}
+
+spec fn stands_only_at(text: Str, words: Str, at: Int) -> Bool {
+  stands_at(text, words, at)
+    and every other in 0..text.size { other == at or not stands_at(text, words, other) }
+}
+
+// Whether the words are at this place, and neither of their ends is inside a word.
+spec fn stands_at(text: Str, words: Str, at: Int) -> Bool {
+  appears_at(text.bytes, words.bytes, at)
+    and text.bytes.is_boundary(at)
+    and text.bytes.is_boundary(at + words.size)
+    and not splits_word(text, at)
+    and not splits_word(text, at + words.size)
+}
+
 // Returns the first place, at or after `from`, where the words stand whole.
 fn find_whole(text: Str, words: Words, from: Size) -> Size? {
-  claim if result is some(at) { at < text.size and appears_at(text.bytes, words.bytes, at) }
+  claim if result is some(at) { from <= at < text.size and stands_at(text, words, at) }
+  claim every at in from..(result else text.size) { not stands_at(text, words, at) }
 
   var at: Int = from
   while at < text.size {
+    invariant from <= at and every passed in from..at { not stands_at(text, words, passed) }
+
     at += try text.bytes[at..].find_bytes(words)
     if not splits_word(text, at) and not splits_word(text, at + words.size) { return at }
     at += 1
@@ -36,6 +68,11 @@ fn find_whole(text: Str, words: Words, from: Size) -> Size? {
 }
 
 fn splits_word(text: Str, at: Size) -> Bool {
+  // No word reaches past a space or an end of the text, and none ends between two ASCII letters or
+  // digits. Other characters are only tested.
+  claim if (text.get(at - 1) else ' ') == ' ' or (text.get(at) else ' ') == ' ' { not result }
+  claim if is_plain(text.get(at - 1)) and is_plain(text.get(at)) { result }
+
   // The ends of the text count as spaces.
   var left = text[..at], right = text[at..]
   last = left.next_back() else ' '
@@ -45,6 +82,8 @@ fn splits_word(text: Str, at: Size) -> Bool {
     or joins(left.next_back() else ' ', last, next)
     or joins(last, next, right.next_char() else ' ')
 }
+
+spec fn is_plain(byte: u8?) -> Bool { byte is some('a'..='z' | 'A'..='Z' | '0'..='9') }
 
 // Whether a mark makes one word of its neighbors, as in twenty-five, owner's and 10,000.
 fn joins(left: Char, mark: Char, right: Char) -> Bool {
