@@ -24,13 +24,36 @@ pub type Misfit =
   | words_ambiguous(Words)
 
 pub fn Sections.as_enacted(contents: Map<SectionNumber, Content>) -> Sections {
+  claim result.repealed.is_empty() and every number, _ in result.in_force { contents.has(number) }
+  claim every number, content in contents {
+    result.in_force.get(number) is some(section)
+      and section.content == content
+      and section.history.is_empty()
+  }
+
   var in_force = Map<SectionNumber, Section>()
   for number, content in contents { in_force[number] = Section { content } }
   Sections { in_force }
 }
 
 pub fn Sections.apply(edit self, step: Step) {
+  claim succeeds == (old self).fits(step)
   claim if fails { identical(self, old self) }
+
+  // The section then says what the step calls for, and a renumbered one has left its old number.
+  claim if succeeds and step.change is :insert(content) | :replace(content) {
+    @content_of(step.section) == content
+  }
+
+  claim if succeeds and step.change is :replace_words(replacement) {
+    (old self).content_of(step.section) is some(was)
+      and @content_of(step.section) is some(now)
+      and is_reworded(was, replacement, now)
+  }
+
+  claim if succeeds and step.change is :renumber(number) {
+    @content_of(number) == (old self).content_of(step.section) and not @in_force.has(step.section)
+  }
 
   // No other section is changed, overwritten or lost, and none appears from nowhere.
   claim every number, section in old @in_force {
@@ -50,6 +73,8 @@ pub fn Sections.apply(edit self, step: Step) {
     not @in_force.has(step.section)
       and @repealed.last() is some(entry)
       and @repealed == old @repealed + [entry]
+      and entry.0 == step.section
+      and (old self).content_of(step.section) == entry.1.content
       and entry.1.history == (old self).history_of(step.section) + [step]
   }
 
@@ -62,6 +87,48 @@ pub fn Sections.apply(edit self, step: Step) {
     :renumber(number) => @in_force[number] = section
     :insert(_) | :replace(_) | :replace_words(_) => @in_force[step.section] = section
   }
+}
+
+// Whether the step can be applied.
+pub spec fn Sections.fits(self, step: Step) -> Bool {
+  content = @content_of(step.section) else return step.change is :insert(_)
+  match step.change {
+    :insert(_) => false
+    :replace(_) | :repeal => true
+    :renumber(number) => not @in_force.has(number)
+    :replace_words(replacement) => can_reword(content, replacement.find)
+  }
+}
+
+spec fn can_reword(content: Content, find: Str) -> Bool {
+  match content {
+    :text(text) => wording.stands_once(text, find)
+    :amend(instruction) => match instruction.change {
+      :insert(inner) | :replace(inner) => can_reword(inner, find)
+      :replace_words(inner) => wording.stands_once(inner.put, find)
+      :renumber(_) | :repeal => false
+    }
+  }
+}
+
+// In an instruction, only the words that it would put may differ.
+spec fn is_reworded(was: Content, replacement: Replacement, now: Content) -> Bool {
+  match (was, now) {
+    (:text(a), :text(b)) => wording.is_replaced(a, replacement, b)
+    (:amend(a), :amend(b)) => a.act == b.act
+      and a.section == b.section
+      and match (a.change, b.change) {
+        (:insert(x), :insert(y)) | (:replace(x), :replace(y)) => is_reworded(x, replacement, y)
+        (:replace_words(x), :replace_words(y)) =>
+          x.find == y.find and wording.is_replaced(x.put, replacement, y.put)
+        else => false
+      }
+    else => false
+  }
+}
+
+spec fn Sections.content_of(self, number: SectionNumber) -> Content? {
+  @in_force.get(number)?.content
 }
 
 // The section's number after the step.
@@ -91,6 +158,9 @@ fn Sections.content_after(self, step: Step) -> Content {
 
 // An instruction's words are those that it puts into its own target, however deeply it's nested.
 fn reworded(content: Content, replacement: Replacement) -> Content {
+  claim succeeds == can_reword(content, replacement.find)
+  claim if succeeds { is_reworded(content, replacement, result) }
+
   match content {
     :text(text) => :text(reworded_text(text, replacement))
     :amend(instruction) => {
@@ -109,6 +179,9 @@ fn reworded(content: Content, replacement: Replacement) -> Content {
 }
 
 fn reworded_text(text: Str, replacement: Replacement) -> Text {
+  claim succeeds == wording.stands_once(text, replacement.find)
+  claim if succeeds { wording.is_replaced(text, replacement, result) }
+
   wording.replaced(text, replacement) catch mismatch {
     match mismatch {
       :absent => fail Misfit.words_absent(replacement.find)

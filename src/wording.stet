@@ -8,6 +8,7 @@ pub type Mismatch = absent | ambiguous
 pub fn replaced(text: Str, replacement: Replacement) -> Text {
   spec find = replacement.find
 
+  claim succeeds == stands_once(text, find)
   claim if succeeds { is_replaced(text, replacement, result) }
 
   // It's refused only if they stand whole nowhere, or in two places.
@@ -29,11 +30,17 @@ pub fn replaced(text: Str, replacement: Replacement) -> Text {
 
 // Whether the target words stood whole in just one place, and nothing else has changed.
 pub spec fn is_replaced(was: Str, replacement: Replacement, now: Str) -> Bool {
+  opaque
   any at in 0..was.size {
     stands_only_at(was, replacement.find, at)
       and now.bytes
         == was.bytes[..at] + replacement.put.bytes + was.bytes[at + replacement.find.size..]
   }
+}
+
+pub spec fn stands_once(text: Str, words: Str) -> Bool {
+  opaque
+  any at in 0..text.size { stands_only_at(text, words, at) }
 }
 
 spec fn stands_only_at(text: Str, words: Str, at: Int) -> Bool {
