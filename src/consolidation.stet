@@ -9,6 +9,8 @@ pub type Consolidated {
   // What this act, as amended, does to each of the others.
   pub readonly steps_by_target: Map<ActId, List<Step>>,
 }
+  // The steps are the instructions that the act now has, each once and with the act's own date.
+  claim lists_instructions(@steps_by_target, @act, @sections)
 
 // The first step that didn't fit. Those after it can't be judged.
 pub data Conflict { step: Step, misfit: Misfit }
@@ -68,8 +70,17 @@ pub proof fn order_of_arrival_is_ignored(a: [Step], b: [Step], day: Date) {
 
 // An instruction takes effect with its own act, even if a later one inserted or altered it.
 fn steps_of(act: Act, amended: Sections) -> Map<ActId, List<Step>> {
+  claim lists_instructions(result, act, amended)
+
   var steps = Map<ActId, List<Step>>()
   for number, section in amended.in_force {
+    invariant every target: ActId {
+      every step: Step {
+        steps_for(steps, target).count_of(step)
+          == if orders(act, amended, target, step) and not _rest.has(step.source.section) { 1 } else { 0 }
+      }
+    }
+
     :amend(instruction) = section.content else continue
     steps.get_or_insert(instruction.act, []).push(Step {
       effective: act.effective,
@@ -80,4 +91,26 @@ fn steps_of(act: Act, amended: Sections) -> Map<ActId, List<Step>> {
   }
 
   steps
+}
+
+spec fn lists_instructions(steps: Map<ActId, List<Step>>, act: Act, sections: Sections) -> Bool {
+  every target: ActId {
+    every step: Step {
+      steps_for(steps, target).count_of(step) == if orders(act, sections, target, step) { 1 } else { 0 }
+    }
+  }
+}
+
+spec fn steps_for(steps: Map<ActId, List<Step>>, target: ActId) -> [Step] {
+  if steps.get(target) is some(listed) { listed } else { [] }
+}
+
+// Whether the act, with these sections, tells the target to take the step.
+spec fn orders(act: Act, sections: Sections, target: ActId, step: Step) -> Bool {
+  step.effective == act.effective
+    and step.source.act == act.id
+    and sections.in_force.get(step.source.section)?.content is some(:amend(instruction))
+    and instruction.act == target
+    and instruction.section == step.section
+    and instruction.change == step.change
 }
