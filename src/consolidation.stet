@@ -20,20 +20,67 @@ pub fn consolidate(
   amendments: [Frozen<Consolidated>],
   day: Date,
 ) -> Consolidated {
+  spec due = steps_due(act.id, amendments, day)
+  spec enacted = Sections.as_enacted(act.sections)
+
   claim before Sections.apply(_, step) { step.effective <= day }
 
-  var steps = List<Step>()
-  for amendment in amendments {
-    // It has none for this act if they've been repealed, or haven't been inserted yet.
-    if amendment.steps_by_target.get(act.id) is some(more) { steps.extend(more) }
+  // The result is this act, after all the steps that are due.
+  claim if succeeds {
+    identical(result.act, act) and identical(enacted.after_all(due), some(result.sections))
   }
 
+  // It fails only at a step that doesn't fit the act as the earlier steps left it.
+  claim if fails conflict {
+    any at in 0..due.size {
+      due[at] == conflict.step
+        and enacted.after_all(due[..at]) is some(so_far)
+        and not so_far.fits(conflict.step)
+    }
+  }
+
+  steps = steps_due(act.id, amendments, day)
   var amended = Sections.as_enacted(act.sections)
-  for step in in_order_of_effect(steps, day) {
+  for at, step in steps {
+    invariant identical(enacted.after_all(steps[..at]), some(amended))
+
     amended.apply(step) catch misfit { fail Conflict { step, misfit } }
   }
 
   Consolidated { act, steps_by_target: steps_of(act, amended), sections: amended }
+}
+
+// Returns what the amendments do to the target by the end of the day, in order of effect.
+fn steps_due(target: ActId, amendments: [Frozen<Consolidated>], day: Date) -> List<Step> {
+  // A step is there once for each amendment in force that orders it, so no other step is.
+  claim every step: Step {
+    result.count_of(step) == amendments.count(
+      amendment => amendment.act.effective <= day
+        and orders(amendment.act, amendment.sections, target, step)
+    )
+  }
+
+  claim every step in result { step.effective <= day }
+  claim every i in 1..result.size { may_precede(result[i - 1], result[i]) }
+
+  var steps = List<Step>()
+  for at, amendment in amendments {
+    invariant every step: Step {
+      steps.count_of(step)
+        == amendments[..at].count(earlier => orders(earlier.act, earlier.sections, target, step))
+    }
+
+    // It has none for this act if they've been repealed, or haven't been inserted yet.
+    if amendment.steps_by_target.get(target) is some(more) { steps.extend(more) }
+  }
+
+  in_order_of_effect(steps, day)
+}
+
+// Steps go by date, then by their amendment's id, and then by its section numbers.
+spec fn may_precede(a: Step, b: Step) -> Bool {
+  (a.effective, a.source.act, acts.section_order(a.source.section))
+    <= (b.effective, b.source.act, acts.section_order(b.source.section))
 }
 
 // Returns the steps that have taken effect by the end of the day.
@@ -41,6 +88,7 @@ fn in_order_of_effect(steps: [Step], day: Date) -> List<Step> {
   claim is_permutation(result, steps.filter(step => step.effective <= day))
   claim every step in result { step.effective <= day }
   claim every i in 1..result.size { result[i - 1].effective <= result[i].effective }
+  claim every i in 1..result.size { may_precede(result[i - 1], result[i]) }
 
   var due = steps.filter(step => step.effective <= day)
   due.sort_with(goes_before)
@@ -77,7 +125,11 @@ fn steps_of(act: Act, amended: Sections) -> Map<ActId, List<Step>> {
     invariant every target: ActId {
       every step: Step {
         steps_for(steps, target).count_of(step)
-          == if orders(act, amended, target, step) and not _rest.has(step.source.section) { 1 } else { 0 }
+          == if orders(act, amended, target, step) and not _rest.has(step.source.section) {
+            1
+          } else {
+            0
+          }
       }
     }
 
@@ -96,7 +148,8 @@ fn steps_of(act: Act, amended: Sections) -> Map<ActId, List<Step>> {
 spec fn lists_instructions(steps: Map<ActId, List<Step>>, act: Act, sections: Sections) -> Bool {
   every target: ActId {
     every step: Step {
-      steps_for(steps, target).count_of(step) == if orders(act, sections, target, step) { 1 } else { 0 }
+      steps_for(steps, target).count_of(step)
+        == if orders(act, sections, target, step) { 1 } else { 0 }
     }
   }
 }

@@ -89,6 +89,19 @@ pub fn Sections.apply(edit self, step: Step) {
   }
 }
 
+// The sections after each of the steps in turn, or none if one of them is refused.
+pub spec fn Sections.after_all(self, steps: [Step]) -> Sections? {
+  last = steps.last() else return self
+  (try @after_all(steps[..steps.size - 1])).after(last)
+}
+
+// This is for claims, which can't call a method that edits.
+fn Sections.after(self, step: Step) -> Sections? {
+  var next = copy self
+  next.apply(step) catch _ { return none }
+  next
+}
+
 // Whether the step can be applied.
 pub spec fn Sections.fits(self, step: Step) -> Bool {
   content = @content_of(step.section) else return step.change is :insert(_)
