@@ -60,8 +60,12 @@ fn steps_due(target: ActId, amendments: [Frozen<Consolidated>], day: Date) -> Li
     )
   }
 
-  claim every step in result { step.effective <= day }
+  claim every step in result {
+    step.effective <= day and is_ordered_by_any(amendments, target, step)
+  }
+
   claim every i in 1..result.size { may_precede(result[i - 1], result[i]) }
+  claim result.sorted(goes_before)
 
   var steps = List<Step>()
   for at, amendment in amendments {
@@ -102,18 +106,46 @@ fn goes_before(a: Step, b: Step) -> Bool {
   acts.section_order(a.source.section) < acts.section_order(b.source.section)
 }
 
-// The order in which steps were gathered makes no difference.
-pub proof fn order_of_arrival_is_ignored(a: [Step], b: [Step], day: Date) {
-  require is_permutation(a, b)
+spec fn is_ordered_by_any(amendments: [Frozen<Consolidated>], target: ActId, step: Step) -> Bool {
+  any amendment in amendments { orders(amendment.act, amendment.sections, target, step) }
+}
 
-  // A section of an amendment holds just one instruction.
-  require every x in b {
-    every y in b { x.source != y.source or identical(x, y) }
+pub spec fn are_distinct(amendments: [Frozen<Consolidated>]) -> Bool {
+  every j in 0..amendments.size {
+    every i in 0..j { amendments[i].act.id != amendments[j].act.id }
+  }
+}
+
+// The order in which an act's amendments are given makes no difference.
+pub proof fn order_of_amendments_is_ignored(
+  target: ActId,
+  a: [Frozen<Consolidated>],
+  b: [Frozen<Consolidated>],
+  day: Date,
+) {
+  require is_permutation(a, b), are_distinct(b)
+
+  claim steps_due(target, a, day) == steps_due(target, b, day)
+
+  x = steps_due(target, a, day)
+  y = steps_due(target, b, day)
+  prove every step: Step { x.count_of(step) == y.count_of(step) }
+  prove is_permutation(x, y)
+  prove every p in y {
+    every q in y { p.source != q.source or identical(p, q) }
+  } by {
+    steps_never_tie(target, b, p, q)
   }
 
-  claim in_order_of_effect(a, day) == in_order_of_effect(b, day)
+  permutation_sorted(x, y, goes_before)
+}
 
-  permutation_sorted(in_order_of_effect(a, day), in_order_of_effect(b, day), goes_before)
+// A section of an amendment holds just one instruction.
+proof fn steps_never_tie(target: ActId, amendments: [Frozen<Consolidated>], a: Step, b: Step) {
+  require are_distinct(amendments)
+  require is_ordered_by_any(amendments, target, a), is_ordered_by_any(amendments, target, b)
+
+  claim a.source != b.source or identical(a, b)
 }
 
 // An instruction takes effect with its own act, even if a later one inserted or altered it.
