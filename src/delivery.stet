@@ -60,8 +60,7 @@ fn or_none(lines: Str) -> Str {
   if lines.is_empty() { "None.\n" } else { lines }
 }
 
-// Each fault is given once, however many laws it withholds. They're sorted because they were found
-// in order of arrival.
+// Each fault is given once, however many laws it withholds.
 fn fault_list(at_fault: Faults) -> Text {
   at_fault.keys()
     .flat_map(id => at_fault[id].map(fault => "  {id} {describe_fault(fault)}\n"))

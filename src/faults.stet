@@ -3,7 +3,7 @@
 import graph
 import ./acts { Act, ActId }
 import ./consolidation { Conflict }
-import ./schedule { Findings }
+import ./findings { Findings }
 
 pub type Fault =
   | missing

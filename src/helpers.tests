@@ -1,7 +1,8 @@
 // Short ways to write the acts that tests need.
 import time { Date }
 import ./acts { Act, ActId, Change, Content, Instruction, Replacement, SectionNumber, Words }
-import ./schedule { Findings, Schedule }
+import ./findings { Findings }
+import ./schedule { Schedule }
 
 pub fn date(text: Str) -> Date { Date.read(text) else panic("a test's date is valid") }
 
@@ -61,5 +62,5 @@ pub fn findings_for(library: [Act], laws: [ActId], day: Date, choices: [u8] = []
     }
   }
 
-  plan.findings
+  plan.findings()
 }

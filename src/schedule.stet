@@ -6,40 +6,26 @@
 import time { Date }
 import ./acts { Act, ActId, Source }
 import ./consolidation { Conflict, Consolidated }
-
-// All that a run has learned. The maps are in order of arrival, so sort whatever is shown of them.
-pub data Findings {
-  day: Date,
-  sources: Map<ActId, Source> = Map(),
-  consolidated: Map<ActId, Frozen<Consolidated>> = Map(),
-  conflicts: Map<ActId, Conflict> = Map(),
-}
-
-pub fn Findings.act(self, id: Str) -> Frozen<Act>? {
-  if @sources.get(id) is some(:found(act)) { act } else { none }
-}
-
-pub fn Findings.prerequisites(self, id: Str) -> List<ActId> {
-  if @act(id) is some(act) { act.prerequisites(@day) } else { [] }
-}
+import ./findings { Findings }
 
 pub type Schedule {
-  pub readonly findings: Findings,
-  wanted: Set<ActId> = Set(),
+  // Its maps are in order of arrival, so it's only given out sorted.
+  known: Findings,
+  // The fetches and the consolidations that are queued or under way.
+  fetching: Set<ActId> = Set(),
+  running: Set<ActId> = Set(),
+  // Those that are still queued.
   to_fetch: Deque<ActId> = Deque(),
-  to_consolidate: Deque<Job> = Deque(),
-  // The jobs that still lack some of their amendments, by the id of their act.
-  blocked: Map<ActId, BlockedJob> = Map(),
-  // For each amendment, the acts whose jobs lack it.
-  waiting_for: Map<ActId, List<ActId>> = Map(),
-  // The fetches and consolidations that are queued or under way.
-  unfinished: Size = 0,
+  to_consolidate: Deque<ActId> = Deque(),
+  // For each act that isn't ready, the amendments that it lacks.
+  lacking: Map<ActId, Set<ActId>> = Map(),
+  // For each amendment, the acts that lack it.
+  waiting_for: Map<ActId, Set<ActId>> = Map(),
 }
 
 // A consolidation, with all that it needs to run on another thread.
-pub data Job { act: Frozen<Act>, amendments: List<Frozen<Consolidated>> = [], day: Date }
+pub data Job { act: Frozen<Act>, amendments: List<Frozen<Consolidated>>, day: Date }
 pub type Outcome = consolidated(Frozen<Consolidated>) | conflict(Conflict)
-data BlockedJob { job: Job, lacking: Size }
 
 pub fn Job.run(self) -> Outcome {
   done = consolidation.consolidate(@act, @amendments, @day) catch conflict {
@@ -50,61 +36,65 @@ pub fn Job.run(self) -> Outcome {
 }
 
 pub fn Schedule.new(laws: [ActId], day: Date) -> Schedule {
-  var schedule = Schedule { findings: Findings { day } }
-  for law in laws { schedule.want(law) }
-  schedule
+  fetching = Set.of(laws)
+  var to_fetch = Deque<ActId>()
+  for law in fetching { to_fetch.push_back(law) }
+  Schedule { known: Findings { day }, fetching, to_fetch }
 }
 
+pub fn Schedule.is_done(self) -> Bool { @fetching.is_empty() and @running.is_empty() }
+pub fn Schedule.findings(self) -> Findings { @known.in_order_of_id() }
 pub fn Schedule.next_fetch(edit self) -> ActId? { @to_fetch.pop_front() }
-pub fn Schedule.next_job(edit self) -> Job? { @to_consolidate.pop_front() }
-pub fn Schedule.is_done(self) -> Bool { @unfinished == 0 }
+
+pub fn Schedule.next_job(edit self) -> Job? {
+  id = try @to_consolidate.pop_front()
+  act = @known.act(id) else panic("an act that's ready has been found")
+  amendments = act.prerequisites(@known.day).map(amendment => @known.consolidated[amendment])
+  Job { act, amendments, day: @known.day }
+}
 
 pub fn Schedule.finish_fetch(edit self, id: ActId, source: Source) {
-  @unfinished -= 1
-  @findings.sources[id] = source
-  :found(act) = source else return
+  require @fetching.has(id)
+  require source is not :found(act) or act.id == id
 
-  var job = Job { act, day: @findings.day }, lacking = 0
-  for amendment in act.prerequisites(@findings.day) {
-    if @findings.consolidated.get(amendment) is some(done) {
-      job.amendments.push(done)
-    } else {
-      @want(amendment)
-      @waiting_for.get_or_insert(amendment, []).push(id)
-      lacking += 1
+  @fetching.swap_remove(id)
+  @known.sources[id] = source
+  if source is not :found(_) { return }
+
+  lacking =
+    Set.of(@known.prerequisites(id).filter(amendment => not @known.consolidated.has(amendment)))
+  for amendment in lacking {
+    @waiting_for.get_or_insert(amendment, Set()).add(id)
+    if not @known.sources.has(amendment) and @fetching.add(amendment) {
+      @to_fetch.push_back(amendment)
     }
   }
 
-  @place(job, lacking)
+  if lacking.is_empty() {
+    @running.add(id)
+    @to_consolidate.push_back(id)
+  } else {
+    @lacking[id] = lacking
+  }
 }
 
 pub fn Schedule.finish_job(edit self, id: ActId, outcome: Outcome) {
-  @unfinished -= 1
+  require @running.has(id)
+
+  @running.swap_remove(id)
   match outcome {
-    :conflict(conflict) => @findings.conflicts[id] = conflict
+    :conflict(conflict) => @known.conflicts[id] = conflict
     :consolidated(done) => {
-      @findings.consolidated[id] = done
-      for waiter in @waiting_for.swap_remove(id) else [] {
-        var blocked = @blocked.swap_remove(waiter) else panic("an act that waits has a blocked job")
-        blocked.job.amendments.push(done)
-        @place(take blocked.job, blocked.lacking - 1)
+      @known.consolidated[id] = done
+      for waiter in @waiting_for.swap_remove(id) else Set() {
+        edit lacking = @lacking.get(waiter) else panic("an act that waits lacks something")
+        lacking.swap_remove(id)
+        if lacking.is_empty() {
+          @lacking.swap_remove(waiter)
+          @running.add(waiter)
+          @to_consolidate.push_back(waiter)
+        }
       }
     }
-  }
-}
-
-fn Schedule.want(edit self, id: ActId) {
-  if not @wanted.add(id) { return }
-  @to_fetch.push_back(id)
-  @unfinished += 1
-}
-
-fn Schedule.place(edit self, take job: Job, lacking: Size) {
-  if lacking > 0 {
-    id = job.act.id
-    @blocked[id] = BlockedJob { job, lacking }
-  } else {
-    @to_consolidate.push_back(job)
-    @unfinished += 1
   }
 }

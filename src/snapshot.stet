@@ -5,7 +5,7 @@ import time { Date }
 import ./acts { ActId, Name }
 import ./consolidation { Consolidated }
 import ./faults { Faults }
-import ./schedule { Findings }
+import ./findings { Findings }
 
 // What the customer has been promised.
 pub data License is Json { customer: Name, as_of: Date, laws: Set<ActId> }

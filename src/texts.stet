@@ -2,7 +2,7 @@
 import json { quote }
 import ./acts { Act, Change, Content, SectionNumber }
 import ./consolidation { Consolidated }
-import ./schedule { Findings }
+import ./findings { Findings }
 import ./sections { Citation, Section, Step }
 
 pub fn law_text(law: Consolidated) -> Text {

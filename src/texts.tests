@@ -1,3 +1,4 @@
+import ./findings { Findings }
 import ./helpers { amend, date, findings_for, new_act, words }
 
 fn amended_harbor() -> Findings {

@@ -4,7 +4,8 @@ import cores
 import tasks
 import time { Date }
 import ./acts { ActId, Source }
-import ./schedule { Findings, Job, Outcome, Schedule }
+import ./findings { Findings }
+import ./schedule { Job, Outcome, Schedule }
 
 pub type FetcherCount = Int where 1 <= it <= 1000
 
@@ -63,7 +64,7 @@ const changed = tasks.Notify.new()
 fn SharedSchedule.next_fetch(edit self) -> ActId? { @plan.next_fetch() }
 fn SharedSchedule.next_job(edit self) -> Job? { @plan.next_job() }
 fn SharedSchedule.is_done(self) -> Bool { @plan.is_done() }
-fn SharedSchedule.findings(self) -> Findings { @plan.findings }
+fn SharedSchedule.findings(self) -> Findings { @plan.findings() }
 
 fn SharedSchedule.finish_fetch(edit self, id: ActId, source: Source) {
   @plan.finish_fetch(id, source)

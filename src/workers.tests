@@ -1,5 +1,6 @@
 import sim
 import ./acts { Act }
+import ./findings { Findings }
 import ./helpers { amend, date, findings_for, new_act, new_law, source_in, words }
 import ./invented
 
