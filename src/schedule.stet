@@ -7,8 +7,10 @@ import time { Date }
 import ./acts { Act, ActId, Source }
 import ./consolidation { Conflict, Consolidated }
 import ./findings { Findings }
+import ./waits { Waits }
 
 pub type Schedule {
+  pub readonly laws: ProofOnly<List<ActId>>,
   // Its maps are in order of arrival, so it's only given out sorted.
   known: Findings,
   // The fetches and the consolidations that are queued or under way.
@@ -17,11 +19,24 @@ pub type Schedule {
   // Those that are still queued.
   to_fetch: Deque<ActId> = Deque(),
   to_consolidate: Deque<ActId> = Deque(),
-  // For each act that isn't ready, the amendments that it lacks.
-  lacking: Map<ActId, Set<ActId>> = Map(),
-  // For each amendment, the acts that lack it.
-  waiting_for: Map<ActId, Set<ActId>> = Map(),
+  waits: Waits = Waits(),
 }
+  // An act waits for its own amendments, and for nothing else.
+  claim every id: ActId {
+    @running.has(id) == (@known.is_ready(id) and not @known.is_finished(id))
+  }
+  claim every id: ActId { @known.is_ready(id) or not @known.is_finished(id) }
+  claim every id: ActId {
+    every amendment: ActId { @waits.has(id, amendment) == @known.lacks(id, amendment) }
+  }
+  // Every act that's needed is fetched, once.
+  claim every law in @laws { @known.sources.has(law) or @fetching.has(law) }
+  claim every id: ActId {
+    every amendment: ActId {
+      not @known.needs(id, amendment) or @known.sources.has(amendment) or @fetching.has(amendment)
+    }
+  }
+  claim every id in @fetching { not @known.sources.has(id) }
 
 // A consolidation, with all that it needs to run on another thread.
 pub data Job { act: Frozen<Act>, amendments: List<Frozen<Consolidated>>, day: Date }
@@ -39,10 +54,15 @@ pub fn Schedule.new(laws: [ActId], day: Date) -> Schedule {
   fetching = Set.of(laws)
   var to_fetch = Deque<ActId>()
   for law in fetching { to_fetch.push_back(law) }
-  Schedule { known: Findings { day }, fetching, to_fetch }
+  Schedule { laws: proof_only(laws), known: Findings { day }, fetching, to_fetch }
 }
 
-pub fn Schedule.is_done(self) -> Bool { @fetching.is_empty() and @running.is_empty() }
+pub fn Schedule.is_done(self) -> Bool {
+  claim if result { @known.is_complete(@laws) }
+
+  @fetching.is_empty() and @running.is_empty()
+}
+
 pub fn Schedule.findings(self) -> Findings { @known.in_order_of_id() }
 pub fn Schedule.next_fetch(edit self) -> ActId? { @to_fetch.pop_front() }
 
@@ -61,10 +81,21 @@ pub fn Schedule.finish_fetch(edit self, id: ActId, source: Source) {
   @known.sources[id] = source
   if source is not :found(_) { return }
 
-  lacking =
-    Set.of(@known.prerequisites(id).filter(amendment => not @known.consolidated.has(amendment)))
-  for amendment in lacking {
-    @waiting_for.get_or_insert(amendment, Set()).add(id)
+  lacking = @known.prerequisites(id).filter(amendment => not @known.consolidated.has(amendment))
+  spec before = self
+  for at, amendment in lacking {
+    invariant every a: ActId {
+      every b: ActId {
+        @waits.has(a, b) == (before.waits.has(a, b) or (a == id and lacking[..at].has(b)))
+      }
+    }
+
+    invariant every a: ActId {
+      @fetching.has(a)
+        == (before.fetching.has(a) or (lacking[..at].has(a) and not @known.sources.has(a)))
+    }
+
+    @waits.add(id, amendment)
     if not @known.sources.has(amendment) and @fetching.add(amendment) {
       @to_fetch.push_back(amendment)
     }
@@ -73,8 +104,6 @@ pub fn Schedule.finish_fetch(edit self, id: ActId, source: Source) {
   if lacking.is_empty() {
     @running.add(id)
     @to_consolidate.push_back(id)
-  } else {
-    @lacking[id] = lacking
   }
 }
 
@@ -86,15 +115,9 @@ pub fn Schedule.finish_job(edit self, id: ActId, outcome: Outcome) {
     :conflict(conflict) => @known.conflicts[id] = conflict
     :consolidated(done) => {
       @known.consolidated[id] = done
-      for waiter in @waiting_for.swap_remove(id) else Set() {
-        edit lacking = @lacking.get(waiter) else panic("an act that waits lacks something")
-        lacking.swap_remove(id)
-        if lacking.is_empty() {
-          @lacking.swap_remove(waiter)
-          @running.add(waiter)
-          @to_consolidate.push_back(waiter)
-        }
-      }
+      ready = @waits.end(id)
+      @running.extend(ready)
+      for waiter in ready { @to_consolidate.push_back(waiter) }
     }
   }
 }
