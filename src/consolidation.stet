@@ -20,6 +20,8 @@ pub fn consolidate(
   amendments: [Frozen<Consolidated>],
   day: Date,
 ) -> Consolidated {
+  proved require are_distinct(amendments)
+
   spec due = steps_due(act.id, amendments, day)
   spec enacted = Sections.as_enacted(act.sections)
 

@@ -4,120 +4,93 @@
 // An act is ready once all its prerequisites are consolidated. One that's behind a missing act, a
 // conflict or a cycle never gets ready, and the work ends when no job is left.
 import time { Date }
-import ./acts { Act, ActId, Source }
-import ./consolidation { Conflict, Consolidated }
+import ./acts { ActId, Source }
 import ./findings { Findings }
+import ./ledger { Job, Ledger, Outcome }
 import ./waits { Waits }
 
 pub type Schedule {
-  pub readonly laws: ProofOnly<List<ActId>>,
-  // Its maps are in order of arrival, so it's only given out sorted.
-  known: Findings,
-  // The fetches and the consolidations that are queued or under way.
-  fetching: Set<ActId> = Set(),
-  running: Set<ActId> = Set(),
-  // Those that are still queued.
-  to_fetch: Deque<ActId> = Deque(),
-  to_consolidate: Deque<ActId> = Deque(),
+  // It's in order of arrival, so its findings are only given out sorted.
+  ledger: Ledger,
+  fetching: Backlog = Backlog {},
+  running: Backlog = Backlog {},
   waits: Waits = Waits(),
 }
   // An act waits for its own amendments, and for nothing else.
   claim every id: ActId {
-    @running.has(id) == (@known.is_ready(id) and not @known.is_finished(id))
+    @running.has(id) == (@ledger.findings.is_ready(id) and not @ledger.findings.is_finished(id))
   }
-  claim every id: ActId { @known.is_ready(id) or not @known.is_finished(id) }
   claim every id: ActId {
-    every amendment: ActId { @waits.has(id, amendment) == @known.lacks(id, amendment) }
+    @ledger.findings.is_ready(id) or not @ledger.findings.is_finished(id)
   }
-  // Every act that's needed is fetched, once.
-  claim every law in @laws { @known.sources.has(law) or @fetching.has(law) }
   claim every id: ActId {
     every amendment: ActId {
-      not @known.needs(id, amendment) or @known.sources.has(amendment) or @fetching.has(amendment)
+      @waits.has(id, amendment) == @ledger.findings.lacks(id, amendment)
     }
   }
-  claim every id in @fetching { not @known.sources.has(id) }
-
-// A consolidation, with all that it needs to run on another thread.
-pub data Job { act: Frozen<Act>, amendments: List<Frozen<Consolidated>>, day: Date }
-pub type Outcome = consolidated(Frozen<Consolidated>) | conflict(Conflict)
-
-pub fn Job.run(self) -> Outcome {
-  done = consolidation.consolidate(@act, @amendments, @day) catch conflict {
-    return :conflict(conflict)
+  // Every act that's needed is fetched, once.
+  claim every law in @ledger.laws { @ledger.findings.sources.has(law) or @fetching.has(law) }
+  claim every id: ActId {
+    every amendment: ActId {
+      not @ledger.findings.needs(id, amendment)
+        or @ledger.findings.sources.has(amendment)
+        or @fetching.has(amendment)
+    }
   }
-
-  :consolidated(Frozen.of(done))
-}
+  claim every id in @fetching.open { @ledger.wants(id) and not @ledger.findings.sources.has(id) }
 
 pub fn Schedule.new(laws: [ActId], day: Date) -> Schedule {
-  fetching = Set.of(laws)
-  var to_fetch = Deque<ActId>()
-  for law in fetching { to_fetch.push_back(law) }
-  Schedule { laws: proof_only(laws), known: Findings { day }, fetching, to_fetch }
+  var fetching = Backlog {}
+  fetching.add(laws)
+  Schedule { ledger: Ledger(laws, day), fetching }
 }
 
 pub fn Schedule.is_done(self) -> Bool {
-  claim if result { @known.is_complete(@laws) }
+  claim if result { @ledger.findings.is_complete(@ledger.laws) }
 
-  @fetching.is_empty() and @running.is_empty()
+  @fetching.open.is_empty() and @running.open.is_empty()
 }
 
-pub fn Schedule.findings(self) -> Findings { @known.in_order_of_id() }
-pub fn Schedule.next_fetch(edit self) -> ActId? { @to_fetch.pop_front() }
+pub fn Schedule.findings(self) -> Findings { @ledger.findings.in_order_of_id() }
+pub fn Schedule.next_fetch(edit self) -> ActId? { @fetching.queued.pop_front() }
 
-pub fn Schedule.next_job(edit self) -> Job? {
-  id = try @to_consolidate.pop_front()
-  act = @known.act(id) else panic("an act that's ready has been found")
-  amendments = act.prerequisites(@known.day).map(amendment => @known.consolidated[amendment])
-  Job { act, amendments, day: @known.day }
-}
+pub fn Schedule.next_job(edit self) -> Job? { @ledger.job_for(try @running.queued.pop_front()) }
 
 pub fn Schedule.finish_fetch(edit self, id: ActId, source: Source) {
-  require @fetching.has(id)
-  require source is not :found(act) or act.id == id
-
-  @fetching.swap_remove(id)
-  @known.sources[id] = source
+  @fetching.finish(id)
+  @ledger.add_source(id, source)
   if source is not :found(_) { return }
 
-  lacking = @known.prerequisites(id).filter(amendment => not @known.consolidated.has(amendment))
-  spec before = self
-  for at, amendment in lacking {
-    invariant every a: ActId {
-      every b: ActId {
-        @waits.has(a, b) == (before.waits.has(a, b) or (a == id and lacking[..at].has(b)))
-      }
-    }
-
-    invariant every a: ActId {
-      @fetching.has(a)
-        == (before.fetching.has(a) or (lacking[..at].has(a) and not @known.sources.has(a)))
-    }
-
-    @waits.add(id, amendment)
-    if not @known.sources.has(amendment) and @fetching.add(amendment) {
-      @to_fetch.push_back(amendment)
-    }
-  }
-
-  if lacking.is_empty() {
-    @running.add(id)
-    @to_consolidate.push_back(id)
-  }
+  (lacking, unfetched) = @ledger.outstanding(id)
+  @waits.add(id, lacking)
+  @fetching.add(unfetched)
+  if lacking.is_empty() { @running.add([id]) }
 }
 
 pub fn Schedule.finish_job(edit self, id: ActId, outcome: Outcome) {
-  require @running.has(id)
+  @running.finish(id)
+  @ledger.add_outcome(id, outcome)
+  if outcome is :consolidated(_) { @running.add(@waits.end(id)) }
+}
 
-  @running.swap_remove(id)
-  match outcome {
-    :conflict(conflict) => @known.conflicts[id] = conflict
-    :consolidated(done) => {
-      @known.consolidated[id] = done
-      ready = @waits.end(id)
-      @running.extend(ready)
-      for waiter in ready { @to_consolidate.push_back(waiter) }
-    }
+// ## Work of one kind
+
+// The work that's open is either queued or under way.
+type Backlog { open: Set<ActId> = Set(), queued: Deque<ActId> = Deque() }
+
+spec fn Backlog.has(self, id: ActId) -> Bool { @open.has(id) }
+
+fn Backlog.add(edit self, ids: [ActId]) {
+  claim every id: ActId { @has(id) == ((old self).has(id) or ids.has(id)) }
+  claim every id in ids { (old self).has(id) or @queued.items().has(id) }
+
+  for id in ids {
+    if @open.add(id) { @queued.push_back(id) }
   }
+}
+
+fn Backlog.finish(edit self, id: ActId) {
+  require @open.has(id)
+
+  @open.swap_remove(id)
 }

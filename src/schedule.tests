@@ -1,3 +1,4 @@
+import ./acts { Act }
 import ./helpers { amend, date, new_act, new_law, source_in, words }
 
 fn library() -> List<Act> {
@@ -33,12 +34,13 @@ fn Schedule.work(edit self, slow: Str = "") -> List<ActId> {
 test "a law waits for its amended amendment, and an independent law doesn't" {
   var schedule = Schedule.new(["harbor", "bees"], date("2022-01-01"))
   _ = schedule.work(slow: "correction")
-  expect schedule.known.consolidated.keys() == ["bees"] and not schedule.is_done()
+  expect schedule.ledger.findings.consolidated.keys() == ["bees"] and not schedule.is_done()
 
   schedule.finish_fetch("correction", source_in(library(), "correction"))
   _ = schedule.work()
-  expect schedule.known.consolidated.keys() == ["bees", "correction", "fees", "harbor"]
-  expect schedule.known.consolidated["harbor"].sections.in_force["1"].content == :text("Pay 12.")
+  expect schedule.ledger.findings.consolidated.keys() == ["bees", "correction", "fees", "harbor"]
+  expect schedule.ledger.findings.consolidated["harbor"].sections.in_force["1"].content
+    == :text("Pay 12.")
   expect schedule.is_done()
 }
 
@@ -50,7 +52,7 @@ test "an amendment that two laws share is fetched once" {
 test "what alters an amendment that isn't in force isn't fetched" {
   var schedule = Schedule.new(["harbor"], date("2019-12-31"))
   expect schedule.work() == ["harbor", "fees"]
-  expect schedule.known.consolidated.has("harbor")
+  expect schedule.ledger.findings.consolidated.has("harbor")
 }
 
 test "the work ends even though a law can never be ready" {
@@ -59,7 +61,7 @@ test "the work ends even though a law can never be ready" {
 
   circular = new_act("correction", "2021-01-01", [], ["fees"])
   schedule.finish_fetch("correction", each(Source.missing, Source.found(Frozen.of(circular))))
-  expect schedule.is_done() and schedule.known.consolidated.is_empty()
+  expect schedule.is_done() and schedule.ledger.findings.consolidated.is_empty()
 }
 
 test "the findings don't show what arrived first" {

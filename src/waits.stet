@@ -23,7 +23,17 @@ pub spec fn Waits.is_free(self, id: ActId) -> Bool {
   every amendment: ActId { not @has(id, amendment) }
 }
 
-pub fn Waits.add(edit self, id: ActId, amendment: ActId) {
+pub fn Waits.add(edit self, id: ActId, amendments: [ActId]) {
+  claim every a: ActId {
+    every b: ActId {
+      @has(a, b) == ((old self).has(a, b) or (a == id and amendments.has(b)))
+    }
+  }
+
+  for amendment in amendments { @add_one(id, amendment) }
+}
+
+fn Waits.add_one(edit self, id: ActId, amendment: ActId) {
   claim every a: ActId {
     every b: ActId {
       @has(a, b) == ((old self).has(a, b) or (a == id and b == amendment))

@@ -5,7 +5,8 @@ import tasks
 import time { Date }
 import ./acts { ActId, Source }
 import ./findings { Findings }
-import ./schedule { Job, Outcome, Schedule }
+import ./ledger { Job, Outcome }
+import ./schedule { Schedule }
 
 pub type FetcherCount = Int where 1 <= it <= 1000
 

@@ -1,0 +1,140 @@
+// Records what a run learns, in order of arrival, and makes up the job for each act that's ready.
+import time { Date }
+import ./acts { Act, ActId, Source }
+import ./consolidation { Conflict, Consolidated }
+import ./findings { Findings }
+
+pub type Ledger { pub readonly laws: ProofOnly<List<ActId>>, pub readonly findings: Findings }
+  claim is_fetched_in_turn(@findings, @laws), is_finished_in_turn(@findings)
+  claim is_filed_by_id(@findings)
+
+// A consolidation, with all that it needs to run on another thread.
+pub type Job { pub readonly act: Frozen<Act>, amendments: List<Frozen<Consolidated>>, day: Date }
+  claim consolidation.are_distinct(@amendments)
+
+pub type Outcome = consolidated(Frozen<Consolidated>) | conflict(Conflict)
+
+pub fn Job.run(self) -> Outcome {
+  done = consolidation.consolidate(@act, @amendments, @day) catch conflict {
+    return :conflict(conflict)
+  }
+
+  :consolidated(Frozen.of(done))
+}
+
+pub fn Ledger.new(laws: [ActId], day: Date) -> Ledger {
+  claim result.laws == laws, identical(result.findings, Findings { day })
+  claim every law in laws { result.wants(law) }
+
+  Ledger { laws: proof_only(laws), findings: Findings { day } }
+}
+
+pub fn Ledger.add_source(edit self, id: ActId, source: Source) {
+  require source is not :found(act) or act.id == id
+  proved require @wants(id), not @findings.sources.has(id)
+
+  spec was = old @findings
+  claim @laws == old @laws, identical(@findings, Findings { ..was, sources: @findings.sources })
+  claim identical(@findings.sources.get(id), some(source))
+  claim every other: ActId {
+    other == id or identical(@findings.sources.get(other), was.sources.get(other))
+  }
+
+  claim every other: ActId {
+    if (old self).wants(other) or @findings.needs(id, other) { @wants(other) }
+  }
+
+  claim not @findings.is_finished(id)
+  claim every a: ActId {
+    every b: ActId {
+      a == id
+        or (@findings.needs(a, b) == was.needs(a, b) and @findings.lacks(a, b) == was.lacks(a, b))
+    }
+  }
+
+  claim every other: ActId {
+    other == id or @findings.is_ready(other) == was.is_ready(other)
+  }
+
+  @findings.sources[id] = source
+}
+
+// Returns the act's amendments that aren't consolidated yet, and those that aren't even fetched.
+pub fn Ledger.outstanding(self, id: ActId) -> (List<ActId>, List<ActId>) {
+  claim every other: ActId { result.0.has(other) == @findings.lacks(id, other) }
+  claim every other: ActId {
+    result.1.has(other) == (@findings.needs(id, other) and not @findings.sources.has(other))
+  }
+
+  needed = @findings.prerequisites(id)
+  (
+    needed.filter(other => not @findings.consolidated.has(other)),
+    needed.filter(other => not @findings.sources.has(other)),
+  )
+}
+
+pub fn Ledger.job_for(self, id: ActId) -> Job {
+  act = @findings.act(id) else panic("an act that's ready has been found")
+  amendments = act.prerequisites(@findings.day).map(amendment => @findings.consolidated[amendment])
+  Job { act, amendments, day: @findings.day }
+}
+
+pub fn Ledger.add_outcome(edit self, id: ActId, outcome: Outcome) {
+  require outcome is not :consolidated(done) or done.act.id == id
+  proved require @findings.is_ready(id), not @findings.is_finished(id)
+
+  spec was = old @findings
+  claim @laws == old @laws, @findings.day == was.day, identical(@findings.sources, was.sources)
+  claim every other: ActId {
+    @findings.is_finished(other) == (other == id or was.is_finished(other))
+  }
+
+  claim every other: ActId { @wants(other) == (old self).wants(other) }
+  claim every a: ActId {
+    every b: ActId {
+      @findings.needs(a, b) == was.needs(a, b)
+        and @findings.lacks(a, b)
+          == (was.lacks(a, b) and not (b == id and outcome is :consolidated(_)))
+    }
+  }
+
+  match outcome {
+    :conflict(conflict) => @findings.conflicts[id] = conflict
+    :consolidated(done) => @findings.consolidated[id] = done
+  }
+}
+
+// Whether it's one of the laws, or an act that has been fetched needs it.
+pub spec fn Ledger.wants(self, id: ActId) -> Bool {
+  opaque
+  @laws.has(id) or any other in @findings.sources.keys() { @findings.needs(other, id) }
+}
+
+// Whether each source is one of the laws, or is needed by one that came earlier.
+spec fn is_fetched_in_turn(findings: Findings, laws: [ActId]) -> Bool {
+  opaque
+  ids = findings.sources.keys()
+  every at, id in ids {
+    laws.has(id) or any earlier in 0..at { findings.needs(ids[earlier], id) }
+  }
+}
+
+// Whether each act that's finished had one outcome, after its amendments were consolidated.
+spec fn is_finished_in_turn(findings: Findings) -> Bool {
+  opaque
+  ids = findings.consolidated.keys()
+  (every at, id in ids {
+    findings.sources.get(id) is some(:found(_)) and every amendment: ActId {
+      not findings.needs(id, amendment) or any earlier in 0..at { ids[earlier] == amendment }
+    }
+  })
+    and every id, _ in findings.conflicts {
+      findings.is_ready(id) and not findings.consolidated.has(id)
+    }
+}
+
+spec fn is_filed_by_id(findings: Findings) -> Bool {
+  opaque
+  (every id, source in findings.sources { source is not :found(act) or act.id == id })
+    and every id, done in findings.consolidated { done.act.id == id }
+}
