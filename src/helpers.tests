@@ -59,7 +59,7 @@ pub fn findings_for(library: [Act], laws: [ActId], day: Date, choices: [u8] = []
       plan.finish_fetch(id, source_in(library, id))
     } else {
       job = jobs.remove(choice - fetches.size)
-      plan.finish_job(job.act.id, job.run())
+      plan.finish_job(job.run())
     }
   }
 

@@ -4,9 +4,14 @@ import ./acts { Act, ActId, Source }
 import ./consolidation { Conflict, Consolidated }
 import ./findings { Findings }
 
-pub type Ledger { pub readonly laws: ProofOnly<List<ActId>>, pub readonly findings: Findings }
+pub type Ledger {
+  pub readonly laws: ProofOnly<List<ActId>>,
+  pub readonly findings: Findings,
+  // The job that each outcome came from.
+  reports: ProofOnly<SpecMap<ActId, Report>> = proof_only(SpecMap<ActId, Report>()),
+}
   claim is_fetched_in_turn(@findings, @laws), is_finished_in_turn(@findings)
-  claim is_filed_by_id(@findings)
+  claim is_filed_by_id(@findings), is_reported(@findings, @reports)
 
 // A consolidation, with all that it needs to run on another thread.
 pub type Job { pub readonly act: Frozen<Act>, amendments: List<Frozen<Consolidated>>, day: Date }
@@ -14,7 +19,26 @@ pub type Job { pub readonly act: Frozen<Act>, amendments: List<Frozen<Consolidat
 
 pub type Outcome = consolidated(Frozen<Consolidated>) | conflict(Conflict)
 
-pub fn Job.run(self) -> Outcome {
+// A job that has been run.
+pub type Report { pub readonly job: Job, pub readonly outcome: Outcome }
+  claim identical(@outcome, @job.outcome())
+  claim @outcome is not :consolidated(done) or identical(done.act, @job.act)
+
+pub fn Job.run(self) -> Report {
+  claim identical(result.job, self)
+
+  Report { job: self, outcome: @outcome() }
+}
+
+fn Job.outcome(self) -> Outcome {
+  claim if result is :conflict(conflict) {
+    consolidation.consolidate(@act, @amendments, @day) fails conflict
+  }
+
+  claim if result is :consolidated(done) {
+    identical(done.value, consolidation.consolidate(@act, @amendments, @day))
+  }
+
   done = consolidation.consolidate(@act, @amendments, @day) catch conflict {
     return :conflict(conflict)
   }
@@ -25,6 +49,7 @@ pub fn Job.run(self) -> Outcome {
 pub fn Ledger.new(laws: [ActId], day: Date) -> Ledger {
   claim result.laws == laws, identical(result.findings, Findings { day })
   claim every law in laws { result.wants(law) }
+  claim result.is_faithful()
 
   Ledger { laws: proof_only(laws), findings: Findings { day } }
 }
@@ -45,6 +70,7 @@ pub fn Ledger.add_source(edit self, id: ActId, source: Source) {
   }
 
   claim not @findings.is_finished(id)
+  claim @extends(old self), if (old self).is_faithful() { @is_faithful() }
   claim every a: ActId {
     every b: ActId {
       a == id
@@ -74,19 +100,23 @@ pub fn Ledger.outstanding(self, id: ActId) -> (List<ActId>, List<ActId>) {
 }
 
 pub fn Ledger.job_for(self, id: ActId) -> Job {
+  claim @calls_for(result)
+
   act = @findings.act(id) else panic("an act that's ready has been found")
   amendments = act.prerequisites(@findings.day).map(amendment => @findings.consolidated[amendment])
   Job { act, amendments, day: @findings.day }
 }
 
-pub fn Ledger.add_outcome(edit self, id: ActId, outcome: Outcome) {
-  require outcome is not :consolidated(done) or done.act.id == id
-  proved require @findings.is_ready(id), not @findings.is_finished(id)
+pub fn Ledger.add_report(edit self, report: Report) {
+  proved require @findings.is_ready(report.job.act.id), not @findings.is_finished(report.job.act.id)
 
   spec was = old @findings
+  spec act = report.job.act.id
+  claim @extends(old self)
+  claim if (old self).is_faithful() and (old self).calls_for(report.job) { @is_faithful() }
   claim @laws == old @laws, @findings.day == was.day, identical(@findings.sources, was.sources)
   claim every other: ActId {
-    @findings.is_finished(other) == (other == id or was.is_finished(other))
+    @findings.is_finished(other) == (other == act or was.is_finished(other))
   }
 
   claim every other: ActId { @wants(other) == (old self).wants(other) }
@@ -94,14 +124,43 @@ pub fn Ledger.add_outcome(edit self, id: ActId, outcome: Outcome) {
     every b: ActId {
       @findings.needs(a, b) == was.needs(a, b)
         and @findings.lacks(a, b)
-          == (was.lacks(a, b) and not (b == id and outcome is :consolidated(_)))
+          == (was.lacks(a, b) and not (b == act and report.outcome is :consolidated(_)))
     }
   }
 
-  match outcome {
+  id = report.job.act.id
+  @reports = proof_only(@reports.with_entry(id, report))
+  match report.outcome {
     :conflict(conflict) => @findings.conflicts[id] = conflict
     :consolidated(done) => @findings.consolidated[id] = done
   }
+}
+
+// Whether the job has the act that was fetched, and each of its amendments as consolidated.
+pub spec fn Ledger.calls_for(self, job: Job) -> Bool {
+  opaque
+  needed = job.act.amended_by.keys()
+  job.day == @findings.day
+    and @findings.sources.get(job.act.id) is some(:found(act))
+    and identical(act, job.act)
+    and job.amendments.size == (if act.effective <= job.day { needed.size } else { 0 })
+    and every at, amendment in job.amendments {
+      identical(@findings.consolidated.get(needed[at]), some(amendment))
+    }
+}
+
+// Whether each outcome came from the job that this ledger calls for, and not from another run's.
+pub spec fn Ledger.is_faithful(self) -> Bool {
+  opaque
+  every id: ActId {
+    @reports.get(id) is not some(report) or @calls_for(report.job)
+  }
+}
+
+// Whether a job that the earlier ledger called for is still called for.
+pub spec fn Ledger.extends(self, earlier: Ledger) -> Bool {
+  opaque
+  every job: Job { not earlier.calls_for(job) or @calls_for(job) }
 }
 
 // Whether it's one of the laws, or an act that has been fetched needs it.
@@ -137,4 +196,19 @@ spec fn is_filed_by_id(findings: Findings) -> Bool {
   opaque
   (every id, source in findings.sources { source is not :found(act) or act.id == id })
     and every id, done in findings.consolidated { done.act.id == id }
+}
+
+spec fn is_reported(findings: Findings, reports: SpecMap<ActId, Report>) -> Bool {
+  opaque
+  every id: ActId {
+    match reports.get(id) {
+      none => not findings.is_finished(id)
+      some(report) => report.job.act.id == id and match report.outcome {
+        :consolidated(done) =>
+          identical(findings.consolidated.get(id), some(done)) and not findings.conflicts.has(id)
+        :conflict(conflict) => identical(findings.conflicts.get(id), some(conflict))
+          and not findings.consolidated.has(id)
+      }
+    }
+  }
 }

@@ -6,7 +6,7 @@
 import time { Date }
 import ./acts { ActId, Source }
 import ./findings { Findings }
-import ./ledger { Job, Ledger, Outcome }
+import ./ledger { Job, Ledger, Report }
 import ./waits { Waits }
 
 pub type Schedule {
@@ -38,8 +38,15 @@ pub type Schedule {
     }
   }
   claim every id in @fetching.open { @ledger.wants(id) and not @ledger.findings.sources.has(id) }
+  // A job stays right while it's under way, whatever else arrives.
+  claim every method { @ledger.extends(old @ledger) }
+  claim every method except [finish_job] {
+    if (old self).is_faithful() { @is_faithful() }
+  }
 
 pub fn Schedule.new(laws: [ActId], day: Date) -> Schedule {
+  claim result.is_faithful()
+
   var fetching = Backlog {}
   fetching.add(laws)
   Schedule { ledger: Ledger(laws, day), fetching }
@@ -54,7 +61,11 @@ pub fn Schedule.is_done(self) -> Bool {
 pub fn Schedule.findings(self) -> Findings { @ledger.findings.in_order_of_id() }
 pub fn Schedule.next_fetch(edit self) -> ActId? { @fetching.queued.pop_front() }
 
-pub fn Schedule.next_job(edit self) -> Job? { @ledger.job_for(try @running.queued.pop_front()) }
+pub fn Schedule.next_job(edit self) -> Job? {
+  claim if result is some(job) { @calls_for(job) }
+
+  @ledger.job_for(try @running.queued.pop_front())
+}
 
 pub fn Schedule.finish_fetch(edit self, id: ActId, source: Source) {
   @fetching.finish(id)
@@ -67,11 +78,19 @@ pub fn Schedule.finish_fetch(edit self, id: ActId, source: Source) {
   if lacking.is_empty() { @running.add([id]) }
 }
 
-pub fn Schedule.finish_job(edit self, id: ActId, outcome: Outcome) {
+pub fn Schedule.finish_job(edit self, report: Report) {
+  claim if (old self).is_faithful() and (old self).calls_for(report.job) { @is_faithful() }
+
+  id = report.job.act.id
   @running.finish(id)
-  @ledger.add_outcome(id, outcome)
-  if outcome is :consolidated(_) { @running.add(@waits.end(id)) }
+  @ledger.add_report(report)
+  if report.outcome is :consolidated(_) { @running.add(@waits.end(id)) }
 }
+
+// Whether every report so far was of one of this schedule's own jobs.
+pub spec fn Schedule.is_faithful(self) -> Bool { @ledger.is_faithful() }
+
+pub spec fn Schedule.calls_for(self, job: Job) -> Bool { @ledger.calls_for(job) }
 
 // ## Work of one kind
 

@@ -21,7 +21,7 @@ fn Schedule.work(edit self, slow: Str = "") -> List<ActId> {
   var asked = List<ActId>()
   loop {
     if @next_job() is some(job) {
-      @finish_job(job.act.id, job.run())
+      @finish_job(job.run())
       continue
     }
 

@@ -5,7 +5,7 @@ import tasks
 import time { Date }
 import ./acts { ActId, Source }
 import ./findings { Findings }
-import ./ledger { Job, Outcome }
+import ./ledger { Job, Report }
 import ./schedule { Schedule }
 
 pub type FetcherCount = Int where 1 <= it <= 1000
@@ -25,8 +25,8 @@ pub fn gather<E>(
       }),
       () => tasks.each_index(cores.count(), _ => {
         while wait_for(() => Board.next_job()) is some(job) {
-          outcome = cores.compute(() => job.run()) else fail NoAnswer {}
-          Board.finish_job(job.act.id, outcome)
+          report = cores.compute(() => job.run()) else fail NoAnswer {}
+          Board.finish_job(report)
         }
       }),
     )
@@ -72,7 +72,7 @@ fn SharedSchedule.finish_fetch(edit self, id: ActId, source: Source) {
   changed.wake_all()
 }
 
-fn SharedSchedule.finish_job(edit self, id: ActId, outcome: Outcome) {
-  @plan.finish_job(id, outcome)
+fn SharedSchedule.finish_job(edit self, report: Report) {
+  @plan.finish_job(report)
   changed.wake_all()
 }
