@@ -3,8 +3,9 @@ import file_trees
 import json { quote }
 import system
 import ./faults { Fault, Faults }
+import ./schedule { Schedule }
 import ./sections { Misfit, Step }
-import ./snapshot { Snapshot }
+import ./snapshot { License, Snapshot }
 import ./texts
 
 pub data File { name: Text, text: Text }
@@ -39,6 +40,18 @@ pub fn files_of(snapshot: Snapshot) -> List<File> {
   files.push(File { name: "contents.txt", text: "Laws delivered\n{notice}\n{or_none(delivered)}" })
   files.push(File { name: "withheld.txt", text: "Laws withheld\n{notice}\n{or_none(withheld)}" })
   files
+}
+
+// The same sources give exactly the same files, in whatever order the fetches and the jobs
+// finished.
+pub proof fn order_of_arrival_is_ignored(license: License, a: Schedule, b: Schedule) {
+  require schedule.are_alike_and_done(a, b), a.is_faithful(), b.is_faithful()
+
+  claim if a.findings() returns first and b.findings() returns second {
+    files_of(snapshot.judge(license, first)) == files_of(snapshot.judge(license, second))
+  }
+
+  schedule.findings_ignore_arrival(a, b)
 }
 
 // Creates the folder, which appears whole or not at all.

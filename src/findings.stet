@@ -22,6 +22,8 @@ pub fn Findings.prerequisites(self, id: Str) -> List<ActId> {
 
 // The same findings, with no trace of the order in which they arrived.
 pub fn Findings.in_order_of_id(self) -> Findings {
+  claim result.agrees_with(self), result.is_sorted()
+
   Findings {
     day: @day,
     sources: sorted_by_id(@sources),
@@ -31,10 +33,53 @@ pub fn Findings.in_order_of_id(self) -> Findings {
 }
 
 fn sorted_by_id<T: Copy + Owned>(by_id: Map<ActId, T>) -> Map<ActId, T> {
+  claim have_same_entries(result, by_id), are_ascending(result)
+
   Map.of(by_id.keys().sorted(), id => (id, by_id[id]))
 }
 
+// Findings have only one order by id.
+pub proof fn sorting_hides_arrival(a: Findings, b: Findings) {
+  require a.agrees_with(b)
+
+  claim identical(a.in_order_of_id(), b.in_order_of_id())
+
+  (x, y) = (a.in_order_of_id(), b.in_order_of_id())
+  one_order(x.sources, y.sources)
+  one_order(x.consolidated, y.consolidated)
+  one_order(x.conflicts, y.conflicts)
+}
+
+proof fn one_order<T: Copy + Owned>(a: Map<ActId, T>, b: Map<ActId, T>) {
+  require have_same_entries(a, b), are_ascending(a), are_ascending(b)
+
+  claim identical(a, b)
+
+  maps_go_by_entries()
+  same_members_sorted(a.keys(), b.keys(), (x, y) => x < y)
+}
+
 // ## Terms for claims
+
+// Whether they're the same, but for the order of their maps.
+pub spec fn Findings.agrees_with(self, other: Findings) -> Bool {
+  @day == other.day
+    and have_same_entries(@sources, other.sources)
+    and have_same_entries(@consolidated, other.consolidated)
+    and have_same_entries(@conflicts, other.conflicts)
+}
+
+spec fn Findings.is_sorted(self) -> Bool {
+  are_ascending(@sources) and are_ascending(@consolidated) and are_ascending(@conflicts)
+}
+
+spec fn have_same_entries<T: Copy + Owned>(a: Map<ActId, T>, b: Map<ActId, T>) -> Bool {
+  every id: ActId { identical(a.get(id), b.get(id)) }
+}
+
+spec fn are_ascending<T: Copy + Owned>(by_id: Map<ActId, T>) -> Bool {
+  by_id.keys().strictly_sorted((a, b) => a < b)
+}
 
 // Whether the act was found, is in force and lists the amendment.
 pub spec fn Findings.needs(self, id: Str, amendment: ActId) -> Bool {

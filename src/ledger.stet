@@ -1,4 +1,6 @@
 // Records what a run learns, in order of arrival, and makes up the job for each act that's ready.
+part proofs/ledger
+
 import time { Date }
 import ./acts { Act, ActId, Source }
 import ./consolidation { Conflict, Consolidated }
@@ -161,6 +163,16 @@ pub spec fn Ledger.is_faithful(self) -> Bool {
 pub spec fn Ledger.extends(self, earlier: Ledger) -> Bool {
   opaque
   every job: Job { not earlier.calls_for(job) or @calls_for(job) }
+}
+
+// Whether two runs are for the same laws and day, and got the same answer for any act that both
+// have fetched.
+pub spec fn are_alike(a: Ledger, b: Ledger) -> Bool {
+  a.findings.day == b.findings.day
+    and (every law: ActId { a.laws.has(law) == b.laws.has(law) })
+    and every id, source in a.findings.sources {
+      b.findings.sources.get(id) is not some(other) or identical(source, other)
+    }
 }
 
 // Whether it's one of the laws, or an act that has been fetched needs it.

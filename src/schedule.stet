@@ -92,6 +92,20 @@ pub spec fn Schedule.is_faithful(self) -> Bool { @ledger.is_faithful() }
 
 pub spec fn Schedule.calls_for(self, job: Job) -> Bool { @ledger.calls_for(job) }
 
+// Whether both are done, with the same laws, the same day and the same answers from the repository.
+pub spec fn are_alike_and_done(a: Schedule, b: Schedule) -> Bool {
+  a.is_done() and b.is_done() and ledger.are_alike(a.ledger, b.ledger)
+}
+
+pub proof fn findings_ignore_arrival(a: Schedule, b: Schedule) {
+  require are_alike_and_done(a, b), a.is_faithful(), b.is_faithful()
+
+  claim identical(a.findings(), b.findings())
+
+  ledger.runs_agree(a.ledger, b.ledger)
+  findings.sorting_hides_arrival(a.ledger.findings, b.ledger.findings)
+}
+
 // ## Work of one kind
 
 // The work that's open is either queued or under way.
