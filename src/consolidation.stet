@@ -180,7 +180,7 @@ fn steps_of(act: Act, amended: Sections) -> Map<ActId, List<Step>> {
 }
 
 spec fn lists_instructions(steps: Map<ActId, List<Step>>, act: Act, sections: Sections) -> Bool {
-  every target: ActId {
+  (every _, listed in steps { not listed.is_empty() }) and every target: ActId {
     every step: Step {
       steps_for(steps, target).count_of(step)
         == if orders(act, sections, target, step) { 1 } else { 0 }

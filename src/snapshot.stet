@@ -4,7 +4,7 @@ import json { Json }
 import time { Date }
 import ./acts { ActId, Name }
 import ./consolidation { Consolidated }
-import ./faults { Faults }
+import ./faults { Faults, is_broken, is_misindexed }
 import ./findings { Findings }
 
 // What the customer has been promised.
@@ -87,12 +87,6 @@ spec fn is_chain(chain: [ActId], law: ActId, findings: Findings) -> Bool {
       and act.effective <= findings.day
       and act.amended_by.has(chain[i])
   }
-}
-
-// Whether the act is missing or unreadable, or has a step that didn't fit its target.
-spec fn is_broken(id: ActId, findings: Findings) -> Bool {
-  findings.sources.get(id) is some(:missing | :unreadable(_))
-    or any _, conflict in findings.conflicts { conflict.step.source.act == id }
 }
 
 proof fn chain_stays_within(
