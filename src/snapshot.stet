@@ -27,16 +27,42 @@ pub fn judge(license: License, take findings: Findings) -> Snapshot {
   // Each licensed law gets one verdict, and no other law gets any.
   claim is_permutation(result.verdicts.map(entry => entry.0), license.laws.keys())
 
-  // A law is withheld if any chain of amendments, however long, leads from it to a broken act.
+  // A law is withheld if any chain of amendments, however long, leads from it to an act that's
+  // broken or misindexed.
   claim every entry in result.verdicts {
     every chain: [ActId] {
-      if is_chain(chain, entry.0, old findings) and is_broken(chain[chain.size - 1], old findings) {
+      if is_chain(chain, entry.0, old findings)
+          and is_unsound(chain[chain.size - 1], old findings) {
         entry.1 is :faulty(_)
       }
     }
   }
 
+  // A law that's sound, with all that it depends on, is never withheld for a fault.
+  claim if (old findings).is_complete(license.laws.keys()) {
+    every entry in result.verdicts {
+      every ids: [ActId] {
+        not are_sound(ids, old findings) or not ids.has(entry.0) or entry.1 is not :faulty(_)
+      }
+    }
+  }
+
+  // Such a law is delivered, as itself, if it's in force.
+  claim every entry in result.verdicts {
+    entry.1 is :faulty(_) or suits(entry.1, entry.0, old findings)
+  }
+
+  claim identical(result.findings, old findings), result.customer == license.customer
+
   at_fault = faults.find(findings)
+  prove every ids: [ActId] {
+    if findings.is_complete(license.laws.keys()) and are_sound(ids, findings) {
+      are_clear(ids, at_fault, findings)
+    }
+  } by {
+    sound_acts_are_consolidated(ids, license.laws.keys(), findings, ids.size)
+  }
+
   verdicts = license.laws.keys().sorted().map(law => (law, verdict_on(law, findings, at_fault)))
   Snapshot { customer: license.customer, verdicts, faults: at_fault, findings }
 }
@@ -50,6 +76,11 @@ fn verdict_on(law: ActId, findings: Findings, at_fault: Faults) -> Verdict {
 
   claim if result is :delivered(_) and findings.act(law) is some(act) {
     act.effective <= findings.day
+  }
+
+  claim result is :faulty(_) or suits(result, law, findings)
+  claim every ids: [ActId] {
+    not are_clear(ids, at_fault, findings) or not ids.has(law) or result is not :faulty(_)
   }
 
   culprits = dependencies(law, findings).filter(id => at_fault.has(id))
@@ -67,7 +98,21 @@ fn dependencies(law: ActId, findings: Findings) -> List<ActId> {
     if is_chain(chain, law, findings) { result.has(chain[chain.size - 1]) }
   }
 
+  claim every ids: [ActId] {
+    if is_closed(ids, findings) and ids.has(law) {
+      every id in result { ids.has(id) }
+    }
+  }
+
   reached = graph.reachable([law], id => findings.prerequisites(id))
+
+  prove every ids: [ActId] {
+    if is_closed(ids, findings) and ids.has(law) {
+      every id in reached.keys() { ids.has(id) }
+    }
+  } by {
+    search_stays_within(reached.keys(), ids, law, findings, reached.size)
+  }
 
   prove every chain: [ActId] {
     if is_chain(chain, law, findings) { reached.has(chain[chain.size - 1]) }
@@ -87,6 +132,74 @@ spec fn is_chain(chain: [ActId], law: ActId, findings: Findings) -> Bool {
       and act.effective <= findings.day
       and act.amended_by.has(chain[i])
   }
+}
+
+spec fn is_unsound(id: ActId, findings: Findings) -> Bool {
+  is_broken(id, findings) or is_misindexed(id, findings)
+}
+
+// Whether each of these acts was found, comes after its amendments in the list, has a true index,
+// and has no part in a conflict.
+spec fn are_sound(ids: [ActId], findings: Findings) -> Bool {
+  opaque
+  every at, id in ids {
+    findings.sources.has(id)
+      and not is_unsound(id, findings)
+      and not findings.conflicts.has(id)
+      and every amendment: ActId {
+        not findings.needs(id, amendment) or ids[..at].has(amendment)
+      }
+  }
+}
+
+// Whether it's the right verdict on a law that has no fault.
+spec fn suits(verdict: Verdict, law: ActId, findings: Findings) -> Bool {
+  some(:found(act)) = findings.sources.get(law) else return false
+  if act.effective > findings.day {
+    return verdict is :not_in_force(from) and from == act.effective
+  }
+
+  verdict is :delivered(done) and identical(findings.consolidated.get(law), some(done))
+}
+
+// Whether the list has the amendments of each of its acts.
+spec fn is_closed(ids: [ActId], findings: Findings) -> Bool {
+  every id in ids {
+    every amendment: ActId { not findings.needs(id, amendment) or ids.has(amendment) }
+  }
+}
+
+spec fn are_clear(ids: [ActId], at_fault: Faults, findings: Findings) -> Bool {
+  opaque
+  is_closed(ids, findings) and every id in ids { not at_fault.has(id) }
+}
+
+proof fn sound_acts_are_consolidated(ids: [ActId], laws: [ActId], findings: Findings, count: Int) {
+  require findings.is_complete(laws), are_sound(ids, findings), 0 <= count <= ids.size
+
+  claim every id in ids[..count] { findings.consolidated.has(id) }
+
+  if count > 0 {
+    sound_acts_are_consolidated(ids, laws, findings, count - 1)
+    prove findings.is_ready(ids[count - 1])
+  }
+}
+
+proof fn search_stays_within(
+  reached: [ActId],
+  ids: [ActId],
+  law: ActId,
+  findings: Findings,
+  count: Int,
+) {
+  require is_closed(ids, findings), ids.has(law), 0 <= count <= reached.size
+  require every at, id in reached {
+    id == law or any earlier in 0..at { findings.needs(reached[earlier], id) }
+  }
+
+  claim every at in 0..count { ids.has(reached[at]) }
+
+  if count > 0 { search_stays_within(reached, ids, law, findings, count - 1) }
 }
 
 proof fn chain_stays_within(
