@@ -61,6 +61,8 @@ pub fn Act.prerequisites(self, day: Date) -> List<ActId> {
 // An unknown field makes an act unreadable, since it may be a misspelled `amended_by`, or a
 // condition that this program would otherwise ignore.
 pub fn parse(id: Str, body: [u8]) -> Source {
+  claim result is not :missing, result is not :found(act) or act.id == id
+
   act = json.decode_strict<Act>(body) catch e { return :unreadable("{e}") }
   if act.id != id { return :unreadable("it calls itself {act.id}") }
 

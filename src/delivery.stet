@@ -2,10 +2,11 @@
 import file_trees
 import json { quote }
 import system
+import ./acts { ActId }
 import ./faults { Fault, Faults }
 import ./schedule { Schedule }
 import ./sections { Misfit, Step }
-import ./snapshot { License, Snapshot }
+import ./snapshot { License, Snapshot, Verdict }
 import ./texts
 
 pub data File { name: Text, text: Text }
@@ -17,17 +18,20 @@ const tree_options = system.TreeOptions {
 }
 
 pub fn files_of(snapshot: Snapshot) -> List<File> {
-  notice = "As of {snapshot.findings.day}. Licensed to {snapshot.customer}.\n"
-  var files = List<File>(), delivered = "", withheld = ""
+  // Each law that's delivered has its own files, in order.
+  claim result[..result.size - 2]
+    == snapshot.verdicts.flat_map(((id, verdict)) => files_for(id, verdict, snapshot))
+
+  // There's nothing else but the two lists.
+  claim result[result.size - 2].name == "contents.txt",
+    result[result.size - 1].name == "withheld.txt"
+
+  notice = notice_of(snapshot)
+  var files = snapshot.verdicts.flat_map(((id, verdict)) => files_for(id, verdict, snapshot))
+  var delivered = "", withheld = ""
   for (id, verdict) in snapshot.verdicts {
     match verdict {
-      :delivered(law) => {
-        heading = "{law.act.title}\n{notice}"
-        files.push(File { name: "laws/{id}.txt", text: heading + texts.law_text(law) })
-        history = texts.history_text(law, snapshot.findings)
-        files.push(File { name: "histories/{id}.txt", text: heading + history })
-        delivered.add("{id}: {law.act.title}\n")
-      }
+      :delivered(law) => delivered.add("{id}: {law.act.title}\n")
       :not_in_force(effective) => withheld.add("{id}: not in force until {effective}\n")
       :faulty(culprits) => withheld.add("{id}: because of {culprits.join(", ")}\n")
     }
@@ -40,6 +44,30 @@ pub fn files_of(snapshot: Snapshot) -> List<File> {
   files.push(File { name: "contents.txt", text: "Laws delivered\n{notice}\n{or_none(delivered)}" })
   files.push(File { name: "withheld.txt", text: "Laws withheld\n{notice}\n{or_none(withheld)}" })
   files
+}
+
+fn notice_of(snapshot: Snapshot) -> Text {
+  "As of {snapshot.findings.day}. Licensed to {snapshot.customer}.\n"
+}
+
+fn files_for(id: ActId, verdict: Verdict, snapshot: Snapshot) -> List<File> {
+  // A law that's delivered gets its own text and history, under its own id. Any other gets nothing.
+  claim if verdict is :delivered(law) {
+    result is [text, history]
+      and text.name == "laws/{id}.txt"
+      and text.text.ends_with(texts.law_text(law))
+      and history.name == "histories/{id}.txt"
+      and history.text.ends_with(texts.history_text(law, snapshot.findings))
+  } else {
+    result.is_empty()
+  }
+
+  :delivered(law) = verdict else return []
+  heading = "{law.act.title}\n{notice_of(snapshot)}"
+  [
+    File { name: "laws/{id}.txt", text: heading + texts.law_text(law) },
+    File { name: "histories/{id}.txt", text: heading + texts.history_text(law, snapshot.findings) },
+  ]
 }
 
 // The same sources give exactly the same files, in whatever order the fetches and the jobs

@@ -38,6 +38,23 @@ fn read_license(path: Path) -> License {
 }
 
 fn deliver(options: Options) -> Snapshot {
+  // What's saved is the verdict on the license that was read, after fetching that met no outage.
+  claim before workers.gather(laws, day, _, _) {
+    any read_license(_) returned granted { laws == granted.laws.keys() and day == granted.as_of }
+  }
+
+  claim before snapshot.judge(granted, gathered) {
+    (last read_license returned read and identical(read, granted))
+      and last workers.gather returned found
+      and identical(found, gathered)
+  }
+
+  claim before delivery.save(files, _) {
+    last snapshot.judge returned verdicts and files == delivery.files_of(verdicts)
+  }
+
+  claim if succeeds { delivery.save returned _ }
+
   license = read_license(options.license.path())
   delivery.check_destination(options.out.path()) catch e {
     fail Failure.bad_request("can't use --out: {e.operator_message()}")

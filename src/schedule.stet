@@ -38,6 +38,9 @@ pub type Schedule {
     }
   }
   claim every id in @fetching.open { @ledger.wants(id) and not @ledger.findings.sources.has(id) }
+  claim every method {
+    @ledger.laws == old @ledger.laws and @ledger.findings.day == old @ledger.findings.day
+  }
   // A job stays right while it's under way, whatever else arrives.
   claim every method { @ledger.extends(old @ledger) }
   claim every method except [finish_job] {
@@ -45,7 +48,7 @@ pub type Schedule {
   }
 
 pub fn Schedule.new(laws: [ActId], day: Date) -> Schedule {
-  claim result.is_faithful()
+  claim result.is_faithful(), result.ledger.laws == laws, result.ledger.findings.day == day
 
   var fetching = Backlog {}
   fetching.add(laws)
@@ -58,7 +61,21 @@ pub fn Schedule.is_done(self) -> Bool {
   @fetching.open.is_empty() and @running.open.is_empty()
 }
 
-pub fn Schedule.findings(self) -> Findings { @ledger.findings.in_order_of_id() }
+pub fn Schedule.findings(self) -> Findings {
+  claim result.day == @ledger.findings.day
+  claim if @is_done() { result.is_complete(@ledger.laws) }
+
+  // What's filed under an id is the consolidation of the act that was fetched for it.
+  claim if @is_faithful() {
+    every id, done in result.consolidated {
+      result.sources.get(id) is some(:found(act)) and identical(act, done.act)
+    }
+  }
+
+  proof ledger.consolidations_are_their_own(@ledger)
+  @ledger.findings.in_order_of_id()
+}
+
 pub fn Schedule.next_fetch(edit self) -> ActId? { @fetching.queued.pop_front() }
 
 pub fn Schedule.next_job(edit self) -> Job? {

@@ -37,6 +37,8 @@ pub fn history_text(law: Consolidated, findings: Findings) -> Text {
 }
 
 fn numbers_in_order(law: Consolidated) -> List<SectionNumber> {
+  claim is_permutation(result, law.sections.in_force.keys())
+
   law.sections.in_force.keys().sorted_by(number => acts.section_order(number))
 }
 

@@ -1,6 +1,14 @@
-// Two runs that got the same answers learn the same, whatever order those arrived in.
 part of ledger
 
+pub proof fn consolidations_are_their_own(ledger: Ledger) {
+  claim if ledger.is_faithful() {
+    every id, done in ledger.findings.consolidated {
+      ledger.findings.sources.get(id) is some(:found(act)) and identical(act, done.act)
+    }
+  }
+}
+
+// Two runs that got the same answers learn the same, whatever order those arrived in.
 pub proof fn runs_agree(a: Ledger, b: Ledger) {
   require are_alike(a, b), a.is_faithful(), b.is_faithful()
   require a.findings.is_complete(a.laws), b.findings.is_complete(b.laws)
