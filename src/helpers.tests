@@ -41,7 +41,11 @@ pub const garbled = "Garbled"
 
 pub fn source_in(library: [Act], id: Str) -> acts.Source {
   found = library.first_where(act => act.id == id) else return :missing
-  if found.title == garbled { :unreadable("it's garbled") } else { :found(Frozen.of(found)) }
+  if found.title == garbled {
+    :unreadable("it calls itself garbled")
+  } else {
+    :found(Frozen.of(found))
+  }
 }
 
 // Runs a schedule to its end. Each choice picks which of the fetches and consolidations that are

@@ -3,8 +3,10 @@ import server/scenarios {
   Behavior, CommandResult, FakeResponse, PeerRequest, Peers, check_all_or_nothing, check_concurrent,
   checkpoint, peer_address, read_file, run_command, set_peer_behavior, write_file,
 }
-import ./helpers { amend, new_act, new_law, words }
 import ./acts
+import ./helpers { amend, garbled, new_act, new_law, words }
+import ./invented
+import ./model { Model }
 
 with scenarios
 
@@ -12,8 +14,9 @@ shared type FakeRepository { library: List<acts.Act> }
 
 FakeRepository is Peers {
   fn respond(edit self, request: PeerRequest) -> FakeResponse {
-    act = @library.first_where(held => request.route == ["GET", "acts", "{held.id}.json"])
+    var act = copy @library.first_where(held => request.route == ["GET", "acts", "{held.id}.json"])
       else return FakeResponse { status: 404 }
+    if act.title == garbled { act.id = "garbled" }
     FakeResponse {
       body: json.encode_deep(act) catch _ { panic("the test's acts are shallow") },
       delay_ms: 100,
@@ -61,6 +64,28 @@ test "it exits with 1 if a law is withheld, and delivers the others" {
       == CommandResult { exit_code: 1, stdout: "As of 2022-01-01: 1 delivered, 1 withheld.\n" }
     expect read_file("delivery/laws/harbor.txt") == harbor_text
     expect read_file("delivery/laws/roads.txt") is none
+  })
+}
+
+test "the folder and the summary are the model's, for an invented repository" (seed: u32) {
+  case = invented.case(seed)
+  model = Model { library: case.library, laws: case.license.laws.keys(), day: case.license.as_of }
+  expected = Map.of_pairs(model.delivery())
+  delivered = model.laws.count(law => expected.has("laws/{law}.txt"))
+  withheld = model.laws.size - delivered
+
+  Peers.library = case.library
+  with_tool(command => {
+    write_file("license.json", json.encode(case.license))
+    expect run_command(command) == CommandResult {
+      exit_code: if withheld == 0 { 0 } else { 1 },
+      stdout: "As of {model.day}: {delivered} delivered, {withheld} withheld.\n",
+    }
+
+    names = case.library.flat_map(act => ["laws/{act.id}.txt", "histories/{act.id}.txt"])
+    for name in names + expected.keys() {
+      expect read_file("delivery/{name}") == expected.get(name)
+    }
   })
 }
 

@@ -71,7 +71,7 @@ fn Model.needs(self, ids: [ActId]) -> List<ActId> {
 // Each fault that a look at this act shows, with the act that's to blame.
 fn Model.faults_shown_by(self, id: ActId) -> List<(ActId, Text)> {
   if not @library.any(act => act.id == id) { return [(id, "is missing from the repository")] }
-  act = @act(id) else return [(id, "is unreadable: it's garbled")]
+  act = @act(id) else return [(id, "is unreadable: it calls itself garbled")]
 
   var faults = List<(ActId, Text)>()
   if @reading(id) is :spoiled_by(culprit, reason) { faults.push((culprit, reason)) }

@@ -48,6 +48,7 @@ test "many tasks find just what one would" (seed: u32, delays: [u8; 8]) {
   (laws, day) = (case.license.laws.keys(), case.license.as_of)
   together = gather_slowly(case.library, laws, 3, id => 1ms * Int(delays[id[0] % 8]), day)
   expect together == findings_for(case.library, laws, day)
+  expect together.sources.keys().is_sorted()
 }
 
 test "no order of the tasks loses work or hangs" {
