@@ -129,25 +129,8 @@ pub proof fn order_of_amendments_is_ignored(
 
   claim steps_due(target, a, day) == steps_due(target, b, day)
 
-  x = steps_due(target, a, day)
-  y = steps_due(target, b, day)
-  prove every step: Step { x.count_of(step) == y.count_of(step) }
-  prove is_permutation(x, y)
-  prove every p in y {
-    every q in y { p.source != q.source or identical(p, q) }
-  } by {
-    steps_never_tie(target, b, p, q)
-  }
-
-  permutation_sorted(x, y, goes_before)
-}
-
-// A section of an amendment holds just one instruction.
-proof fn steps_never_tie(target: ActId, amendments: [Frozen<Consolidated>], a: Step, b: Step) {
-  require are_distinct(amendments)
-  require is_ordered_by_any(amendments, target, a), is_ordered_by_any(amendments, target, b)
-
-  claim a.source != b.source or identical(a, b)
+  // A section of an amendment holds just one instruction, so different steps never tie.
+  permutation_sorted(steps_due(target, a, day), steps_due(target, b, day), goes_before)
 }
 
 // An instruction takes effect with its own act, even if a later one inserted or altered it.

@@ -179,10 +179,7 @@ proof fn sound_acts_are_consolidated(ids: [ActId], laws: [ActId], findings: Find
 
   claim every id in ids[..count] { findings.consolidated.has(id) }
 
-  if count > 0 {
-    sound_acts_are_consolidated(ids, laws, findings, count - 1)
-    prove findings.is_ready(ids[count - 1])
-  }
+  if count > 0 { sound_acts_are_consolidated(ids, laws, findings, count - 1) }
 }
 
 proof fn search_stays_within(

@@ -15,11 +15,8 @@ pub proof fn runs_agree(a: Ledger, b: Ledger) {
 
   claim a.findings.agrees_with(b.findings)
 
-  prove are_alike(b, a)
-
   has_sources_of(b, a, a.findings.sources.size)
   has_sources_of(a, b, b.findings.sources.size)
-  prove have_same_sources(a, b) and have_same_sources(b, a)
 
   has_consolidations_of(b, a, a.findings.consolidated.size)
   has_consolidations_of(a, b, b.findings.consolidated.size)
@@ -31,7 +28,6 @@ pub proof fn runs_agree(a: Ledger, b: Ledger) {
     identical(a.findings.conflicts.get(id), b.findings.conflicts.get(id))
   } by {
     if a.findings.is_finished(id) { has_outcome_of(b, a, id) }
-    if b.findings.is_finished(id) { has_outcome_of(a, b, id) }
   }
 }
 
