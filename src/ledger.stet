@@ -12,7 +12,9 @@ pub type Ledger {
   // The job that each outcome came from.
   reports: ProofOnly<SpecMap<ActId, Report>> = proof_only(SpecMap<ActId, Report>()),
 }
+  // These let a proof go through a run's findings in the order that they arrived.
   claim is_fetched_in_turn(@findings, @laws), is_finished_in_turn(@findings)
+  // Each act and each outcome is kept under the act's own id.
   claim is_filed_by_id(@findings), is_reported(@findings, @reports)
 
 // A consolidation, with all that it needs to run on another thread.
@@ -33,6 +35,7 @@ pub fn Job.run(self) -> Report {
 }
 
 fn Job.outcome(self) -> Outcome {
+  // A conflict is never dropped or made up.
   claim if result is :conflict(conflict) {
     consolidation.consolidate(@act, @amendments, @day) fails conflict
   }
@@ -137,6 +140,8 @@ pub fn Ledger.add_report(edit self, report: Report) {
     :consolidated(done) => @findings.consolidated[id] = done
   }
 }
+
+// ## Terms for claims
 
 // Whether the job has the act that was fetched, and each of its amendments as consolidated.
 pub spec fn Ledger.calls_for(self, job: Job) -> Bool {

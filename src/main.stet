@@ -38,7 +38,7 @@ fn read_license(path: Path) -> License {
 }
 
 fn deliver(options: Options) -> Snapshot {
-  // What's saved is the verdict on the license that was read, after fetching that met no outage.
+  // What's saved is the verdict on the license that was read, and on all that was gathered for it.
   claim before workers.gather(laws, day, _, _) {
     any read_license(_) returned granted { laws == granted.laws.keys() and day == granted.as_of }
   }

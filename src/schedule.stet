@@ -41,6 +41,12 @@ pub type Schedule {
   claim every method {
     @ledger.laws == old @ledger.laws and @ledger.findings.day == old @ledger.findings.day
   }
+  // An answer is never changed or lost.
+  claim every method {
+    every id, source in old @ledger.findings.sources {
+      identical(@ledger.findings.sources.get(id), some(source))
+    }
+  }
   // A job stays right while it's under way, whatever else arrives.
   claim every method { @ledger.extends(old @ledger) }
   claim every method except [finish_job] {
@@ -62,7 +68,7 @@ pub fn Schedule.is_done(self) -> Bool {
 }
 
 pub fn Schedule.findings(self) -> Findings {
-  claim result.day == @ledger.findings.day
+  claim result.agrees_with(@ledger.findings)
   claim if @is_done() { result.is_complete(@ledger.laws) }
 
   // What's filed under an id is the consolidation of the act that was fetched for it.
@@ -85,6 +91,8 @@ pub fn Schedule.next_job(edit self) -> Job? {
 }
 
 pub fn Schedule.finish_fetch(edit self, id: ActId, source: Source) {
+  claim identical(@ledger.findings.sources.get(id), some(source))
+
   @fetching.finish(id)
   @ledger.add_source(id, source)
   if source is not :found(_) { return }
