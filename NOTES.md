@@ -5,7 +5,9 @@ SPEC.md is a brief, so each of these was decided without the owner.
 
 - **An amendment changes two laws, and its words are absent from one. Is the other withheld?**
   Yes: "every law that depends on it" is read literally. But only acts that the license needs are
-  fetched, so absent words in a law outside the license withhold nothing.
+  fetched, so absent words in a law outside the license withhold nothing. Nor do those in a law
+  whose work stopped before it reached them, at a missing amendment or an earlier change that didn't
+  fit, since the text that they'd be looked for in isn't known.
 - **Does altering an amendment reach back?** Yes. Once the alteration is in force, the amendment is
   read as altered, and keeps its own place in the order of effect. If a later amendment relied on
   the old words, its words aren't there, and the law is withheld.

@@ -57,6 +57,12 @@ test "absent words in one licensed law withhold the amendment's other laws" {
   expect verdicts(library(in_mills: "99"), ["harbor"]) == "harbor delivered"
 }
 
+test "words aren't looked for in a law whose text isn't known" {
+  var damaged = library(in_mills: "99")
+  damaged[2] = new_law("mills", ["fees", "tolls"])
+  expect verdicts(damaged, all_laws) == "bees delivered, harbor delivered, mills lacks tolls"
+}
+
 test "a law is withheld if it's missing, or not in force yet" {
   expect verdicts(library(), ["bees", "roads"], day: "2009-12-31")
     == "bees from 2010-01-01, roads lacks roads"
