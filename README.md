@@ -59,27 +59,54 @@ change that doesn't fit, or amends itself through any chain, or if its `amends` 
 disagrees with the acts that were fetched. NOTES.md has the finer rules, and the open questions.
 
 ## What's proved
-- Working out an act as of a day applies no change dated after that day, and no law is delivered
-  before it's in force.
-- Putting changes in order keeps just those that are due, earliest first, and gives the same list
-  however they were gathered, given that no two cite the same section of an amendment.
-- Replacing words succeeds only where they appear, and changes nothing else in the text.
-- A change alters no other section, and is added to its own section's history. One that's refused
-  changes nothing.
-- Each licensed law gets one verdict, and no other law gets any. The verdict is to withhold it if
-  any chain of amendments in force leads to an act that was found to be missing or unreadable, or to
-  have a change that didn't fit.
-- An act counts as missing only after a 404 or a 410.
+Each proof is about calls that return. None rules out a panic or a run that never ends.
+
+**Words.** They're replaced if they stand whole in exactly one place, and refused otherwise, and
+nothing else in the text changes. Of what "whole" means, it's only proved that a word ends at a
+space or at an end of the text, and never between two ASCII letters or digits.
+
+**One change.** It's accepted if it fits, and otherwise changes nothing. The section then says what
+the change calls for, a renumbered section has left its old number, and the change is at the end of
+its history. No other section is touched.
+
+**One act.** Each instruction that its amendments in force have for it is applied once, with its
+amendment's date, by date, id and section. Nothing else is applied, so nothing after the day is. If
+one doesn't fit, that's recorded against its amendment. Which of two section numbers comes first is
+only tested.
+
+**The schedule.** The laws and all that they depend on are fetched, and no other act. An act is
+queued as soon as its own amendments are consolidated, and no sooner. When the schedule is done, no
+act that's ready is left unfinished.
+
+**Verdicts.** Each licensed law gets one, and no other law gets any.
+- A law is withheld if any chain of amendments in force leads from it to an act that was found to
+  be missing or unreadable, to have a change that didn't fit, or to have a wrong index.
+- A law is delivered if it's in force, and neither it nor anything that it depends on has one of
+  those faults, is the target of such a change, or amends itself. None is delivered before it's in
+  force.
+- Fetching an act reports it missing only after a 404 or a 410.
+
+**The delivery.** The files given to be saved are a text and a history for each law delivered, made
+from that law's own consolidation and under its own id, and the two lists. Two finished schedules
+for the same laws and day, with the same answers from the repository, give exactly the same files,
+whatever order their fetches and consolidations finished in.
+
+**Where the proofs stop.** The proofs about the schedule, and those that build on it, suppose that
+the tasks in src/workers.stet hand it the repository's answers and the results of its own jobs, and
+take its findings once it's done. That's only tested.
+
+## What's checked on every run
+- That a law with no fault has been finished. So a cycle that was overlooked would stop the run.
+- That the schedule gets no answer twice, none that it didn't ask for, and none under another id.
 
 ## What's only tested
-- Gathering the right changes, with their dates, and recording those that don't fit. Texts and
-  verdicts are compared with a slow model on a thousand invented repositories.
-- That the whole delivery is the same, byte for byte, in any order of arrival, and as if later
-  amendments had never been made.
-- That independent laws proceed together, and a law waits for its amended amendments.
-- Reading acts, matching whole words just once, finding cycles and index faults, and writing the
-  verdicts, texts and histories into files.
+- The wording and layout of the texts, the histories and the two lists, with the alterations behind
+  each change and the reasons for each law withheld. Every file is compared, byte for byte, with a
+  slow model's on 5,000 invented repositories, and on others through the real command. They vary the
+  day and the license, and have lettered sections, targets of several words, late laws, licensed
+  amendments, cycles, wrong indexes, and missing and unreadable acts.
+- That a delivery is the same as if later amendments had never been made, if those can be read.
+- That the tasks fetch independent laws together, and lose no work in any order.
+- Reading acts, finding cycles, and where a word ends at punctuation or outside ASCII.
 - That an outage, a crash or a failing disk leaves a whole delivery or none.
 - Size: 2,000 laws, amendments to one section or links in a chain, and 20,000 sections in one law.
-
-That a law with no fault has been finished is checked on every run.
