@@ -132,6 +132,7 @@ test "a slow amendment is waited for, up to the timeout" {
 }
 
 test "whatever fails, a delivery that appears is the right one" {
+  set_time_limit(120s)
   with_tool(command => {
     run = simulate(() => run_command(command))
     if run.exit_code == 0 or read_file("delivery/withheld.txt") is not none {
