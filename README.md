@@ -74,9 +74,9 @@ amendment's date, by date, id and section. Nothing else is applied, so nothing a
 one doesn't fit, that's recorded against its amendment. Which of two section numbers comes first is
 only tested.
 
-**The schedule.** The laws and all that they depend on are fetched, and no other act. An act is
-queued as soon as its own amendments are consolidated, and no sooner. When the schedule is done, no
-act that's ready is left unfinished.
+**The schedule.** The acts that it lists for fetching are the laws and all that they depend on, and
+no others. An act is queued as soon as its own amendments are consolidated, and no sooner. When the
+schedule is done, no act that's ready is left unfinished.
 
 **Verdicts.** Each licensed law gets one, and no other law gets any.
 - A law is withheld if any chain of amendments in force leads from it to an act that was found to
