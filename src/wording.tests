@@ -27,6 +27,13 @@ test "part of a word or a number isn't a match" {
   expect marked(text, find) fails :absent
 }
 
+test "nor is part of a word or a number that's typeset" {
+  expect marked("a fine of 10\u{202f}000 crowns", "10") fails :absent
+  expect marked("1/2 sack", "2") fails :absent
+  expect marked("a rate of .5", "5") fails :absent
+  expect marked("an un\u{ad}lawful act", "lawful") fails :absent
+}
+
 test "words that are there twice are ambiguous, even if they overlap" {
   expect marked("ten by ten", "ten") fails :ambiguous
   expect marked("had had had", "had had") fails :ambiguous
