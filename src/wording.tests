@@ -6,6 +6,7 @@ test "words are replaced wherever they stand whole" {
   expect marked("often (ten) tenths", "ten") == "often (X) tenths"
   expect marked("10,000 or 10, or 10.5", "10") == "10,000 or X, or 10.5"
   expect marked("the “café” fee", "café") == "the “X” fee"
+  expect marked("see s.5", "5") == "see s.X" and marked("Fee....5", "5") == "Fee....X"
   expect replaced("a very old ship", Replacement { find: " very", put: "" }) == "a old ship"
 }
 
@@ -48,5 +49,66 @@ test "it agrees with replacing one item in a list of words" (words: List<Word>, 
     0 => expect marked(text, target.name) fails :absent
     1 => expect marked(text, target.name) == expected
     else => expect marked(text, target.name) fails :ambiguous
+  }
+}
+
+// A reader takes each of these for one word or one number.
+const single_words: List<Words> = [
+  "unlawful",
+  "twenty-five",
+  "twenty\u{2011}five",
+  "owner's",
+  "owner’s",
+  "Ph.D",
+  "col·legi",
+  "form_b",
+  "cafe\u{301}s",
+  "a\u{20dd}",
+  "ⅩⅣ",
+  "2½",
+  "10,000.5",
+  "10'000",
+  "10·5",
+  ".5",
+  "1/2",
+  "1\u{2044}2",
+  "10:30",
+  "١٠٬٠٠٠٫٥",
+  "10\u{a0}000",
+  "10\u{2007}000",
+  "10\u{2009}000",
+  "10\u{202f}000",
+]
+
+// A soft hyphen, a non-joiner, two joiners and a mark of direction.
+const invisible_marks: List<Text> = ["\u{ad}", "\u{200c}", "\u{200d}", "\u{2060}", "\u{200e}"]
+
+const surroundings: List<(Text, Text)> = [
+  ("", ""),
+  ("(", ")"),
+  ("“", "”"),
+  ("$", "."),
+  ("z\u{a0}", "\u{a0}z"),
+  ("z—", ": 9"),
+  ("9, ", "\nz"),
+  ("z/", "/z"),
+  ("z\u{200b}", "\u{200b}z"),
+  ("z \u{200e}", "\u{200e} z"),
+]
+
+test "a word matches whole and never in part, whatever is around it or hidden in it" {
+  word = each(single_words)
+  for hidden in invisible_marks + ["", invisible_marks.join("")] {
+    chars = word.chars.map(char => "{char}").join(hidden).chars.map(char => "{char}")
+    for (before, after) in surroundings {
+      text = "{before}{chars.join("")}{after}"
+      expect marked(text, chars.join("")) == "{before}X{after}"
+      for size in 1..chars.size {
+        for start in 0..=chars.size - size {
+          piece = chars[start..start + size].join("")
+          if not "{before}{after}".contains(piece) { expect marked(text, piece) fails :absent }
+        }
+      }
+    }
   }
 }
