@@ -32,7 +32,9 @@ SPEC.md is a brief, so each of these was decided without the owner.
 
 ## Other rules
 - Target words match exactly, including case and spaces, and never as part of a word or a number:
-  "ten" isn't in "often", "five" in "twenty-five", "owner" in "owner's", or "10" in "10,000".
+  "ten" isn't in "often", "five" in "twenty-five", "owner" in "owner's", or "10" in "10,000",
+  "1/10", "10:30" or ".10". A no-break or thin space between digits doesn't end a number, and an
+  invisible mark such as a soft hyphen doesn't end a word.
 - A repealed section leaves the text, stays in the history as a former section, and frees its number.
 - An instruction that's inserted into an amendment takes effect with that amendment. No change can
   move an act's date.

@@ -80,28 +80,66 @@ fn splits_word(text: Str, at: Size) -> Bool {
   claim if (text.get(at - 1) else ' ') == ' ' or (text.get(at) else ' ') == ' ' { not result }
   claim if is_plain(text.get(at - 1)) and is_plain(text.get(at)) { result }
 
-  // The ends of the text count as spaces.
   var left = text[..at], right = text[at..]
-  last = left.next_back() else ' '
-  next = right.next_char() else ' '
+  last = take_last_visible(edit left)
+  next = take_first_visible(edit right)
+  before_last = take_last_visible(edit left)
+  after_next = take_first_visible(edit right)
 
   (is_word_char(last) and is_word_char(next))
-    or joins(left.next_back() else ' ', last, next)
-    or joins(last, next, right.next_char() else ' ')
+    or joins(before_last, last, next)
+    or joins(last, next, after_next)
+    or begins_decimal(before_last, last, next)
 }
 
 spec fn is_plain(byte: u8?) -> Bool { byte is some('a'..='z' | 'A'..='Z' | '0'..='9') }
 
+// An end of the text counts as a space.
+fn take_first_visible(edit text: Str) -> Char {
+  spec byte = (old text).get(0) else ' '
+  claim if byte < 128 { result == Char(byte) }
+
+  var char = text.next_char() else ' '
+  while is_invisible(char) { char = text.next_char() else ' ' }
+  char
+}
+
+fn take_last_visible(edit text: Str) -> Char {
+  spec byte = (old text).bytes.last() else ' '
+  claim if byte < 128 { result == Char(byte) }
+
+  var char = text.next_back() else ' '
+  while is_invisible(char) { char = text.next_back() else ' ' }
+  char
+}
+
+// Whether it can hide inside a word, as a soft hyphen does. A zero-width space parts two words.
+fn is_invisible(char: Char) -> Bool { unicode.category(char) is :format and char != '\u{200b}' }
+
 // Whether a mark makes one word of its neighbors, as in twenty-five, owner's and 10,000.
 fn joins(left: Char, mark: Char, right: Char) -> Bool {
+  are_digits = unicode.is_digit(left) and unicode.is_digit(right)
   match mark {
-    '-' | '\u{2010}' | '\u{2011}' | '\'' | '’' => is_word_char(left) and is_word_char(right)
-    ',' | '.' => unicode.is_digit(left) and unicode.is_digit(right)
+    '-' | '\u{2010}' | '\u{2011}' | '\'' | '’' | '·' | '_' =>
+      is_word_char(left) and is_word_char(right)
+    '.' => are_digits or (unicode.is_letter(left) and unicode.is_letter(right))
+    // The last three are the fraction slash, and Arabic's decimal and thousands separators.
+    ',' | ':' | '/' | '\u{2044}' | '\u{66b}' | '\u{66c}' => are_digits
+    // No-break and thin spaces group digits.
+    '\u{a0}' | '\u{2007}' | '\u{2009}' | '\u{202f}' => are_digits
     else => false
   }
 }
 
+// Whether the mark is the point of a number such as .5, and not that of s.5 or of a row of dots.
+fn begins_decimal(left: Char, mark: Char, right: Char) -> Bool {
+  mark == '.' and left != '.' and not is_word_char(left) and unicode.is_digit(right)
+}
+
 fn is_word_char(char: Char) -> Bool {
-  unicode.is_letter(char)
-    or unicode.category(char) is :decimal_number | :other_number | :nonspacing_mark | :spacing_mark
+  match unicode.category(char) {
+    :decimal_number | :letter_number | :other_number => true
+    :nonspacing_mark | :spacing_mark | :enclosing_mark => true
+    else => unicode.is_letter(char)
+  }
 }

@@ -105,7 +105,8 @@ test "a word matches whole and never in part, whatever is around it or hidden in
       expect marked(text, chars.join("")) == "{before}X{after}"
       for size in 1..chars.size {
         for start in 0..=chars.size - size {
-          piece = chars[start..start + size].join("")
+          // An act whose target words are blank is unreadable.
+          piece = Words.of(chars[start..start + size].join("")) else continue
           if not "{before}{after}".contains(piece) { expect marked(text, piece) fails :absent }
         }
       }
