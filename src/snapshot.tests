@@ -71,3 +71,14 @@ test "a law is withheld if it's missing, or not in force yet" {
 test "every act at fault is named" {
   expect verdicts([new_law("harbor", ["b", "a"])], ["harbor"]) == "harbor lacks a+b"
 }
+
+test "a law isn't delivered without a change that both indexes leave out" {
+  var damaged = library()
+  damaged[2].amended_by = Set()
+  damaged[3].amends = Set.of(["harbor"])
+  expect verdicts(damaged, all_laws) == "bees delivered, harbor lacks fees, mills lacks mills"
+
+  // Nor does it help if the amendment can't be finished.
+  expect verdicts(damaged.filter(act => act.id != "errata"), all_laws)
+    == "bees delivered, harbor lacks errata, mills lacks mills"
+}
