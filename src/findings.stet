@@ -86,6 +86,18 @@ pub spec fn Findings.needs(self, id: Str, amendment: ActId) -> Bool {
   @sources.get(id) is some(:found(act)) and act.effective <= @day and act.amended_by.has(amendment)
 }
 
+// Whether the act is in force and has an instruction for the target, whatever the index says. It's
+// read as amended, or as enacted if it couldn't be finished.
+pub spec fn Findings.instructs(self, id: ActId, target: ActId) -> Bool {
+  some(:found(act)) = @sources.get(id) else return false
+  act.effective <= @day
+    and if @consolidated.get(id) is some(done) {
+      done.steps_by_target.has(target)
+    } else {
+      any content in act.sections.values() { content is :amend(order) and order.act == target }
+    }
+}
+
 pub spec fn Findings.lacks(self, id: ActId, amendment: ActId) -> Bool {
   @needs(id, amendment) and not @consolidated.has(amendment)
 }

@@ -38,6 +38,15 @@ pub fn judge(license: License, take findings: Findings) -> Snapshot {
     }
   }
 
+  // No law is delivered without an amendment that the run has read.
+  claim every entry in result.verdicts {
+    every amendment: ActId {
+      if entry.1 is :delivered(_) and (old findings).instructs(amendment, entry.0) {
+        (old findings).needs(entry.0, amendment)
+      }
+    }
+  }
+
   // A law that's sound, with all that it depends on, is never withheld for a fault.
   claim if (old findings).is_complete(license.laws.keys()) {
     every entry in result.verdicts {
