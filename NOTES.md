@@ -38,6 +38,8 @@ SPEC.md is a brief, so each of these was decided without the owner.
 - A repealed section leaves the text, stays in the history as a former section, and frees its number.
 - An instruction that's inserted into an amendment takes effect with that amendment. No change can
   move an act's date.
+- An act is at fault if it doesn't list a fetched amendment in force that has an instruction for it,
+  whatever that amendment's `amends` says. An amendment that can't be finished is read as enacted.
 - An amendment may take effect before the act that it changes.
 - Work on an act stops at the first change that doesn't fit, so later ones aren't reported.
 - The acts that alter an amendment aren't fetched unless that amendment is in force.

@@ -81,6 +81,8 @@ schedule is done, no act that's ready is left unfinished.
 **Verdicts.** Each licensed law gets one, and no other law gets any.
 - A law is withheld if any chain of amendments in force leads from it to an act that was found to
   be missing or unreadable, to have a change that didn't fit, or to have a wrong index.
+- No law is delivered if an act that was fetched, and is in force, has an instruction for it that
+  its `amended_by` doesn't cover.
 - A law is delivered if it's in force, and neither it nor anything that it depends on has one of
   those faults, is the target of such a change, or amends itself. None is delivered before it's in
   force.

@@ -91,7 +91,8 @@ test "a whole delivery is the model's, byte for byte" {
     "amends itself",
     "doesn't list",
     "which doesn't say",
-    "has an instruction for",
+    "which has an instruction for it",
+    "but doesn't say",
     "there's no section",
     "there's already",
     "doesn't have the words",

@@ -11,6 +11,7 @@ pub type Fault =
   | conflict(target: ActId, Conflict)  // One of its steps doesn't fit the target.
   | circular                           // It amends itself, perhaps through other acts.
   | omits_amendment(ActId)             // Its `amended_by` lacks an act that says it amends it.
+  | overlooks(ActId)                   // It lacks one that doesn't say so, but has an instruction.
   | lists_unrelated(ActId)             // Its `amended_by` has an act that doesn't say so.
   | omits_target(ActId)                // Its `amends` lacks the target of one of its instructions.
 
@@ -21,6 +22,15 @@ pub fn find(findings: Findings) -> Faults {
   claim every id, source in findings.sources { source is :found(_) or result.has(id) }
   claim every _, conflict in findings.conflicts { result.has(conflict.step.source.act) }
   claim every id: ActId { not is_misindexed(id, findings) or result.has(id) }
+
+  // An act in force that isn't blamed lists every act that has an instruction for it.
+  claim every id: ActId {
+    every amendment: ActId {
+      if act_in_force(findings, id) is not none and findings.instructs(amendment, id) {
+        result.has(id) or findings.needs(id, amendment)
+      }
+    }
+  }
 
   // No other act is blamed, unless it was never consolidated.
   claim every id, _ in result {
@@ -54,8 +64,9 @@ pub spec fn is_broken(id: ActId, findings: Findings) -> Bool {
 
 pub spec fn is_misindexed(id: ActId, findings: Findings) -> Bool {
   opaque
-  has_unlisted_target(id, findings)
-    or any other in findings.sources.keys() { disagree(id, other, findings) }
+  has_unlisted_target(id, findings) or any other in findings.sources.keys() {
+    disagree(id, other, findings) or overlooks(id, other, findings)
+  }
 }
 
 // Whether both acts are in force, and just one of them says that the second amends the first.
@@ -66,6 +77,17 @@ spec fn disagree(id: ActId, other_id: ActId, findings: Findings) -> Bool {
     and act.effective <= findings.day
     and other.effective <= findings.day
     and act.amended_by.has(other_id) != other.amends.has(id)
+}
+
+// Whether both acts are in force, and the second amends the first though neither of them says so.
+spec fn overlooks(id: ActId, other_id: ActId, findings: Findings) -> Bool {
+  opaque
+  findings.instructs(other_id, id)
+    and findings.sources.get(id) is some(:found(act))
+    and findings.sources.get(other_id) is some(:found(other))
+    and act.effective <= findings.day
+    and not act.amended_by.has(other_id)
+    and not other.amends.has(id)
 }
 
 // Whether the act is in force, and has an instruction for an act that it doesn't say it amends.
@@ -112,6 +134,13 @@ fn index_faults(findings: Findings) -> Faults {
       _rest.has(done) or is_checked(done, faults, findings)
     }
 
+    invariant every done in findings.sources.keys() {
+      every target: ActId {
+        _rest.has(done) or faults.has(target) or not overlooks(target, done, findings)
+      }
+    }
+
+    add_each(edit faults, acts_overlooking(id, findings), :overlooks(id))
     check_index(edit faults, id, findings)
   }
 
@@ -161,6 +190,16 @@ fn check_index(edit faults: Faults, id: ActId, findings: Findings) {
 
   prove every target in act.amends { faults.has(target) or not omitting.has(target) }
   prove faults.has(id) or (unrelated.is_empty() and unlisted.is_empty())
+}
+
+fn acts_overlooking(id: ActId, findings: Findings) -> List<ActId> {
+  claim every target: ActId { result.has(target) == overlooks(target, id, findings) }
+
+  act = findings.act(id) else return []
+  findings.targets(id).filter(target => {
+    other = act_in_force(findings, target) else return false
+    not act.amends.has(target) and not other.amended_by.has(id)
+  })
 }
 
 fn act_in_force(findings: Findings, id: Str) -> Frozen<Act>? {

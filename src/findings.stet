@@ -20,6 +20,22 @@ pub fn Findings.prerequisites(self, id: Str) -> List<ActId> {
   if @act(id) is some(act) { act.prerequisites(@day) } else { [] }
 }
 
+// The acts that this one has an instruction for.
+pub fn Findings.targets(self, id: ActId) -> List<ActId> {
+  claim every target: ActId { result.has(target) == @instructs(id, target) }
+
+  act = @act(id) else return []
+  if not act.is_in_force(@day) { return [] }
+  if @consolidated.get(id) is some(done) { return done.steps_by_target.keys() }
+
+  var targets = Set<ActId>()
+  for content in act.sections.values() {
+    if content is :amend(order) { targets.add(order.act) }
+  }
+
+  targets.keys()
+}
+
 // The same findings, with no trace of the order in which they arrived.
 pub fn Findings.in_order_of_id(self) -> Findings {
   claim result.agrees_with(self), result.is_sorted()

@@ -30,6 +30,12 @@ pub fn case(seed: u32) -> Case {
   var library = laws.map(id => invent_law(edit rng, id))
   for id in amendments { library.push(invent_amendment(edit rng, id, library)) }
 
+  // An entry that's dropped before the index is made is missing from both its sides.
+  if rng.below(10) == 0 {
+    edit act = library[laws.size + rng.below(amendments.size)]
+    act.amends.swap_remove(pick(edit rng, act.amends.keys()))
+  }
+
   var licensed = laws.filter(_ => rng.below(5) != 0) + amendments.filter(_ => rng.below(8) == 0)
   rng.shuffle(edit licensed)
   Case {

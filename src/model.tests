@@ -86,20 +86,31 @@ fn Model.faults_shown_by(self, id: ActId) -> List<(ActId, Text)> {
     match (act.amended_by.has(other.id), other.amends.has(id)) {
       (true, false) => faults.push((id, "lists {other.id}, which doesn't say that it amends it"))
       (false, true) => faults.push((id, "doesn't list {other.id}, which says that it amends it"))
+      (false, false) if @targets_of(other).has(id) =>
+        faults.push((id, "doesn't list {other.id}, which has an instruction for it"))
       else => {}
     }
   }
 
-  :stands(standing) = @reading(id) else return faults
-  targets = standing.clauses.filter_map(clause => {
-    if clause.content is :amend(instruction) { some(instruction.act) } else { none }
-  })
-
-  for target in Set.of(targets).difference(act.amends) {
+  if @reading(id) is not :stands(_) { return faults }
+  for target in @targets_of(act).difference(act.amends) {
     faults.push((id, "has an instruction for {target}, but doesn't say that it amends it"))
   }
 
   faults
+}
+
+fn Model.targets_of(self, act: Act) -> Set<ActId> {
+  contents = match @reading(act.id) {
+    :stands(standing) => standing.clauses.map(clause => clause.content)
+    else => act.sections.values()
+  }
+
+  Set.of(contents.filter_map(content => if content is :amend(order) {
+    some(order.act)
+  } else {
+    none
+  }))
 }
 
 // ## How an act stands

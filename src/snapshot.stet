@@ -87,6 +87,7 @@ fn verdict_on(law: ActId, findings: Findings, at_fault: Faults) -> Verdict {
     act.effective <= findings.day
   }
 
+  claim result is :faulty(_) or not at_fault.has(law)
   claim result is :faulty(_) or suits(result, law, findings)
   claim every ids: [ActId] {
     not are_clear(ids, at_fault, findings) or not ids.has(law) or result is not :faulty(_)
@@ -103,6 +104,7 @@ fn verdict_on(law: ActId, findings: Findings, at_fault: Faults) -> Verdict {
 
 // The law, its amendments, their amendments, and so on.
 fn dependencies(law: ActId, findings: Findings) -> List<ActId> {
+  claim result.has(law)
   claim every chain: [ActId] {
     if is_chain(chain, law, findings) { result.has(chain[chain.size - 1]) }
   }
