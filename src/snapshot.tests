@@ -57,6 +57,13 @@ test "absent words in one licensed law withhold the amendment's other laws" {
   expect verdicts(library(in_mills: "99"), ["harbor"]) == "harbor delivered"
 }
 
+test "a misfit in one section doesn't hide absent words in another" {
+  var damaged = library(in_mills: "99")
+  damaged[2] = new_law("mills", ["fees", "tolls"])
+  damaged.push(new_act("tolls", "2019-01-01", [amend("mills", "7", :repeal)]))
+  expect verdicts(damaged, all_laws) == "bees delivered, harbor lacks fees, mills lacks fees+tolls"
+}
+
 test "words aren't looked for in a law whose text isn't known" {
   var damaged = library(in_mills: "99")
   damaged[2] = new_law("mills", ["fees", "tolls"])
