@@ -123,3 +123,20 @@ test "a delivery is the same as if later amendments had never been made" (seed: 
     .map(act => Act { ..act, amended_by: act.amended_by.difference(later) })
   expect delivery_for(Case { ..case, library: earlier }) == delivery_for(case)
 }
+
+test "a misfit in a section that nothing else names hides no other fault" {
+  for seed in 0..1000 {
+    var case = invented.case(u32(seed))
+    law = case.library.find_where(act => act.id == "harbor") else continue
+    before = faults_listed(case)
+
+    case.library[law].amended_by.add("stray")
+    case.library.push(new_act("stray", "2000-01-01", [amend("harbor", "777", :repeal)]))
+    expect faults_listed(case).filter(line => not line.starts_with("  stray ")) == before
+  }
+}
+
+fn faults_listed(case: Case) -> List<Text> {
+  files = delivery_for(case)
+  files[files.size - 1].text.lines().filter(line => line.starts_with("  ")).map(line => "{line}")
+}
