@@ -5,9 +5,11 @@ SPEC.md is a brief, so each of these was decided without the owner.
 
 - **An amendment changes two laws, and its words are absent from one. Is the other withheld?**
   Yes: "every law that depends on it" is read literally. But only acts that the license needs are
-  fetched, so absent words in a law outside the license withhold nothing. Nor do those in a law
-  whose work stopped before it reached them, at a missing amendment or an earlier change that didn't
-  fit, since the text that they'd be looked for in isn't known.
+  fetched, so absent words in a law outside the license withhold nothing. Nor do those in a text
+  that isn't known: a law with an amendment that's missing or can't be finished, or a section that
+  an earlier change didn't fit. So the same law can be delivered under one license and withheld
+  under another. The alternatives are to fetch every target of every amendment, or to withhold only
+  the law that lacks the words.
 - **Does altering an amendment reach back?** Yes. Once the alteration is in force, the amendment is
   read as altered, and keeps its own place in the order of effect. If a later amendment relied on
   the old words, its words aren't there, and the law is withheld.
@@ -41,7 +43,7 @@ SPEC.md is a brief, so each of these was decided without the owner.
 - An act is at fault if it doesn't list a fetched amendment in force that has an instruction for it,
   whatever that amendment's `amends` says. An amendment that can't be finished is read as enacted.
 - An amendment may take effect before the act that it changes.
-- Work on an act stops at the first change that doesn't fit, so later ones aren't reported.
+- After a change that doesn't fit, later changes to the same section aren't judged. The rest are.
 - The acts that alter an amendment aren't fetched unless that amendment is in force.
 - An act with an unknown field, a repeated name or another act's id is unreadable. If such a reply
   gave no length, it may have been cut short, so it counts as an outage.

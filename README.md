@@ -70,9 +70,9 @@ the change calls for, a renumbered section has left its old number, and the chan
 its history. No other section is touched.
 
 **One act.** Each instruction that its amendments in force have for it is applied once, with its
-amendment's date, by date, id and section. Nothing else is applied, so nothing after the day is. If
-one doesn't fit, that's recorded against its amendment. Which of two section numbers comes first is
-only tested.
+amendment's date, by date, id and section. Nothing else is applied, so nothing after the day is. The
+first that doesn't fit is recorded against its amendment. Judging those after it is only tested, and
+so is which of two section numbers comes first.
 
 **The schedule.** The acts that it lists for fetching are the laws and all that they depend on, and
 no others. An act is queued as soon as its own amendments are consolidated, and no sooner. When the

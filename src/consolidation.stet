@@ -1,6 +1,6 @@
 // Works out how one act stood on a day, given how each of its amendments stood on that day.
 import time { Date }
-import ./acts { Act, ActId }
+import ./acts { Act, ActId, SectionNumber }
 import ./sections { Citation, Misfit, Sections, Step }
 
 pub type Consolidated {
@@ -12,8 +12,10 @@ pub type Consolidated {
   // The steps are the instructions that the act now has, each once and with the act's own date.
   claim lists_instructions(@steps_by_target, @act, @sections)
 
-// The first step that didn't fit. Those after it can't be judged.
 pub data Conflict { step: Step, misfit: Misfit }
+
+// The steps that didn't fit one act, in order of effect.
+pub data Conflicts { found: List<Conflict> }
 
 pub fn consolidate(
   act: Frozen<Act>,
@@ -32,24 +34,51 @@ pub fn consolidate(
     identical(result.act, act) and identical(enacted.after_all(due), some(result.sections))
   }
 
-  // It fails only at a step that doesn't fit the act as the earlier steps left it.
-  claim if fails conflict {
-    any at in 0..due.size {
-      due[at] == conflict.step
-        and enacted.after_all(due[..at]) is some(so_far)
-        and not so_far.fits(conflict.step)
-    }
+  // It fails only if a step doesn't fit the act as the earlier steps left it.
+  claim if fails conflicts {
+    conflicts.found.first() is some(first) and is_first_misfit(first.step, enacted, due)
+  }
+
+  claim if fails conflicts {
+    every conflict in conflicts.found { due.has(conflict.step) }
   }
 
   steps = steps_due(act.id, amendments, day)
-  var amended = Sections.as_enacted(act.sections)
-  for at, step in steps {
-    invariant identical(enacted.after_all(steps[..at]), some(amended))
+  var amended = Sections.as_enacted(act.sections), found = List<Conflict>()
 
-    amended.apply(step) catch misfit { fail Conflict { step, misfit } }
+  // Once a step is left out, the sections that it names aren't known, so later steps for them can't
+  // be judged. The rest still are, since their amendments may have other laws to withhold.
+  var unknown = Set<SectionNumber>()
+  for at, step in steps {
+    invariant if found.first() is some(first) {
+      is_first_misfit(first.step, enacted, steps)
+    } else {
+      unknown.is_empty() and identical(enacted.after_all(steps[..at]), some(amended))
+    }
+
+    invariant every conflict in found { steps.has(conflict.step) }
+
+    named = [step.section, step.destination()]
+    if named.any(number => unknown.has(number)) {
+      unknown.extend(named)
+      continue
+    }
+
+    amended.apply(step) catch misfit {
+      found.push(Conflict { step, misfit })
+      unknown.extend(named)
+    }
   }
 
+  if not found.is_empty() { fail Conflicts { found } }
+
   Consolidated { act, steps_by_target: steps_of(act, amended), sections: amended }
+}
+
+spec fn is_first_misfit(step: Step, enacted: Sections, due: [Step]) -> Bool {
+  any at in 0..due.size {
+    due[at] == step and enacted.after_all(due[..at]) is some(so_far) and not so_far.fits(step)
+  }
 }
 
 // Returns what the amendments do to the target by the end of the day, in order of effect.

@@ -47,8 +47,27 @@ test "an amendment is read as altered, once the alteration is in force" {
 test "absent words are a conflict only once their amendment is in force" {
   amendments = [new_act("fees", "2020-01-01", [new_fee(1, 2), new_fee(7, 8)])]
   expect fee_as_of("2019-12-31", amendments) == :text("Pay 1.")
-  expect fee_as_of("2020-01-01", amendments) fails Conflict {
-    step: Step { source: Citation { act: "fees", section: "2" }, .. },
-    misfit: :words_absent("7"),
+  expect fee_as_of("2020-01-01", amendments) fails Conflicts {
+    found: [
+      Conflict {
+        step: Step { source: Citation { act: "fees", section: "2" }, .. },
+        misfit: :words_absent("7"),
+      },
+    ],
+  }
+}
+
+test "after a misfit, a step is judged only if its sections are still known" {
+  fees = new_act("fees", "2020-01-01", [
+    amend("harbor", "5", :renumber("6")),
+    amend("harbor", "6", :renumber("7")),
+    amend("harbor", "7", :repeal),
+    new_fee(1, 2),
+    new_fee(2, 3),
+    new_fee(9, 4),
+    new_fee(4, 5),
+  ])
+  expect fee_as_of("2020-01-01", [fees]) fails Conflicts {
+    found: [Conflict { misfit: :no_such_section, .. }, Conflict { misfit: :words_absent("9"), .. }],
   }
 }

@@ -20,7 +20,10 @@ pub type Faults = Map<ActId, List<Fault>>
 
 pub fn find(findings: Findings) -> Faults {
   claim every id, source in findings.sources { source is :found(_) or result.has(id) }
-  claim every _, conflict in findings.conflicts { result.has(conflict.step.source.act) }
+  claim every _, conflicts in findings.conflicts {
+    every conflict in conflicts.found { result.has(conflict.step.source.act) }
+  }
+
   claim every id: ActId { not is_misindexed(id, findings) or result.has(id) }
 
   // An act in force that isn't blamed lists every act that has an instruction for it.
@@ -49,8 +52,8 @@ pub fn find(findings: Findings) -> Faults {
   }
 
   // A conflict counts against the amendment, so that it reaches the amendment's other targets too.
-  for target, conflict in findings.conflicts {
-    add(edit faults, conflict.step.source.act, :conflict(target, conflict))
+  for target, conflicts in findings.conflicts {
+    add_conflicts(edit faults, target, conflicts.found)
   }
 
   faults
@@ -59,7 +62,9 @@ pub fn find(findings: Findings) -> Faults {
 // Whether the act is missing or unreadable, or has a step that didn't fit its target.
 pub spec fn is_broken(id: ActId, findings: Findings) -> Bool {
   findings.sources.get(id) is some(:missing | :unreadable(_))
-    or any _, conflict in findings.conflicts { conflict.step.source.act == id }
+    or any _, conflicts in findings.conflicts {
+      any conflict in conflicts.found { conflict.step.source.act == id }
+    }
 }
 
 pub spec fn is_misindexed(id: ActId, findings: Findings) -> Bool {
@@ -121,6 +126,17 @@ fn add_all(edit faults: Faults, id: ActId, more: [Fault]) {
   }
 
   for fault in more { add(edit faults, id, fault) }
+}
+
+fn add_conflicts(edit faults: Faults, target: ActId, conflicts: [Conflict]) {
+  claim every id: ActId {
+    faults.has(id)
+      == ((old faults).has(id) or any conflict in conflicts { conflict.step.source.act == id })
+  }
+
+  for conflict in conflicts {
+    add(edit faults, conflict.step.source.act, :conflict(target, conflict))
+  }
 }
 
 // Where the repository's index disagrees with itself, a change may have been left out.

@@ -1,13 +1,13 @@
 // What a run has learned about the acts.
 import time { Date }
 import ./acts { Act, ActId, Source }
-import ./consolidation { Conflict, Consolidated }
+import ./consolidation { Conflicts, Consolidated }
 
 pub data Findings {
   day: Date,
   sources: Map<ActId, Source> = Map(),
   consolidated: Map<ActId, Frozen<Consolidated>> = Map(),
-  conflicts: Map<ActId, Conflict> = Map(),
+  conflicts: Map<ActId, Conflicts> = Map(),
 }
 
 pub fn Findings.act(self, id: Str) -> Frozen<Act>? {

@@ -3,7 +3,7 @@ part proofs/ledger
 
 import time { Date }
 import ./acts { Act, ActId, Source }
-import ./consolidation { Conflict, Consolidated }
+import ./consolidation { Conflicts, Consolidated }
 import ./findings { Findings }
 
 pub type Ledger {
@@ -21,7 +21,7 @@ pub type Ledger {
 pub type Job { pub readonly act: Frozen<Act>, amendments: List<Frozen<Consolidated>>, day: Date }
   claim consolidation.are_distinct(@amendments)
 
-pub type Outcome = consolidated(Frozen<Consolidated>) | conflict(Conflict)
+pub type Outcome = consolidated(Frozen<Consolidated>) | conflicts(Conflicts)
 
 // A job that has been run.
 pub type Report { pub readonly job: Job, pub readonly outcome: Outcome }
@@ -36,16 +36,16 @@ pub fn Job.run(self) -> Report {
 
 fn Job.outcome(self) -> Outcome {
   // A conflict is never dropped or made up.
-  claim if result is :conflict(conflict) {
-    consolidation.consolidate(@act, @amendments, @day) fails conflict
+  claim if result is :conflicts(conflicts) {
+    consolidation.consolidate(@act, @amendments, @day) fails conflicts
   }
 
   claim if result is :consolidated(done) {
     identical(done.value, consolidation.consolidate(@act, @amendments, @day))
   }
 
-  done = consolidation.consolidate(@act, @amendments, @day) catch conflict {
-    return :conflict(conflict)
+  done = consolidation.consolidate(@act, @amendments, @day) catch conflicts {
+    return :conflicts(conflicts)
   }
 
   :consolidated(Frozen.of(done))
@@ -136,7 +136,7 @@ pub fn Ledger.add_report(edit self, report: Report) {
   id = report.job.act.id
   @reports = proof_only(@reports.with_entry(id, report))
   match report.outcome {
-    :conflict(conflict) => @findings.conflicts[id] = conflict
+    :conflicts(conflicts) => @findings.conflicts[id] = conflicts
     :consolidated(done) => @findings.consolidated[id] = done
   }
 }
@@ -223,7 +223,7 @@ spec fn is_reported(findings: Findings, reports: SpecMap<ActId, Report>) -> Bool
       some(report) => report.job.act.id == id and match report.outcome {
         :consolidated(done) =>
           identical(findings.consolidated.get(id), some(done)) and not findings.conflicts.has(id)
-        :conflict(conflict) => identical(findings.conflicts.get(id), some(conflict))
+        :conflicts(conflicts) => identical(findings.conflicts.get(id), some(conflicts))
           and not findings.consolidated.has(id)
       }
     }

@@ -18,7 +18,7 @@ data Clause {
 data Event { effective: Date, source: Text, instruction: Instruction, shaped_by: List<Event> }
 
 data Standing { clauses: List<Clause>, former: List<Clause> = [] }
-type Reading = stands(Standing) | spoiled_by(ActId, Text) | unknown
+type Reading = stands(Standing) | spoiled_by(List<(ActId, Text)>) | unknown
 
 // Why an instruction can't be carried out.
 type Objection = no_section | taken(Text) | absent(Text) | repeated(Text)
@@ -74,7 +74,7 @@ fn Model.faults_shown_by(self, id: ActId) -> List<(ActId, Text)> {
   act = @act(id) else return [(id, "is unreadable: it calls itself garbled")]
 
   var faults = List<(ActId, Text)>()
-  if @reading(id) is :spoiled_by(culprit, reason) { faults.push((culprit, reason)) }
+  if @reading(id) is :spoiled_by(misfits) { faults.extend(misfits) }
   if act.effective > @day { return faults }
 
   if @needs(@amendments_of(id)).has(id) {
@@ -149,16 +149,33 @@ fn Model.reading(self, id: ActId, path: [ActId] = []) -> Reading {
     }),
   }
 
+  var misfits = List<(ActId, Text)>(), left_out = List<Instruction>()
   for (source, event) in due {
+    if left_out.any(earlier => overlap(earlier, event.instruction)) {
+      left_out.push(event.instruction)
+      continue
+    }
+
     standing = standing.after(event) catch objection {
       cited = event.source.trim_prefix("{source} ")
       reason = objection.in_words(event.instruction.section)
-      return :spoiled_by(source, "{cited} can't be applied to {id}: {reason}")
+      misfits.push((source, "{cited} can't be applied to {id}: {reason}"))
+      left_out.push(event.instruction)
+      continue
     }
   }
 
+  if not misfits.is_empty() { return :spoiled_by(misfits) }
+
   standing.clauses.sort_by(clause => rank(clause.number))
   :stands(standing)
+}
+
+fn overlap(a: Instruction, b: Instruction) -> Bool {
+  a.section == b.section
+    or a.change == :renumber(b.section)
+    or b.change == :renumber(a.section)
+    or (a.change is :renumber(_) and a.change == b.change)
 }
 
 fn Standing.after(self, event: Event) -> Standing {

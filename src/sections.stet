@@ -145,7 +145,7 @@ spec fn Sections.content_of(self, number: SectionNumber) -> Content? {
 }
 
 // The section's number after the step.
-spec fn Step.destination(self) -> SectionNumber {
+pub fn Step.destination(self) -> SectionNumber {
   if @change is :renumber(number) { number } else { @section }
 }
 
