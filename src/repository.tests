@@ -25,3 +25,11 @@ test "a reply that may have been cut short is an outage, and not an unreadable a
   reply = web.Response { status: 200, body: copy bees.bytes[..20], maybe_truncated: true }
   expect fetch_given([:response(reply)]) fails Outage { id: "bees", .. }
 }
+
+fn fetch_with_no_length(body: [u8]) -> Source {
+  fetch_given([:response(web.Response { status: 200, body, maybe_truncated: true })])
+}
+
+test "an unreadable act that's plainly whole isn't an outage" {
+  expect fetch_with_no_length(bees.replace("title", "titel")) is :unreadable(_)
+}
