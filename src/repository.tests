@@ -33,3 +33,19 @@ fn fetch_with_no_length(body: [u8]) -> Source {
 test "an unreadable act that's plainly whole isn't an outage" {
   expect fetch_with_no_length(bees.replace("title", "titel")) is :unreadable(_)
 }
+
+test "with no length, a whole act is read as usual, and any part of it is an outage" {
+  (good, other) = each(
+    ("Bees", "Abeilles é"),
+    (`"bees"`, `"wasps"`),
+    (`"title"`, `"titel"`),
+    (`"title"`, `"id"`),
+    (`"Bees Act"`, "null"),
+    ("01-01", "02-30"),
+  )
+  body = bees.replace(good, other)
+  expect fetch_with_no_length(body) == fetch_given([web.reply(200, body)])
+  for size in 0..body.size {
+    expect fetch_with_no_length(body.bytes[..size]) fails Outage { .. }
+  }
+}
