@@ -45,7 +45,7 @@ SPEC.md is a brief, so each of these was decided without the owner.
 - An amendment may take effect before the act that it changes.
 - After a change that doesn't fit, later changes to the same section aren't judged. The rest are.
 - The acts that alter an amendment aren't fetched unless that amendment is in force.
-- An act with an unknown field, a repeated name or another act's id is unreadable. If such a reply
-  gave no length, it may have been cut short, so it counts as an outage.
+- An act with an unknown field, a repeated name or another act's id is unreadable. A reply that gave
+  no length and isn't JSON may have been cut short, so it's an outage, with no second attempt.
 - A timeout, a lost connection, or a status of 408, 429, 500, 502, 503 or 504 gets up to four
   attempts. Redirects aren't followed.

@@ -1,4 +1,5 @@
 // Fetches acts from the repository, which serves each one at acts/ID.json.
+import json
 import system
 import web
 import ./acts { ActId, Source }
@@ -35,9 +36,16 @@ pub fn Repository.fetch(self, id: ActId) -> Source {
   }
 
   source = acts.parse(id, response.body)
-  if source is :unreadable(problem) and response.maybe_truncated {
+  if source is :unreadable(problem) and response.maybe_truncated and not is_json(response.body) {
     fail Outage { id, reason: "the reply gave no length, and may have been cut short: {problem}" }
   }
 
   source
+}
+
+// An act that has been cut short lacks its closing brace, so it's never JSON.
+fn is_json(body: [u8]) -> Bool {
+  options = json.Options { allow_duplicates: true, keep_deeper_raw: true }
+  _ = json.parse_with(body, options) catch _ { return false }
+  true
 }
