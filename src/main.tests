@@ -106,6 +106,13 @@ test "a bad request exits with 2 before anything is fetched" {
   })
 }
 
+test "a failing disk exits with 3, even from the start" {
+  with_tool(command => {
+    scenarios.main_host().edit_disk((edit disk) => { disk.failing_changes = [0] })
+    expect run_command(command) is CommandResult { exit_code: 3, stdout: "", .. }
+  })
+}
+
 test "an outage exits with 3, and delivers nothing" {
   with_tool(command => {
     set_peer_behavior("repository", Behavior {
