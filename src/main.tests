@@ -113,6 +113,20 @@ test "a failing disk exits with 3, even from the start" {
   })
 }
 
+test "whichever call to the disk fails, the request isn't blamed" {
+  set_time_limit(120s)
+  calls_before = each(0..100)
+  with_tool(command => {
+    scenarios.main_host().edit_disk((edit disk) => { disk.failing_calls = [calls_before] })
+    run = run_command(command)
+    scenarios.main_host().edit_disk((edit disk) => { disk.failing_calls = [] })
+    if run.exit_code != 3 {
+      expect run == CommandResult { stdout: "As of 2022-01-01: 2 delivered, 0 withheld.\n" }
+      expect read_file("delivery/laws/harbor.txt") == harbor_text
+    }
+  })
+}
+
 test "an outage exits with 3, and delivers nothing" {
   with_tool(command => {
     set_peer_behavior("repository", Behavior {
