@@ -31,8 +31,17 @@ Options is cli.Cli {
 // The ways that a run can end with no delivery. Each one holds the message for the user.
 type Failure = bad_request(Text) | not_delivered(Text)
 
+// A path that the user named may be a good one, on a disk that's failing or busy.
+fn file_failure(reason: system.FsError?, message: Text) -> Failure {
+  match reason {
+    some(:full | :busy | :too_many | :other) => :not_delivered(message)
+    else => :bad_request(message)
+  }
+}
+
 fn read_license(path: Path) -> License {
-  json.decode_strict<License>(io.read(path)) catch e {
+  body = io.read(path) catch e { fail file_failure(e.reason, "can't read the license: {e}") }
+  json.decode_strict<License>(body) catch e {
     fail Failure.bad_request("can't read the license: {e}")
   }
 }
@@ -57,7 +66,7 @@ fn deliver(options: Options) -> Snapshot {
 
   license = read_license(options.license.path())
   delivery.check_destination(options.out.path()) catch e {
-    fail Failure.bad_request("can't use --out: {e.operator_message()}")
+    fail file_failure(system.fs_error_of(e), "can't use --out: {e.operator_message()}")
   }
 
   url = settings.parse_url(options.repository.setting())

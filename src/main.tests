@@ -169,5 +169,8 @@ test "a crash leaves the whole delivery or none" {
 }
 
 test "two runs with one folder act as if one ran after the other" {
-  with_tool(command => check_concurrent(command, command, busy: ["can't save the delivery"]))
+  with_tool(command => check_concurrent(command, command, busy: [
+    "can't save the delivery",
+    "it's busy",
+  ]))
 }
