@@ -48,4 +48,4 @@ SPEC.md is a brief, so each of these was decided without the owner.
 - An act with an unknown field, a repeated name or another act's id is unreadable. A reply that gave
   no length and isn't JSON may have been cut short, so it's an outage, with no second attempt.
 - A timeout, a lost connection, or a status of 408, 429, 500, 502, 503 or 504 gets up to four
-  attempts. Redirects aren't followed.
+  attempts. Redirects aren't followed. A reply of 1 GiB or more is an outage.

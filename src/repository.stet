@@ -1,6 +1,5 @@
 // Fetches acts from the repository, which serves each one at acts/ID.json.
 import json
-import system
 import web
 import ./acts { ActId, Source }
 
@@ -28,7 +27,7 @@ pub fn Repository.fetch(self, id: ActId) -> Source {
     }
   }
 
-  sent = @api.send("/acts/{id}.json", web.Request { max_body: system.no_limit })
+  sent = @api.send("/acts/{id}.json", web.Request { max_body: json.max_size })
   :response(response) = sent else fail Outage { id, reason: sent.describe() }
   if response.status is 404 | 410 { return :missing }
   if response.status != 200 {
