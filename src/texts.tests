@@ -65,3 +65,9 @@ test "a history has each change, and each alteration behind it" {
       2020-01-01 fees s. 3: repeal section 2
     `
 }
+
+test "words after a carriage return don't pass for a section" {
+  law = new_act("harbor", "2010-01-01", [:text("Show:\r2. a lamp.")])
+  findings = findings_for([law], ["harbor"], date("2022-01-01"))
+  expect law_text(findings.consolidated["harbor"]) == "\n1. Show:\r    2. a lamp.\n"
+}
