@@ -57,6 +57,22 @@ test "the list of laws withheld grows with the faults, and not with their square
   expect files[1].text.count("there's no section 7") == 100
 }
 
+test "no line break in a source puts its words at the start of a line" {
+  line_break = each("\n", "\r", "\r\n", "\u{b}", "\u{c}", "\u{85}", "\u{2028}", "\u{2029}")
+  forged = "{line_break}2. Forged"
+  expect acts.Name.of("Harbor Act{forged}") is none
+
+  library = [
+    new_act("harbor", "2010-01-01", [:text("Pay 10{forged}")], ["fees"]),
+    new_act("fees", "2020-01-01", [amend("harbor", "1", words("10{forged}", "20{forged}"))]),
+    new_law("roads", ["tolls"]),
+    new_act("tolls", "2020-01-01", [amend("roads", "1", words("10{forged}", "20"))]),
+  ]
+  files = delivery_of(library, ["harbor", "fees", "roads"])
+  expect files.filter(file => file.text.contains(forged)).map(file => file.name).is_empty()
+  expect files[2].text.ends_with("\n1. Pay 20{line_break}    2. Forged\n")
+}
+
 // ## Invented repositories
 
 fn delivery_for(case: Case, choices: [u8] = []) -> List<File> {
