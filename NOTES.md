@@ -37,6 +37,7 @@ SPEC.md is a brief, so each of these was decided without the owner.
   "ten" isn't in "often", "five" in "twenty-five", "owner" in "owner's", or "10" in "10,000",
   "1/10", "10:30" or ".10". A no-break or thin space between digits doesn't end a number, and an
   invisible mark such as a soft hyphen doesn't end a word.
+- A section's later lines are indented, after any kind of line break. A title can't have one.
 - A repealed section leaves the text, stays in the history as a former section, and frees its number.
 - An instruction that's inserted into an amendment takes effect with that amendment. No change can
   move an act's date.

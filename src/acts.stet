@@ -2,11 +2,12 @@
 // numbered sections, so the changes that amend a law can also amend an amendment.
 import json { Json }
 import time { Date }
+import ./lines
 
 // An id becomes a file's name, so it has to be short, and distinct on a disk that ignores case.
 pub type ActId = Text where is_act_id(it), "must be 1 to 200 lower-case letters, digits or hyphens"
 pub type SectionNumber = Text where is_section_number(it), "must be a number such as 12 or 12A"
-pub type Name = Text where not it.is_blank() and not it.has_controls(), "must be one line of text"
+pub type Name = Text where is_name(it), "must be one line of text"
 pub type Words = Text where not it.is_blank(), "can't be blank"
 
 // `amends` and `amended_by` are the repository's index, and cover all dates.
@@ -40,6 +41,10 @@ const digits = ascii_set("0123456789")
 
 fn is_act_id(text: Str) -> Bool {
   1 <= text.size <= 200 and text.bytes.all(byte => byte is 'a'..='z' | '0'..='9' | '-')
+}
+
+fn is_name(text: Str) -> Bool {
+  not text.is_blank() and not text.has_controls() and not text.chars.any(lines.is_break)
 }
 
 fn is_section_number(text: Str) -> Bool {

@@ -1,9 +1,9 @@
 // Lays a snapshot out as the folder that the customer gets.
 import file_trees
-import json { quote }
 import system
 import ./acts { ActId }
 import ./faults { Fault, Faults }
+import ./lines { quote }
 import ./schedule { Schedule }
 import ./sections { Misfit, Step }
 import ./snapshot { License, Snapshot, Verdict }
@@ -97,8 +97,8 @@ pub fn check_destination(folder: Path) {
   file_trees.save_tree_with(folder, tree_options, _ => fail Abandoned {}) catch Abandoned(_) {}
 }
 
-fn or_none(lines: Str) -> Str {
-  if lines.is_empty() { "None.\n" } else { lines }
+fn or_none(entries: Str) -> Str {
+  if entries.is_empty() { "None.\n" } else { entries }
 }
 
 // Each fault is given once, however many laws it withholds.

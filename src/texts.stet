@@ -1,8 +1,8 @@
 // Writes out a finished law, and the history of each of its sections.
-import json { quote }
 import ./acts { Act, Change, Content, SectionNumber }
 import ./consolidation { Consolidated }
 import ./findings { Findings }
+import ./lines { quote }
 import ./sections { Citation, Section, Step }
 
 pub fn law_text(law: Consolidated) -> Text {
@@ -14,8 +14,7 @@ pub fn law_text(law: Consolidated) -> Text {
         "In {instruction.act}, {describe(instruction.section, instruction.change)}."
     }
 
-    // Later lines are indented, so that none can pass for the start of a section.
-    text.add("\n{number}. {wording.replace("\n", "\n    ")}\n")
+    text.add("\n{number}. {lines.indented(wording)}\n")
   }
 
   text
