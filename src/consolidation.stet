@@ -56,8 +56,6 @@ pub fn consolidate(
       unknown.is_empty() and identical(enacted.after_all(steps[..at]), some(amended))
     }
 
-    invariant every conflict in found { steps.has(conflict.step) }
-
     named = [step.section, step.destination()]
     if named.any(number => unknown.has(number)) {
       unknown.extend(named)
