@@ -12,13 +12,23 @@ SPEC.md is a brief, so each of these was decided without the owner.
   the law that lacks the words.
 - **Does altering an amendment reach back?** Yes. Once the alteration is in force, the amendment is
   read as altered, and keeps its own place in the order of effect. If a later amendment relied on
-  the old words, its words aren't there, and the law is withheld.
+  the old words, its words aren't there, and the law is withheld. And an instruction that's inserted
+  in 2021 into an amendment of 2019 is overridden by one of 2020. The alternative is to apply each
+  alteration on its own date.
 - **Does repealing an amendment's section undo its change?** Yes, for the same reason, and the
   change drops out of the law's history. Many legal systems would let the change stand.
 - **What if a missing amendment would have taken effect after the day?** Its date is missing with
   it, so the laws that list it are withheld. The same goes for one that's unreadable.
 - **Which of two amendments of the same day goes first?** The one whose id sorts first, byte by
   byte, so `act-10` goes before `act-9`.
+- **Is a page that isn't JSON an outage, if it comes with status 200 and a length?** No, it's an
+  unreadable act. So a maintenance page withholds laws, with exit code 1. As an outage, one damaged
+  file would stop every delivery that needs it.
+- **Is "10 000", with an ordinary space, one number?** No, so the target "10" matches in it. So does
+  "five" in a "twenty-five" that's broken across lines, "5" in "-5", and "10" in "10–20". Refusing
+  those would withhold some sound laws.
+- **Can a law's `amended_by` be trusted?** It has to be. If it leaves out an amendment that nothing
+  else in the license needs, the law is delivered without it. Only a list of all acts would tell.
 - **What does "licensed" ask for?** A license names the customer, the day and the laws, and no other
   law is delivered. There are no keys, fees or expiry dates.
 

@@ -22,7 +22,8 @@ once (8), and `--timeout` how long each reply may take (60s). The folder must be
 | withheld.txt | the laws withheld, and why |
 
 It exits with 0 if every law was delivered, 1 if some were withheld, 2 for a bad option or license,
-and 3 if the repository or the disk failed. After a 3, run it again.
+and 3 if the repository or the disk failed. After a 3, run it again. If the summary can't be
+printed, it exits with 101, or 141 for a closed pipe, though the delivery has been saved.
 
 ## The sources
 A license is `{"customer": "Ann", "as_of": "2022-01-01", "laws": ["harbor-act"]}`.
@@ -81,8 +82,8 @@ schedule is done, no act that's ready is left unfinished.
 **Verdicts.** Each licensed law gets one, and no other law gets any.
 - A law is withheld if any chain of amendments in force leads from it to an act that was found to
   be missing or unreadable, to have a change that didn't fit, or to have a wrong index.
-- No law is delivered if an act that was fetched, and is in force, has an instruction for it that
-  its `amended_by` doesn't cover.
+- No law is delivered if its `amended_by` leaves out a fetched act that's in force and has an
+  instruction for it. An act that couldn't be finished is read as enacted for this.
 - A law is delivered if it's in force, and neither it nor anything that it depends on has one of
   those faults, is the target of such a change, or amends itself. None is delivered before it's in
   force.
@@ -95,7 +96,8 @@ whatever order their fetches and consolidations finished in.
 
 **Where the proofs stop.** The proofs about the schedule, and those that build on it, suppose that
 the tasks in src/workers.stet hand it the repository's answers and the results of its own jobs, and
-take its findings once it's done. That's only tested.
+take its findings once it's done. That's only tested. An act's amendments are those that its
+`amended_by` lists, so nothing is proved about one that's never fetched.
 
 ## What's checked on every run
 - That a law with no fault has been finished. So a cycle that was overlooked would stop the run.
@@ -110,5 +112,5 @@ take its findings once it's done. That's only tested.
 - That a delivery is the same as if later amendments had never been made, if those can be read.
 - That the tasks fetch independent laws together, and lose no work in any order.
 - Reading acts, finding cycles, and where a word ends at punctuation or outside ASCII.
-- That an outage, a crash or a failing disk leaves a whole delivery or none.
+- That an outage, a crash or a failing disk leaves a whole delivery or none, and the exit codes.
 - Size: 2,000 laws, amendments to one section or links in a chain, and 20,000 sections in one law.
