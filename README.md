@@ -57,7 +57,14 @@ Changes that take effect on or before the day are applied by date, then by their
 and then by its section numbers. A law is withheld if it isn't in force yet, or if it or any act
 that it depends on is at fault. An act is at fault if it's missing (404 or 410) or unreadable, has a
 change that doesn't fit, or amends itself through any chain, or if its `amends` or `amended_by`
-disagrees with the acts that were fetched. NOTES.md has the finer rules, and the open questions.
+disagrees with the acts that were fetched. NOTES.md has the finer rules.
+
+## Limits
+- Target words go unchecked in a law outside the license, or in a text that can't be worked out. So
+  a law may be withheld under one license and delivered under another.
+- An amendment that `amended_by` leaves out may go unnoticed.
+- An ordinary space or a line break always ends a word, even in "10 000". In a script without
+  spaces, words inside a sentence don't match.
 
 ## What's proved
 Each proof is about calls that return. None rules out a panic or a run that never ends.
