@@ -143,6 +143,35 @@ test "an outage exits with 3, and delivers nothing" {
   })
 }
 
+test "a maintenance page is an outage, and isn't blamed on the act" {
+  body = each("<html>Down for maintenance</html>", "\u{feff}\n <!DOCTYPE html>")
+  with_tool(command => {
+    set_peer_behavior("repository", Behavior { path: "/acts/fees.json", body })
+    since = checkpoint()
+    expect run_command(command) == CommandResult {
+      exit_code: 3,
+      stderr: "statutes: can't fetch fees: the reply was a web page, and not an act\n",
+    }
+
+    expect since.outgoing_calls("GET").count(call => call.contains("/acts/fees.json")) == 1
+
+    // The folder has to be new, so this shows that none was left.
+    set_peer_behavior("repository", Behavior {})
+    expect run_command(command).exit_code == 0
+  })
+}
+
+test "an amendment that's damaged or empty is unreadable, and isn't an outage" {
+  body = each(`{"id": "fees",`, "")
+  with_tool(command => {
+    set_peer_behavior("repository", Behavior { path: "/acts/fees.json", body })
+    expect run_command(command)
+      == CommandResult { exit_code: 1, stdout: "As of 2022-01-01: 1 delivered, 1 withheld.\n" }
+    expect read_file("delivery/withheld.txt") is some(list)
+      and list.contains("\nharbor: because of fees\n\nActs at fault\n  fees is unreadable: ")
+  })
+}
+
 test "a slow amendment is waited for, up to the timeout" {
   with_tool(command => {
     set_peer_behavior("repository", Behavior { path: "/acts/correction.json", delay: 50s })
