@@ -27,6 +27,13 @@ pub fn Repository.fetch(self, id: ActId) -> Source {
     }
   }
 
+  // A page is never taken for an act, whether sound or unreadable.
+  claim if succeeds {
+    every web.Client.send(_, _, _) returned answer {
+      answer is not :response(reply) or reply.status != 200 or not begins_with_tag(reply.body)
+    }
+  }
+
   sent = @api.send("/acts/{id}.json", web.Request { max_body: json.max_size })
   :response(response) = sent else fail Outage { id, reason: sent.describe() }
   if response.status is 404 | 410 { return :missing }
@@ -47,4 +54,12 @@ fn is_json(body: [u8]) -> Bool {
   options = json.Options { allow_duplicates: true, keep_deeper_raw: true }
   _ = json.parse_with(body, options) catch _ { return false }
   true
+}
+
+// Whether there's a `<` with nothing before it but a byte order mark and ASCII white space.
+spec fn begins_with_tag(body: [u8]) -> Bool {
+  start = if body.starts_with("\u{feff}") { 3 } else { 0 }
+  any at in start..body.size {
+    body[at] == '<' and every i in start..at { body[i] is ' ' | '\t'..='\r' }
+  }
 }

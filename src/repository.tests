@@ -49,3 +49,21 @@ test "with no length, a whole act is read as usual, and any part of it is an out
     expect fetch_with_no_length(body.bytes[..size]) fails Outage { .. }
   }
 }
+
+test "any page is an outage at once, with or without a length" (rest: List<u8>) {
+  for mark in ["", "\u{feff}"] {
+    for space in ["", " ", "\t", "\r\n", "\u{b}\u{c}", "\n".repeat(5000)] {
+      page = concat([mark, space, "<", rest])
+      reply = web.Response { status: 200, body: page }
+      expect fetch_given([:response(reply), web.reply(200, bees)]) fails Outage { .. }
+      expect fetch_with_no_length(page) fails Outage { .. }
+    }
+  }
+}
+
+test "a reply isn't an outage for a `<` that comes later, or with another status" {
+  body = each("", " ", "\u{feff}", "Down <br>", "\u{a0}<p>", "\0<p>", " \u{feff}<p>", `"<p>"`)
+  expect fetch_given([web.reply(200, body)]) is :unreadable(_)
+  expect fetch_given([web.reply(200, bees.replace("Bees", "<Bees>"))]) is :found(_)
+  expect fetch_given([web.reply(each(404, 410), "<html>Not found</html>")]) is :missing
+}
