@@ -1,9 +1,7 @@
 # Notes
 
 ## Open questions about the spec
-- **Is a page that isn't JSON an outage, if it comes with status 200 and a length?** No, it's an
-  unreadable act. So a maintenance page withholds laws, with exit code 1. As an outage, one damaged
-  file would stop every delivery that needs it.
+None.
 
 ## Rules that must always hold
 1. The same sources give exactly the same delivery, whatever order they arrive in.
@@ -16,6 +14,7 @@
 7. The customer never gets half a delivery, and an outage never passes for a missing amendment.
 8. Repealing an instruction after the day on which it took effect never changes the text of the act
    that it amended, and never takes its change out of that act's history.
+9. A page that comes with status 200 and begins with `<` never leads to a delivery.
 
 ## Other rules
 ### Altering and repealing amendments
@@ -69,5 +68,8 @@
 ### Fetching
 - An act with an unknown field, a repeated name or another act's id is unreadable. A reply that gave
   no length and isn't JSON may have been cut short, so it's an outage, with no second attempt.
+- A reply of status 200 is an outage, with no second attempt, if it begins with `<`. One UTF-8 byte
+  order mark may come first, and then any spaces, tabs, line feeds, vertical tabs, form feeds and
+  carriage returns.
 - A timeout, a lost connection, or a status of 408, 429, 500, 502, 503 or 504 gets up to four
   attempts. Redirects aren't followed. A reply of 1 GiB or more is an outage.

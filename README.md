@@ -22,8 +22,9 @@ once (8), and `--timeout` how long each reply may take (60s). The folder must be
 | withheld.txt | the laws withheld, and why |
 
 It exits with 0 if every law was delivered, 1 if some were withheld, 2 for a bad option or license,
-and 3 if the repository or the disk failed. After a 3, run it again. If the summary can't be
-printed, it exits with 101, or 141 for a closed pipe, though the delivery has been saved.
+and 3 if the repository or the disk failed. A reply of status 200 that begins with `<`, as a
+maintenance page does, is such a failure. After a 3, run it again. If the summary can't be printed,
+it exits with 101, or 141 for a closed pipe, though the delivery has been saved.
 
 ## The sources
 A license is `{"customer": "Ann", "as_of": "2022-01-01", "laws": ["harbor-act"]}`.
@@ -65,6 +66,7 @@ disagrees with the acts that were fetched. NOTES.md has the finer rules.
 - An amendment that `amended_by` leaves out may go unnoticed.
 - An ordinary space or a line break always ends a word, even in "10 000". In a script without
   spaces, words inside a sentence don't match.
+- A maintenance page that doesn't begin with `<` may pass for an unreadable act.
 
 ## What's proved
 Each proof is about calls that return. None rules out a panic or a run that never ends.
@@ -95,6 +97,8 @@ schedule is done, no act that's ready is left unfinished.
   those faults, is the target of such a change, or amends itself. None is delivered before it's in
   force.
 - Fetching an act reports it missing only after a 404 or a 410.
+- Fetching an act fails if the reply has status 200 and begins with `<`, after any byte order mark
+  and ASCII white space. That the run then ends with no delivery is only tested.
 
 **The delivery.** The files given to be saved are a text and a history for each law delivered, made
 from that law's own consolidation and under its own id, and the two lists. Two finished schedules

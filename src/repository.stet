@@ -41,12 +41,26 @@ pub fn Repository.fetch(self, id: ActId) -> Source {
     fail Outage { id, reason: "the status was {response.status}" }
   }
 
+  if is_page(response.body) {
+    fail Outage { id, reason: "the reply was a web page, and not an act" }
+  }
+
   source = acts.parse(id, response.body)
   if source is :unreadable(problem) and response.maybe_truncated and not is_json(response.body) {
     fail Outage { id, reason: "the reply gave no length, and may have been cut short: {problem}" }
   }
 
   source
+}
+
+const white_space = ascii_set(" \t\n\u{b}\u{c}\r")
+
+// A repository that's down may say so in a web page, with status 200.
+fn is_page(body: [u8]) -> Bool {
+  claim result == begins_with_tag(body)
+
+  text = body.strip_prefix("\u{feff}") else body
+  text.get(text.skip(0, white_space)) == '<'
 }
 
 // An act that has been cut short lacks its closing brace, so it's never JSON.
