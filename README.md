@@ -55,10 +55,12 @@ The same changes alter an amendment. There, `insert` and `replace` take an `{"am
 of the text, and `replace_words` works on the words that the instruction would put into its target.
 
 Changes that take effect on or before the day are applied by date, then by their amendment's id,
-and then by its section numbers. A law is withheld if it isn't in force yet, or if it or any act
-that it depends on is at fault. An act is at fault if it's missing (404 or 410) or unreadable, has a
-change that doesn't fit, or amends itself through any chain, or if its `amends` or `amended_by`
-disagrees with the acts that were fetched. NOTES.md has the finer rules.
+with act-9 before act-10, and then by its section numbers.
+
+A law is withheld if it isn't in force yet, or if it or any act that it depends on is at fault. An
+act is at fault if it's missing (404 or 410) or unreadable, has a change that doesn't fit, or amends
+itself through any chain, or if its `amends` or `amended_by` disagrees with the acts that were
+fetched. NOTES.md has the finer rules.
 
 ## Limits
 - Target words go unchecked in a law outside the license, or in a text that can't be worked out. So
@@ -82,7 +84,7 @@ its history. No other section is touched.
 **One act.** Each instruction that its amendments in force have for it is applied once, with its
 amendment's date, by date, id and section. Nothing else is applied, so nothing after the day is. The
 first that doesn't fit is recorded against its amendment. Judging those after it is only tested, and
-so is which of two section numbers comes first.
+so is which of two ids or two section numbers comes first.
 
 **The schedule.** The acts that it lists for fetching are the laws and all that they depend on, and
 no others. An act is queued as soon as its own amendments are consolidated, and no sooner. When the

@@ -55,6 +55,24 @@ fn is_section_number(text: Str) -> Bool {
 // A sort key that puts 9 before 9A, and 9A before 10.
 pub fn section_order(number: Str) -> (Int, Str) { (number.bytes.skip(0, digits), number) }
 
+// A sort key that puts act-9 before act-10, as if each run of digits were padded with zeros to one
+// length. Ids that then tie go as written.
+pub fn id_order(id: ActId) -> (List<u8>, Str) {
+  var key = List<u8>()
+  for run in id.bytes.chunks_by(byte => byte.is_digit()) {
+    if run[0].is_digit() {
+      // The '0' places a number among hyphens and letters, and its size places it among numbers.
+      number = run.trim_start_chars("0")
+      key.extend(['0', u8(number.size)])
+      key.extend(number)
+    } else {
+      key.extend(run)
+    }
+  }
+
+  (key, id)
+}
+
 pub fn Act.is_in_force(self, day: Date) -> Bool { @effective <= day }
 
 // The amendments without which this act can't be read as of a day. An act that isn't in force yet

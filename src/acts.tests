@@ -1,3 +1,5 @@
+import ./model
+
 const fees = `
   {"id": "fees", "title": "Fees Act", "effective": "2020-04-01",
   "amends": ["harbor"], "amended_by": ["correction"], "sections": {
@@ -59,4 +61,17 @@ test "instructions nested without end are unreadable, and don't overflow the sta
 test "sections sort by number, and then by letters" {
   numbers: List<Text> = ["10", "9B", "100", "9", "9AA", "9A"]
   expect numbers.sorted_by(number => section_order(number)) == ["9", "9A", "9AA", "9B", "10", "100"]
+}
+
+test "any two ids compare as if their digits were padded, and then as written" {
+  pieces = ["", "-", "a", "0", "1", "9", "10", "9".repeat(47), "0".repeat(20)]
+  var ids = Set.of<ActId>(["9".repeat(200), "1" + "0".repeat(199), "0".repeat(199) + "9"])
+  for first in pieces[1..] {
+    for second in pieces {
+      for third in pieces { ids.add("{first}{second}{third}") }
+    }
+  }
+
+  expected = ids.keys().sorted_by(id => (model.padded(id), id))
+  for at in 1..expected.size { expect id_order(expected[at - 1]) < id_order(expected[at]) }
 }

@@ -112,8 +112,8 @@ fn steps_due(target: ActId, amendments: [Frozen<Consolidated>], day: Date) -> Li
 
 // Steps go by date, then by their amendment's id, and then by its section numbers.
 spec fn may_precede(a: Step, b: Step) -> Bool {
-  (a.effective, a.source.act, acts.section_order(a.source.section))
-    <= (b.effective, b.source.act, acts.section_order(b.source.section))
+  (a.effective, acts.id_order(a.source.act), acts.section_order(a.source.section))
+    <= (b.effective, acts.id_order(b.source.act), acts.section_order(b.source.section))
 }
 
 // Returns the steps that have taken effect by the end of the day.
@@ -130,7 +130,9 @@ fn in_order_of_effect(steps: [Step], day: Date) -> List<Step> {
 
 fn goes_before(a: Step, b: Step) -> Bool {
   if a.effective != b.effective { return a.effective < b.effective }
-  if a.source.act != b.source.act { return a.source.act < b.source.act }
+  if a.source.act != b.source.act {
+    return acts.id_order(a.source.act) < acts.id_order(b.source.act)
+  }
 
   acts.section_order(a.source.section) < acts.section_order(b.source.section)
 }

@@ -73,6 +73,33 @@ test "no line break in a source puts its words at the start of a line" {
   expect files[2].text.ends_with("\n1. Pay 20{line_break}    2. Forged\n")
 }
 
+test "on one day, act-9 goes before act-10" {
+  ids: List<ActId> = ["act-09", "act-9", "act-9a", "act-10", "act-100000000000000000000", "act-a"]
+  fees: List<acts.Words> = ["ten", "one", "two", "three", "four", "five", "six"]
+  var library =
+    [new_act("harbor", "2010-01-01", [:text("A ship pays ten crowns.")], ids.reversed())].list()
+  var changes = ""
+  for at, id in ids {
+    library.push(new_act(id, "2020-01-01", [amend("harbor", "1", words(fees[at], fees[at + 1]))]))
+    changes.add(
+      "  2020-01-01 {id} s. 1: replace \"{fees[at]}\" with \"{fees[at + 1]}\" in section 1\n"
+    )
+  }
+
+  files = delivery_of(library, ["harbor"])
+  expect files[0].text.ends_with("\n1. A ship pays six crowns.\n")
+  expect files[1].text.ends_with(changes)
+}
+
+test "in the two lists, act-10 goes before act-9" {
+  library = [new_law("act-9"), new_law("act-10")]
+  [.., contents, withheld] = delivery_of(library, ["act-9", "act-10", "law-9", "law-10"])
+    else panic("a delivery has both lists")
+  expect contents.text.ends_with("\nact-10: The act-10 act\nact-9: The act-9 act\n")
+  expect withheld.text.contains("\nlaw-10: because of law-10\nlaw-9: because of law-9\n")
+  expect withheld.text.ends_with("\n  law-9 is missing from the repository\n")
+}
+
 // ## Invented repositories
 
 fn delivery_for(case: Case, choices: [u8] = []) -> List<File> {

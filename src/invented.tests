@@ -7,7 +7,7 @@ import ./snapshot { License }
 pub data Case { library: List<Act>, license: License }
 
 const laws: List<ActId> = ["harbor", "bees", "mills"]
-const amendments: List<ActId> = ["d", "a-9", "e", "a-10", "b"]
+const amendments: List<ActId> = ["d", "a-9", "a-09", "a-10", "b"]
 
 // There are few dates, so there are many ties. Some days are one of them, or the day before.
 const dates: List<Text> = ["2020-01-01", "2020-02-29", "2020-02-29", "2021-01-01", "2023-01-01"]

@@ -121,7 +121,7 @@ fn Model.reading(self, id: ActId, path: [ActId] = []) -> Reading {
   if path.has(id) or listed.size < @amendments_of(id).size { return :unknown }
 
   var due = List<(ActId, Event)>()
-  for amendment in listed.sorted_by(other => "{other.effective} {other.id}") {
+  for amendment in listed.sorted_by(other => ("{other.effective}", padded(other.id), other.id)) {
     if amendment.effective > @day { continue }
     :stands(standing) = @reading(amendment.id, path + [id]) else return :unknown
     for clause in standing.clauses {
@@ -226,6 +226,22 @@ fn swap_words(text: Str, replacement: Replacement) -> Text {
     [only] => only
     else => fail Objection.repeated(replacement.find)
   }
+}
+
+// The id, with each run of digits as long as the longest id.
+pub fn padded(id: Str) -> Text {
+  var text = "", run = ""
+  for char in "{id}.".chars {
+    if char.is_digit() {
+      run.push_char(char)
+    } else {
+      if run != "" { text.add(run.pad_start(200, '0')) }
+      text.push_char(char)
+      run = ""
+    }
+  }
+
+  text.trim_suffix(".")
 }
 
 fn rank(number: Str) -> (Int, Text) {

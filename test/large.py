@@ -51,7 +51,7 @@ for law in laws:
 publish("omnibus", [replace(law, 0, 1) for law in laws])
 check("many-laws", laws, "1. Pay 1.")
 
-rises = [f"rise-{i:09}" for i in range(SIZE)]
+rises = [f"rise-{i}" for i in range(SIZE)]
 publish("busy", [fee], reversed(rises))
 for i, rise in enumerate(rises):
     publish(rise, [replace("busy", i, i + 1)])
