@@ -54,6 +54,11 @@ numbered like 9, 9A and 10, and stand in that order.
 The same changes alter an amendment. There, `insert` and `replace` take an `{"amend": …}` in place
 of the text, and `replace_words` works on the words that the instruction would put into its target.
 
+An alteration reaches back, so the amendment is applied as altered, on its own date. The exception
+is a repeal on a later day than the amendment took effect. The instruction is then *spent*: its
+change stands, and the history lists the repeal as `not undone`. To undo a change, replace its
+instruction.
+
 Changes that take effect on or before the day are applied by date, then by their amendment's id,
 with act-9 before act-10, and then by its section numbers.
 

@@ -1,7 +1,7 @@
 // Works out how one act stood on a day, given how each of its amendments stood on that day.
 import time { Date }
-import ./acts { Act, ActId, SectionNumber }
-import ./sections { Citation, Misfit, Sections, Step }
+import ./acts { Act, ActId, Instruction, SectionNumber }
+import ./sections { Citation, Misfit, Section, Sections, Step }
 
 pub type Consolidated {
   pub readonly act: Frozen<Act>,
@@ -9,7 +9,7 @@ pub type Consolidated {
   // What this act, as amended, does to each of the others.
   pub readonly steps_by_target: Map<ActId, List<Step>>,
 }
-  // The steps are the instructions that the act now has, each once and with the act's own date.
+  // The steps are the act's instructions, in force or spent, each once and with the act's own date.
   claim lists_instructions(@steps_by_target, @act, @sections)
 
 pub data Conflict { step: Step, misfit: Misfit }
@@ -103,17 +103,26 @@ fn steps_due(target: ActId, amendments: [Frozen<Consolidated>], day: Date) -> Li
         == amendments[..at].count(earlier => orders(earlier.act, earlier.sections, target, step))
     }
 
-    // It has none for this act if they've been repealed, or haven't been inserted yet.
+    // It has none for this act if they've been cancelled, or haven't been inserted yet.
     if amendment.steps_by_target.get(target) is some(more) { steps.extend(more) }
   }
 
   in_order_of_effect(steps, day)
 }
 
-// Steps go by date, then by their amendment's id, and then by its section numbers.
+// Steps go by date, then by their amendment's id, and then by its section numbers. Under one
+// number, the spent ones go first, in order of repeal.
 spec fn may_precede(a: Step, b: Step) -> Bool {
-  (a.effective, acts.id_order(a.source.act), acts.section_order(a.source.section))
-    <= (b.effective, acts.id_order(b.source.act), acts.section_order(b.source.section))
+  place(a) < place(b)
+    or (place(a) == place(b) and match (a.source.former, b.source.former) {
+      (_, none) => true
+      (none, some(_)) => false
+      (some(i), some(j)) => i <= j
+    })
+}
+
+spec fn place(step: Step) -> (Date, (List<u8>, Str), (Int, Str)) {
+  (step.effective, acts.id_order(step.source.act), acts.section_order(step.source.section))
 }
 
 // Returns the steps that have taken effect by the end of the day.
@@ -134,7 +143,11 @@ fn goes_before(a: Step, b: Step) -> Bool {
     return acts.id_order(a.source.act) < acts.id_order(b.source.act)
   }
 
-  acts.section_order(a.source.section) < acts.section_order(b.source.section)
+  if a.source.section != b.source.section {
+    return acts.section_order(a.source.section) < acts.section_order(b.source.section)
+  }
+
+  a.source.former is some(i) and (b.source.former is not some(j) or i < j)
 }
 
 spec fn is_ordered_by_any(amendments: [Frozen<Consolidated>], target: ActId, step: Step) -> Bool {
@@ -158,7 +171,8 @@ pub proof fn order_of_amendments_is_ignored(
 
   claim steps_due(target, a, day) == steps_due(target, b, day)
 
-  // A section of an amendment holds just one instruction, so different steps never tie.
+  // A section of an amendment, in force or former, holds just one instruction, so different steps
+  // never tie.
   permutation_sorted(steps_due(target, a, day), steps_due(target, b, day), goes_before)
 }
 
@@ -171,24 +185,58 @@ fn steps_of(act: Act, amended: Sections) -> Map<ActId, List<Step>> {
     invariant every target: ActId {
       every step: Step {
         steps_for(steps, target).count_of(step)
-          == if orders(act, amended, target, step) and not _rest.has(step.source.section) {
-            1
-          } else {
-            0
-          }
+          == if orders(act, amended, target, step)
+              and step.source.former is none
+              and not _rest.has(step.source.section) {
+                1
+              } else {
+                0
+              }
       }
     }
 
     :amend(instruction) = section.content else continue
-    steps.get_or_insert(instruction.act, []).push(Step {
-      effective: act.effective,
-      source: Citation { act: act.id, section: number },
-      section: instruction.section,
-      change: instruction.change,
-    })
+    add_step(edit steps, act.effective, Citation { act: act.id, section: number }, instruction)
+  }
+
+  for at, (number, section) in amended.repealed {
+    invariant every target: ActId {
+      every step: Step {
+        steps_for(steps, target).count_of(step)
+          == if orders(act, amended, target, step)
+              and (step.source.former is not some(i) or i < at) {
+                1
+              } else {
+                0
+              }
+      }
+    }
+
+    :amend(instruction) = section.content else continue
+    repeal = section.history.last() else panic("a former section's history ends with its repeal")
+
+    // An instruction that's repealed after its own day is spent, and its change stands.
+    if repeal.effective > act.effective {
+      add_step(
+        edit steps,
+        act.effective,
+        Citation { act: act.id, section: number, former: at },
+        instruction,
+      )
+    }
   }
 
   steps
+}
+
+fn add_step(
+  edit steps: Map<ActId, List<Step>>,
+  effective: Date,
+  take source: Citation,
+  instruction: Instruction,
+) {
+  step = Step { effective, source, section: instruction.section, change: instruction.change }
+  steps.get_or_insert(instruction.act, []).push(step)
 }
 
 spec fn lists_instructions(steps: Map<ActId, List<Step>>, act: Act, sections: Sections) -> Bool {
@@ -208,8 +256,16 @@ spec fn steps_for(steps: Map<ActId, List<Step>>, target: ActId) -> [Step] {
 spec fn orders(act: Act, sections: Sections, target: ActId, step: Step) -> Bool {
   step.effective == act.effective
     and step.source.act == act.id
-    and sections.in_force.get(step.source.section)?.content is some(:amend(instruction))
+    and standing(act, sections, step.source)?.content is some(:amend(instruction))
     and instruction.act == target
     and instruction.section == step.section
     and instruction.change == step.change
+}
+
+// The cited section, if it's in force or was repealed on a later day than the act took effect.
+spec fn standing(act: Act, sections: Sections, source: Citation) -> Section? {
+  at = source.former else return sections.in_force.get(source.section)
+  (number, section) = try sections.repealed.get(at)
+  repeal = try section.history.last()
+  if number == source.section and repeal.effective > act.effective { section } else { none }
 }

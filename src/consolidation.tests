@@ -35,7 +35,11 @@ test "within a day, amendments go by id, and their sections by number" {
 
 test "an amendment is read as altered, once the alteration is in force" {
   fees = new_act("fees", "2020-01-01", [new_fee(1, 20)])
-  (change, expected) = each((words("20", "12"), "Pay 12."), (acts.Change.repeal, "Pay 1."))
+  (change, expected) = each(
+    (words("20", "12"), "Pay 12."),
+    (acts.Change.replace(:text("Withdrawn.")), "Pay 1."),
+    (acts.Change.repeal, "Pay 20."),
+  )
   correction = new_act("correction", "2021-01-01", [amend("fees", "1", change)])
 
   for (day, text) in [("2020-12-31", "Pay 20."), ("2021-01-01", expected)] {
@@ -50,7 +54,7 @@ test "absent words are a conflict only once their amendment is in force" {
   expect fee_as_of("2020-01-01", amendments) fails Conflicts {
     found: [
       Conflict {
-        step: Step { source: Citation { act: "fees", section: "2" }, .. },
+        step: Step { source: Citation { act: "fees", section: "2", former: none }, .. },
         misfit: :words_absent("7"),
       },
     ],

@@ -100,6 +100,90 @@ test "in the two lists, act-10 goes before act-9" {
   expect withheld.text.ends_with("\n  law-9 is missing from the repository\n")
 }
 
+// ## Repealed amendments
+
+// Harbor's delivery, where `fees` changes both its sections and the later acts alter `fees`.
+fn delivery_after(later: [Act], fee: Str = "ten") -> List<File> {
+  harbor = new_act("harbor", "2010-01-01", [
+    :text("A ship pays {fee} crowns."),
+    :text("No ship sails at night."),
+  ])
+  fees = new_act("fees", "2015-01-01", [
+    amend("harbor", "1", words("ten", "twenty")),
+    amend("harbor", "2", :repeal),
+  ])
+  delivery_of(invented.indexed([harbor, fees] + later), ["harbor"])
+}
+
+fn revision(effective: Str = "2020-01-01", more: [acts.Content] = []) -> Act {
+  new_act("revision", effective, [amend("fees", "1", :repeal), amend("fees", "2", :repeal)] + more)
+}
+
+fn below_heading(file: File) -> Str { (file.text.cut_text("\n\n").1 else "").trim() }
+
+const harbor_as_enacted = "1. A ship pays ten crowns.\n\n2. No ship sails at night."
+
+test "a spent amendment's changes stand, and the history has its repeal" {
+  files = delivery_after([revision()])
+  expect below_heading(files[0]) == "1. A ship pays twenty crowns."
+  expect below_heading(files[1]) == `
+    Section 1
+      2010-01-01 enacted as section 1: "A ship pays ten crowns."
+      2015-01-01 fees s. 1: replace "ten" with "twenty" in section 1
+        not undone 2020-01-01 by revision s. 1: in fees, repeal section 1
+
+    Former section 2
+      2010-01-01 enacted as section 2: "No ship sails at night."
+      2015-01-01 fees s. 2: repeal section 2
+        not undone 2020-01-01 by revision s. 2: in fees, repeal section 2
+    `
+}
+
+test "a repeal cancels an instruction up to its own day, and no later" {
+  files = delivery_after([revision("2015-01-01")])
+  expect below_heading(files[0]) == harbor_as_enacted and not files[1].text.contains("fees")
+  expect below_heading(delivery_after([revision("2015-01-02")])[0])
+    == "1. A ship pays twenty crowns."
+}
+
+test "a spent repeal stands too" {
+  restore = new_act("restore", "2021-01-01", [amend("revision", "1", :repeal)])
+  expect below_heading(delivery_after([revision("2014-01-01"), restore])[0]) == harbor_as_enacted
+  expect delivery_after([revision(), restore])[1].text.contains(
+    "    not undone 2020-01-01 by revision s. 1: in fees, repeal section 1\n"
+      + "    not undone 2021-01-01 by restore s. 1: in revision, repeal section 1\n"
+  )
+}
+
+test "a spent instruction goes before one that took its number, and each has its own alterations" {
+  insertion = amend("fees", "1", :insert(amend("harbor", "1", words("twenty", "thirty"))))
+  files = delivery_after([revision(more: [insertion])])
+  expect below_heading(files[0]) == "1. A ship pays thirty crowns."
+  expect below_heading(files[1]).cut_text("\n\n").0 == `
+    Section 1
+      2010-01-01 enacted as section 1: "A ship pays ten crowns."
+      2015-01-01 fees s. 1: replace "ten" with "twenty" in section 1
+        not undone 2020-01-01 by revision s. 1: in fees, repeal section 1
+      2015-01-01 fees s. 1: replace "twenty" with "thirty" in section 1
+        as altered 2020-01-01 by revision s. 3: in fees, insert as section 1 [in harbor, replace "twenty" with "thirty" in section 1]
+    `
+}
+
+test "a spent instruction that doesn't fit withholds its law" {
+  files = delivery_after([revision()], fee: "nine")
+  expect files.size == 2 and below_heading(files[1]) == `
+    harbor: because of fees
+
+    Acts at fault
+      fees s. 1 can't be applied to harbor: section 1 doesn't have the words "ten"
+    `
+}
+
+test "replacing an instruction undoes its change" {
+  undo = new_act("undo", "2020-01-01", [amend("fees", "1", :replace(:text("Withdrawn.")))])
+  expect below_heading(delivery_after([undo])[0]) == "1. A ship pays ten crowns."
+}
+
 // ## Invented repositories
 
 fn delivery_for(case: Case, choices: [u8] = []) -> List<File> {
@@ -116,6 +200,7 @@ fn check_against_model(case: Case) -> List<File> {
 }
 
 test "a whole delivery is the model's, byte for byte" {
+  set_time_limit(120s)
   files = List
     .filled_by(5000, seed => check_against_model(invented.case(u32(seed))))
     .flat_map(delivery => delivery)
@@ -124,6 +209,7 @@ test "a whole delivery is the model's, byte for byte" {
   expect files.count(file => file.name.starts_with("laws/")) > 5000
   signs = [
     "as altered",
+    "not undone",
     "Former section",
     "\n9AA. ",
     ". In harbor, ",

@@ -8,6 +8,7 @@ pub data Case { library: List<Act>, license: License }
 
 const laws: List<ActId> = ["harbor", "bees", "mills"]
 const amendments: List<ActId> = ["d", "a-9", "a-09", "a-10", "b"]
+const revisions: List<ActId> = ["revision-9", "revision-10"]
 
 // There are few dates, so there are many ties. Some days are one of them, or the day before.
 const dates: List<Text> = ["2020-01-01", "2020-02-29", "2020-02-29", "2021-01-01", "2023-01-01"]
@@ -29,6 +30,9 @@ pub fn case(seed: u32) -> Case {
   var rng = random.new(seed)
   var library = laws.map(id => invent_law(edit rng, id))
   for id in amendments { library.push(invent_amendment(edit rng, id, library)) }
+  for id in revisions.first_items(rng.below(4)) {
+    library.push(invent_revision(edit rng, id, pick(edit rng, library[laws.size..])))
+  }
 
   // An entry that's dropped before the index is made is missing from both its sides.
   if rng.below(10) == 0 {
@@ -70,6 +74,18 @@ fn invent_amendment(edit rng: random.Rng, id: ActId, earlier: [Act]) -> Act {
   act
 }
 
+// It repeals a section of an amendment, and may fill that number and repeal it again.
+fn invent_revision(edit rng: random.Rng, id: ActId, target: Act) -> Act {
+  number = pick(edit rng, target.sections.keys())
+  other = pick(edit rng, target.sections.keys())
+  repeal = amend(target.id, number, :repeal)
+  insertion = amend(target.id, number, :insert(target.sections[other]))
+  refill = if other == number { insertion } else { amend(target.id, other, :renumber(number)) }
+  contents = [repeal, refill, repeal, insertion]
+  effective = pick(edit rng, ["{target.effective}", "2020-03-01", "2020-12-31", "2021-01-02"])
+  new_act(id, effective, contents[..1 + rng.below(4)])
+}
+
 fn invent_instruction(edit rng: random.Rng, target: Act) -> Content {
   // A few name a section that only another instruction could have made, or one that's in the way.
   is_rash = rng.below(30) == 0
@@ -87,7 +103,7 @@ fn invent_instruction(edit rng: random.Rng, target: Act) -> Content {
   })
 }
 
-fn indexed(library: [Act]) -> List<Act> {
+pub fn indexed(library: [Act]) -> List<Act> {
   library.map(act => {
     amended_by = library.filter(other => other.amends.has(act.id)).map(other => other.id)
     Act { ..act, amended_by: Set.of(amended_by) }

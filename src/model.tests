@@ -11,6 +11,7 @@ data Clause {
   number: SectionNumber,
   content: Content,
   enacted: Text = "",
+  repealed_on: Date? = none,
   events: List<Event> = [],
 }
 
@@ -102,7 +103,7 @@ fn Model.faults_shown_by(self, id: ActId) -> List<(ActId, Text)> {
 
 fn Model.targets_of(self, act: Act) -> Set<ActId> {
   contents = match @reading(act.id) {
-    :stands(standing) => standing.clauses.map(clause => clause.content)
+    :stands(standing) => standing.operative(act).map(clause => clause.content)
     else => act.sections.values()
   }
 
@@ -124,7 +125,7 @@ fn Model.reading(self, id: ActId, path: [ActId] = []) -> Reading {
   for amendment in listed.sorted_by(other => ("{other.effective}", padded(other.id), other.id)) {
     if amendment.effective > @day { continue }
     :stands(standing) = @reading(amendment.id, path + [id]) else return :unknown
-    for clause in standing.clauses {
+    for clause in standing.operative(amendment) {
       :amend(instruction) = clause.content else continue
       if instruction.act != id { continue }
       due.push(
@@ -171,6 +172,12 @@ fn Model.reading(self, id: ActId, path: [ActId] = []) -> Reading {
   :stands(standing)
 }
 
+// The clauses whose instructions count, in order. The sort keeps the order of those that tie.
+fn Standing.operative(self, act: Act) -> List<Clause> {
+  spent = @former.filter(clause => clause.repealed_on is some(day) and day > act.effective)
+  (spent + @clauses).sorted_by(clause => rank(clause.number))
+}
+
 fn overlap(a: Instruction, b: Instruction) -> Bool {
   a.section == b.section
     or a.change == :renumber(b.section)
@@ -193,7 +200,10 @@ fn Standing.after(self, event: Event) -> Standing {
     :replace_words(swap) => clause.content = reword(clause.content, swap)
     :renumber(to) if @clauses.any(other => other.number == to) => fail Objection.taken(to)
     :renumber(to) => clause.number = to
-    :repeal => return Standing { clauses: others, former: @former + [clause] }
+    :repeal => return Standing {
+      clauses: others,
+      former: @former + [Clause { ..clause, repealed_on: event.effective }],
+    }
   }
 
   Standing { clauses: others + [clause], former: @former }
@@ -281,7 +291,10 @@ fn alterations(events: [Event]) -> Text {
 
   lines = events.map(event => {
     change = "in {event.instruction.act}, {in_words(event.instruction)}"
-    "    as altered {event.effective} by {event.source}: {change}\n"
+    match event.instruction.change {
+      :repeal => "    not undone {event.effective} by {event.source}: {change}\n"
+      else => "    as altered {event.effective} by {event.source}: {change}\n"
+    }
   })
 
   lines.join("") + alterations(events.flat_map(event => event.shaped_by))

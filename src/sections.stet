@@ -3,7 +3,9 @@ import time { Date }
 import ./acts { ActId, Change, Content, Replacement, SectionNumber, Words }
 import ./wording
 
-pub data Citation { act: ActId, section: SectionNumber }
+// A repealed section's number can be used again, so `former` gives its place among the act's
+// repealed sections. It's none for a section that's in force.
+pub data Citation { act: ActId, section: SectionNumber, former: Size? = none }
 
 // A change to one section, with the section of the amendment that makes it.
 pub data Step { effective: Date, source: Citation, section: SectionNumber, change: Change }
@@ -34,6 +36,10 @@ pub fn Sections.as_enacted(contents: Map<SectionNumber, Content>) -> Sections {
   var in_force = Map<SectionNumber, Section>()
   for number, content in contents { in_force[number] = Section { content } }
   Sections { in_force }
+}
+
+pub fn Sections.cited(self, citation: Citation) -> read Section {
+  if citation.former is some(at) { @repealed[at].1 } else { @in_force[citation.section] }
 }
 
 pub fn Sections.apply(edit self, step: Step) {

@@ -65,11 +65,11 @@ fn alterations(source: Citation, findings: Findings) -> Text {
   var text = "", pending = Deque<Citation>()
   pending.push_back(source)
   while pending.pop_front() is some(altered) {
-    for step in findings.consolidated[altered.act].sections.in_force[altered.section].history {
+    for step in findings.consolidated[altered.act].sections.cited(altered).history {
+      // An instruction that a repeal cancelled made no change, so it's never listed.
+      effect = if step.change is :repeal { "not undone" } else { "as altered" }
       change = describe(step.section, step.change)
-      text.add(
-        "    as altered {step.effective} by {cite(step.source)}: in {altered.act}, {change}\n"
-      )
+      text.add("    {effect} {step.effective} by {cite(step.source)}: in {altered.act}, {change}\n")
       pending.push_back(step.source)
     }
   }
