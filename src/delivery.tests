@@ -1,3 +1,4 @@
+import random
 import ./acts { Act, ActId }
 import ./helpers { amend, date, findings_for, garbled, new_act, new_law, words }
 import ./invented { Case }
@@ -251,6 +252,47 @@ test "a delivery is the same as if later amendments had never been made" (seed: 
     .filter(act => not later.has(act.id) or case.license.laws.has(act.id))
     .map(act => Act { ..act, amended_by: act.amended_by.difference(later) })
   expect delivery_for(Case { ..case, library: earlier }) == delivery_for(case)
+}
+
+test "a late repeal of any instruction changes no other act's text, and only adds to histories" {
+  set_time_limit(120s)
+  var noted = 0
+  for seed in 0..1000 {
+    var case = invented.case(u32(seed))
+    case.license.as_of = date("9999-12-31")
+    case.license.laws = Set.of(case.library.map(act => act.id))
+    before = delivery_for(case)
+
+    // It comes last, and repeals some of the instructions of one amendment that was delivered.
+    var rng = random.new(seed)
+    amendments = case.library.filter(
+      act => not act.amends.is_empty() and before.any(file => file.name == "laws/{act.id}.txt")
+    )
+    swept = rng.choice(amendments) else continue
+    findings = findings_for(case.library, [swept.id], case.license.as_of)
+    numbers =
+      findings.consolidated[swept.id].sections.in_force.keys().filter(_ => rng.below(3) != 0)
+    sweep = new_act("sweep", "2030-01-01", numbers.map(number => amend(swept.id, number, :repeal)))
+    library = case.library.map(act => {
+      if sweep.amends.has(act.id) {
+        Act { ..act, amended_by: act.amended_by.union(Set.of([sweep.id])) }
+      } else {
+        act
+      }
+    })
+
+    after = delivery_for(Case { ..case, library: library + [sweep] })
+    expect after.map(file => file.name) == before.map(file => file.name)
+    for at, file in after {
+      if file.name.ends_with("/{swept.id}.txt") { continue }
+      kept = file.text.lines()
+        .filter(line => not line.starts_with("    not undone 2030-01-01 by sweep "))
+      expect kept == before[at].text.lines()
+      if file.text != before[at].text { noted += 1 }
+    }
+  }
+
+  expect noted > 100
 }
 
 test "a misfit in a section that nothing else names hides no other fault" {

@@ -14,11 +14,11 @@ import serve
 SIZE = int(sys.argv[1]) if len(sys.argv) > 1 else 2000
 
 
-def publish(act_id, contents, amended_by=()):
+def publish(act_id, contents, amended_by=(), effective="2020-01-01"):
     act = {
         "id": act_id,
         "title": act_id,
-        "effective": "2020-01-01",
+        "effective": effective,
         "amends": sorted({content["amend"]["act"] for content in contents if "amend" in content}),
         "amended_by": list(amended_by),
         "sections": {str(number): content for number, content in enumerate(contents, 1)},
@@ -61,6 +61,16 @@ publish("link-0", [fee], ["link-1"])
 for i in range(1, SIZE + 1):
     publish(f"link-{i}", [replace(f"link-{i - 1}", i - 1, i)], [f"link-{i + 1}"] if i < SIZE else [])
 check("long-chain", ["link-0"], f"1. Pay {SIZE}.")
+
+# Each rise is inserted as section 1 of one amendment, and then repealed.
+publish("tariff", [fee], ["spent"])
+publish("spent", [replace("tariff", 0, 1)], ["churn"])
+changes = ["repeal"]
+for i in range(1, 10 * SIZE):
+    changes += [{"insert": replace("tariff", i, i + 1)}, "repeal"]
+churn = [{"amend": {"act": "spent", "section": "1", "change": change}} for change in changes]
+publish("churn", churn, effective="2021-01-01")
+check("many-repeals", ["tariff"], f"1. Pay {10 * SIZE}.")
 
 sections = range(1, 10 * SIZE + 1)
 publish("code", [fee for _ in sections], ["revision"])
