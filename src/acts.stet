@@ -58,15 +58,24 @@ pub fn section_order(number: Str) -> (Int, Str) { (number.bytes.skip(0, digits),
 // A sort key that puts act-9 before act-10, as if each run of digits were padded with zeros to one
 // length. Ids that then tie go as written.
 pub fn id_order(id: ActId) -> (List<u8>, Str) {
-  var key = List<u8>()
-  for run in id.bytes.chunks_by(byte => byte.is_digit()) {
-    if run[0].is_digit() {
+  claim never panics
+  claim terminates
+  claim result.1 == id
+
+  var key = List<u8>(), at = 0
+  while at < id.size {
+    invariant 0 <= at <= id.size and key.size <= 3 * at
+
+    end = id.bytes.skip(at, digits)
+    if end == at {
+      key.push(id[at])
+      at += 1
+    } else {
       // The '0' places a number among hyphens and letters, and its size places it among numbers.
-      number = run.trim_start_chars("0")
+      number = id.bytes[at..end].trim_start_chars("0")
       key.extend(['0', u8(number.size)])
       key.extend(number)
-    } else {
-      key.extend(run)
+      at = end
     }
   }
 

@@ -113,6 +113,7 @@ fn steps_due(target: ActId, amendments: [Frozen<Consolidated>], day: Date) -> Li
 // Steps go by date, then by their amendment's id, and then by its section numbers. Under one
 // number, the spent ones go first, in order of repeal.
 spec fn may_precede(a: Step, b: Step) -> Bool {
+  opaque
   place(a) < place(b)
     or (place(a) == place(b) and match (a.source.former, b.source.former) {
       (_, none) => true
@@ -131,13 +132,17 @@ fn in_order_of_effect(steps: [Step], day: Date) -> List<Step> {
   claim every step in result { step.effective <= day }
   claim every i in 1..result.size { result[i - 1].effective <= result[i].effective }
   claim every i in 1..result.size { may_precede(result[i - 1], result[i]) }
+  claim result.sorted(goes_before)
 
   var due = steps.filter(step => step.effective <= day)
+  prove is_strict_weak_order(due, goes_before) by { steps_can_be_sorted(due) }
   due.sort_with(goes_before)
   due
 }
 
 fn goes_before(a: Step, b: Step) -> Bool {
+  claim result == not may_precede(b, a)
+
   if a.effective != b.effective { return a.effective < b.effective }
   if a.source.act != b.source.act {
     return acts.id_order(a.source.act) < acts.id_order(b.source.act)
@@ -148,6 +153,22 @@ fn goes_before(a: Step, b: Step) -> Bool {
   }
 
   a.source.former is some(i) and (b.source.former is not some(j) or i < j)
+}
+
+proof fn steps_can_be_sorted(steps: [Step]) {
+  claim is_strict_weak_order(steps, goes_before)
+
+  prove every a in steps {
+    every b in steps { may_precede(a, b) or may_precede(b, a) }
+  }
+
+  prove every a in steps {
+    every b in steps {
+      every c in steps {
+        not may_precede(a, b) or not may_precede(b, c) or may_precede(a, c)
+      }
+    }
+  }
 }
 
 spec fn is_ordered_by_any(amendments: [Frozen<Consolidated>], target: ActId, step: Step) -> Bool {
@@ -182,6 +203,7 @@ fn steps_of(act: Act, amended: Sections) -> Map<ActId, List<Step>> {
 
   var steps = Map<ActId, List<Step>>()
   for number, section in amended.in_force {
+    invariant every _, listed in steps { not listed.is_empty() }
     invariant every target: ActId {
       every step: Step {
         steps_for(steps, target).count_of(step)
@@ -200,6 +222,7 @@ fn steps_of(act: Act, amended: Sections) -> Map<ActId, List<Step>> {
   }
 
   for at, (number, section) in amended.repealed {
+    invariant every _, listed in steps { not listed.is_empty() }
     invariant every target: ActId {
       every step: Step {
         steps_for(steps, target).count_of(step)
