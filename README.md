@@ -86,10 +86,15 @@ space or at an end of the text, and never between two ASCII letters or digits.
 the change calls for, a renumbered section has left its old number, and the change is at the end of
 its history. No other section is touched.
 
-**One act.** Each instruction that its amendments in force have for it is applied once, with its
-amendment's date, by date, id and section. Nothing else is applied, so nothing after the day is. The
-first that doesn't fit is recorded against its amendment. Judging those after it is only tested, and
-so is which of two ids or two section numbers comes first.
+**One act.** Each instruction that its amendments in force have for it, spent or not, is applied
+once, with its amendment's date, by date, id and section. Under one number, the spent ones go first,
+in order of repeal. Nothing else is applied, so no cancelled instruction is, and nothing after the
+day is. The first that doesn't fit is recorded against its amendment. Judging those after it is only
+tested, and so is which of two ids or two section numbers comes first.
+
+**A late repeal.** After a repeal on a later day than an amendment took effect, the amendment orders
+the same changes, in the same order, with the same dates and section numbers. That the delivered
+texts and histories then keep those changes is only tested.
 
 **The schedule.** The acts that it lists for fetching are the laws and all that they depend on, and
 no others. An act is queued as soon as its own amendments are consolidated, and no sooner. When the
@@ -126,9 +131,12 @@ take its findings once it's done. That's only tested. An act's amendments are th
   each change and the reasons for each law withheld. Every file is compared, byte for byte, with a
   slow model's on 5,000 invented repositories, and on others through the real command. They vary the
   day and the license, and have lettered sections, targets of several words, late laws, licensed
-  amendments, cycles, wrong indexes, and missing and unreadable acts.
+  amendments, spent instructions, reused numbers, cycles, wrong indexes, and missing and unreadable
+  acts.
 - That a delivery is the same as if later amendments had never been made, if those can be read.
+- That a late repeal changes no other act's text, and only adds `not undone` lines to its history.
 - That the tasks fetch independent laws together, and lose no work in any order.
 - Reading acts, finding cycles, and where a word ends at punctuation or outside ASCII.
 - That an outage, a crash or a failing disk leaves a whole delivery or none, and the exit codes.
-- Size: 2,000 laws, amendments to one section or links in a chain, and 20,000 sections in one law.
+- Size: 2,000 laws, amendments to one section or links in a chain, and 20,000 sections in one law
+  or spent instructions in one amendment.

@@ -197,6 +197,63 @@ pub proof fn order_of_amendments_is_ignored(
   permutation_sorted(steps_due(target, a, day), steps_due(target, b, day), goes_before)
 }
 
+// A repeal after an act's own day leaves it ordering the same changes, in the same order.
+pub proof fn late_repeal_undoes_nothing(act: Act, was: Sections, repeal: Step, now: Sections) {
+  require repeal.change is :repeal, repeal.effective > act.effective
+  require identical(was.after_all([repeal]), some(now))
+
+  claim every target: ActId {
+    every step: Step {
+      not orders(act, was, target, step)
+        or orders(act, now, target, after_repeal(step, was, repeal))
+    }
+  }
+
+  claim every target: ActId {
+    every step: Step {
+      not orders(act, now, target, step) or any earlier: Step {
+        orders(act, was, target, earlier) and after_repeal(earlier, was, repeal) == step
+      }
+    }
+  }
+
+  claim every target: ActId {
+    every a: Step {
+      every b: Step {
+        if orders(act, was, target, a) and orders(act, was, target, b) {
+          may_precede(a, b)
+            == may_precede(after_repeal(a, was, repeal), after_repeal(b, was, repeal))
+        }
+      }
+    }
+  }
+
+  prove now.repealed.size == was.repealed.size + 1
+  prove every target: ActId {
+    every step: Step {
+      if orders(act, now, target, step) and step.source.former == was.repealed.size {
+        earlier = Step { ..step, source: Citation { ..step.source, former: none } }
+        orders(act, was, target, earlier) and after_repeal(earlier, was, repeal) == step
+      }
+    }
+  }
+
+  prove every target: ActId {
+    every step: Step {
+      if orders(act, now, target, step) and step.source.former != was.repealed.size {
+        orders(act, was, target, step) and after_repeal(step, was, repeal) == step
+      }
+    }
+  }
+}
+
+// The same step, cited as coming from the latest former section if the repeal names its section.
+spec fn after_repeal(step: Step, was: Sections, repeal: Step) -> Step {
+  if step.source.former is not none or step.source.section != repeal.section { return step }
+
+  Step { ..step, source: Citation { ..step.source, former: was.repealed.size } }
+}
+
 // An instruction takes effect with its own act, even if a later one inserted or altered it.
 fn steps_of(act: Act, amended: Sections) -> Map<ActId, List<Step>> {
   claim lists_instructions(result, act, amended)
