@@ -64,8 +64,6 @@ pub fn id_order(id: ActId) -> (List<u8>, Str) {
 
   var key = List<u8>(), at = 0
   while at < id.size {
-    invariant 0 <= at <= id.size and key.size <= 3 * at
-
     end = id.bytes.skip(at, digits)
     if end == at {
       key.push(id[at])

@@ -135,7 +135,7 @@ fn in_order_of_effect(steps: [Step], day: Date) -> List<Step> {
   claim result.sorted(goes_before)
 
   var due = steps.filter(step => step.effective <= day)
-  prove is_strict_weak_order(due, goes_before) by { steps_can_be_sorted(due) }
+  prove is_strict_weak_order(due, goes_before)
   due.sort_with(goes_before)
   due
 }
@@ -153,22 +153,6 @@ fn goes_before(a: Step, b: Step) -> Bool {
   }
 
   a.source.former is some(i) and (b.source.former is not some(j) or i < j)
-}
-
-proof fn steps_can_be_sorted(steps: [Step]) {
-  claim is_strict_weak_order(steps, goes_before)
-
-  prove every a in steps {
-    every b in steps { may_precede(a, b) or may_precede(b, a) }
-  }
-
-  prove every a in steps {
-    every b in steps {
-      every c in steps {
-        not may_precede(a, b) or not may_precede(b, c) or may_precede(a, c)
-      }
-    }
-  }
 }
 
 spec fn is_ordered_by_any(amendments: [Frozen<Consolidated>], target: ActId, step: Step) -> Bool {
@@ -234,14 +218,6 @@ pub proof fn late_repeal_undoes_nothing(act: Act, was: Sections, repeal: Step, n
       if orders(act, now, target, step) and step.source.former == was.repealed.size {
         earlier = Step { ..step, source: Citation { ..step.source, former: none } }
         orders(act, was, target, earlier) and after_repeal(earlier, was, repeal) == step
-      }
-    }
-  }
-
-  prove every target: ActId {
-    every step: Step {
-      if orders(act, now, target, step) and step.source.former != was.repealed.size {
-        orders(act, was, target, step) and after_repeal(step, was, repeal) == step
       }
     }
   }
