@@ -1,7 +1,10 @@
 # Notes
 
 ## Open questions about the spec
-None.
+- Is an order "in the past" if its date is before its own day, but the act that it commences is no
+  earlier than the order? Say that an order of 2014 gives 2013 to a section of an act of 2015. An
+  earlier date counts as the act's date "however it's given", so for now the order fits, and the
+  section starts in 2015. If the date as written is meant, the order should be a misfit.
 
 ## Rules that must always hold
 1. The same sources give exactly the same delivery, whatever order they arrive in.
@@ -15,28 +18,54 @@ None.
 8. Repealing an instruction after the day on which it took effect never changes the text of the act
    that it amended, and never takes its change out of that act's history.
 9. A page that comes with status 200 and begins with `<` never leads to a delivery.
+10. Before a section's day, its words aren't in its act's text, and its instruction changes nothing.
+    From that day on, it counts like any other section.
+11. An order never moves a section that was in force before the order's own day, and never starts
+    one before that day.
+12. Sources with no order and no section's `effective`, if they can be read, give the same delivery
+    as before sections had days.
 
 ## Other rules
+### Sections' days and orders
+- A section's `effective` is a date or "by order". What an `insert` adds may have one, at any depth.
+  Any other value, even null, or one on what a `replace` puts, makes the act unreadable.
+- Without one, a section's day is the date of the act in which it stands, even if it was inserted
+  later. An earlier date counts as that act's date, whether it was enacted, inserted or ordered.
+- Replacing, rewording or renumbering a section keeps its day. A section whose day hasn't come keeps
+  its number, and can be amended.
+- An order is an instruction like any other, and has no words to replace. It doesn't fit if the
+  section isn't there, or else if the section's day is before the order's own, or else if the new
+  day is. So it can still put a section off on the very day that it would start.
+- An instruction whose day hasn't come isn't applied, and needn't fit. For fetching, waiting,
+  indexes, cycles and which laws a fault withholds, it counts like any other, and the acts' own
+  dates decide.
+- A history gives each `effective` and each order's date as written. A text's `Not in force until`
+  gives the section's day, as the orders that have been applied left it.
+- `Changes not yet in force` has the uncancelled instructions of amendments in force, in order of
+  effect. Those with no day go last, as if on one day. An alteration whose own day hasn't come shows
+  only in the history of the amendment that it will alter.
+
 ### Altering and repealing amendments
-- An instruction that's repealed on a later day than its amendment took effect is *spent*, and its
-  change stands. It's applied as it read just before the repeal, with its amendment's date, and is
-  cited and ordered by the number that it then had. This holds at any depth.
+- An instruction that's repealed after its own day is *spent*, and its change stands. It's applied
+  as it read just before the repeal, on the day that it then had, and is cited and ordered by the
+  number that it then had. This holds at any depth.
 - A spent instruction counts as an instruction for every other rule, so it has to fit, and the
   indexes have to cover it. But it leaves its own amendment's text, like any repealed section.
 - A history lists that repeal among the change's alterations, as `not undone`.
-- A repeal on or before the amendment's day cancels the instruction, which then isn't in the history
-  of the act that it would have changed.
-- Every other alteration reaches back. Once it's in force, the amendment is read as altered, and
-  keeps its own place in the order of effect. So replacing an instruction undoes its change, and a
+- A repeal on or before an instruction's day, or while it has none, cancels it. It then isn't in the
+  history of the act that it would have changed.
+- Every other alteration reaches back. Once it's in force, the instruction is read as altered, and
+  keeps its own day unless an order moves it. So replacing an instruction undoes its change, and a
   later amendment that relied on the old words doesn't fit.
 - An instruction that's inserted into an amendment takes effect with that amendment, even if it's a
-  repeal. No change can move an act's date.
+  repeal, unless its `effective` is later. No change can move an act's date.
 
 ### Order
-- Amendments of one day go by id, byte by byte, as if every run of digits were padded with leading
-  zeros to one length. So `act-9` goes before `act-10`. Ids that tie go as written, so `act-09` goes
-  before `act-9`.
-- Where instructions of one amendment share a number, the spent ones go first, in order of repeal.
+- Instructions of one day go by their amendment's id, byte by byte, as if every run of digits were
+  padded with leading zeros to one length. So `act-9` goes before `act-10`. Ids that tie go as
+  written, so `act-09` goes before `act-9`.
+- Where instructions of one amendment share a day and a number, the spent ones go first, in order of
+  repeal.
 - contents.txt and withheld.txt go by id as written, so there `act-10` is before `act-9`.
 - An amendment may take effect before the act that it changes.
 
