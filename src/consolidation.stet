@@ -1,6 +1,7 @@
 // Works out how one act stood on a day, given how each of its amendments stood on that day.
 import time { Date }
 import ./acts { Act, ActId, Instruction, SectionNumber }
+import ./days { Day }
 import ./sections { Citation, Misfit, Section, Sections, Step }
 
 pub type Consolidated {
@@ -9,7 +10,7 @@ pub type Consolidated {
   // What this act, as amended, does to each of the others.
   pub readonly steps_by_target: Map<ActId, List<Step>>,
 }
-  // The steps are the act's instructions, in force or spent, each once and with the act's own date.
+  // The steps are the act's instructions, in force or spent, each once and with its own day.
   claim lists_instructions(@steps_by_target, @act, @sections)
 
 pub data Conflict { step: Step, misfit: Misfit }
@@ -25,9 +26,9 @@ pub fn consolidate(
   proved require are_distinct(amendments)
 
   spec due = steps_due(act.id, amendments, day)
-  spec enacted = Sections.as_enacted(act.sections)
+  spec enacted = Sections.as_enacted(act.effective, act.sections)
 
-  claim before Sections.apply(_, step) { step.effective <= day }
+  claim before Sections.apply(_, step) { step.effective.has_come_by(day) }
 
   // The result is this act, after all the steps that are due.
   claim if succeeds {
@@ -44,7 +45,7 @@ pub fn consolidate(
   }
 
   steps = steps_due(act.id, amendments, day)
-  var amended = Sections.as_enacted(act.sections), found = List<Conflict>()
+  var amended = Sections.as_enacted(act.effective, act.sections), found = List<Conflict>()
 
   // Once a step is left out, the sections that it names aren't known, so later steps for them can't
   // be judged. The rest still are, since their amendments may have other laws to withhold.
@@ -85,12 +86,13 @@ fn steps_due(target: ActId, amendments: [Frozen<Consolidated>], day: Date) -> Li
   claim every step: Step {
     result.count_of(step) == amendments.count(
       amendment => amendment.act.effective <= day
+        and step.effective.has_come_by(day)
         and orders(amendment.act, amendment.sections, target, step)
     )
   }
 
   claim every step in result {
-    step.effective <= day and is_ordered_by_any(amendments, target, step)
+    step.effective.has_come_by(day) and is_ordered_by_any(amendments, target, step)
   }
 
   claim every i in 1..result.size { may_precede(result[i - 1], result[i]) }
@@ -99,9 +101,13 @@ fn steps_due(target: ActId, amendments: [Frozen<Consolidated>], day: Date) -> Li
   var steps = List<Step>()
   for at, amendment in amendments {
     invariant every step: Step {
-      steps.count_of(step)
-        == amendments[..at].count(earlier => orders(earlier.act, earlier.sections, target, step))
+      steps.count_of(step) == amendments[..at].count(
+        earlier => earlier.act.effective <= day
+          and orders(earlier.act, earlier.sections, target, step)
+      )
     }
+
+    if not amendment.act.is_in_force(day) { continue }
 
     // It has none for this act if they've been cancelled, or haven't been inserted yet.
     if amendment.steps_by_target.get(target) is some(more) { steps.extend(more) }
@@ -110,7 +116,7 @@ fn steps_due(target: ActId, amendments: [Frozen<Consolidated>], day: Date) -> Li
   in_order_of_effect(steps, day)
 }
 
-// Steps go by date, then by their amendment's id, and then by its section numbers. Under one
+// Steps go by day, then by their amendment's id, and then by its section numbers. Under one
 // number, the spent ones go first, in order of repeal.
 spec fn may_precede(a: Step, b: Step) -> Bool {
   opaque
@@ -122,19 +128,24 @@ spec fn may_precede(a: Step, b: Step) -> Bool {
     })
 }
 
-spec fn place(step: Step) -> (Date, (List<u8>, Str), (Int, Str)) {
-  (step.effective, acts.id_order(step.source.act), acts.section_order(step.source.section))
+spec fn place(step: Step) -> ((Int, Int, Int), (List<u8>, Str), (Int, Str)) {
+  (rank(step.effective), acts.id_order(step.source.act), acts.section_order(step.source.section))
+}
+
+// A day that's to be appointed ranks as if it were in a month after all others.
+spec fn rank(day: Day) -> (Int, Int, Int) {
+  if day is :on(date) { (date.year, date.month, date.day) } else { (9999, 13, 1) }
 }
 
 // Returns the steps that have taken effect by the end of the day.
 fn in_order_of_effect(steps: [Step], day: Date) -> List<Step> {
-  claim is_permutation(result, steps.filter(step => step.effective <= day))
-  claim every step in result { step.effective <= day }
-  claim every i in 1..result.size { result[i - 1].effective <= result[i].effective }
+  claim is_permutation(result, steps.filter(step => step.effective.has_come_by(day)))
+  claim every step in result { step.effective.has_come_by(day) }
+  claim every i in 1..result.size { not result[i].effective.is_before(result[i - 1].effective) }
   claim every i in 1..result.size { may_precede(result[i - 1], result[i]) }
   claim result.sorted(goes_before)
 
-  var due = steps.filter(step => step.effective <= day)
+  var due = steps.filter(step => step.effective.has_come_by(day))
   prove is_strict_weak_order(due, goes_before)
   due.sort_with(goes_before)
   due
@@ -143,7 +154,7 @@ fn in_order_of_effect(steps: [Step], day: Date) -> List<Step> {
 fn goes_before(a: Step, b: Step) -> Bool {
   claim result == not may_precede(b, a)
 
-  if a.effective != b.effective { return a.effective < b.effective }
+  if a.effective != b.effective { return a.effective.is_before(b.effective) }
   if a.source.act != b.source.act {
     return acts.id_order(a.source.act) < acts.id_order(b.source.act)
   }
@@ -181,9 +192,12 @@ pub proof fn order_of_amendments_is_ignored(
   permutation_sorted(steps_due(target, a, day), steps_due(target, b, day), goes_before)
 }
 
-// A repeal after an act's own day leaves it ordering the same changes, in the same order.
+// A repeal after an instruction's own day leaves its act ordering the same changes, in the same
+// order.
 pub proof fn late_repeal_undoes_nothing(act: Act, was: Sections, repeal: Step, now: Sections) {
-  require repeal.change is :repeal, repeal.effective > act.effective
+  require repeal.change is :repeal
+  require was.in_force.get(repeal.section) is some(section)
+    and section.day.is_before(repeal.effective)
   require identical(was.after_all([repeal]), some(now))
 
   claim every target: ActId {
@@ -230,7 +244,7 @@ spec fn after_repeal(step: Step, was: Sections, repeal: Step) -> Step {
   Step { ..step, source: Citation { ..step.source, former: was.repealed.size } }
 }
 
-// An instruction takes effect with its own act, even if a later one inserted or altered it.
+// An instruction takes effect on its own day, even if a later act inserted or altered it.
 fn steps_of(act: Act, amended: Sections) -> Map<ActId, List<Step>> {
   claim lists_instructions(result, act, amended)
 
@@ -251,7 +265,7 @@ fn steps_of(act: Act, amended: Sections) -> Map<ActId, List<Step>> {
     }
 
     :amend(instruction) = section.content else continue
-    add_step(edit steps, act.effective, Citation { act: act.id, section: number }, instruction)
+    add_step(edit steps, section.day, Citation { act: act.id, section: number }, instruction)
   }
 
   for at, (number, section) in amended.repealed {
@@ -272,10 +286,10 @@ fn steps_of(act: Act, amended: Sections) -> Map<ActId, List<Step>> {
     repeal = section.history.last() else panic("a former section's history ends with its repeal")
 
     // An instruction that's repealed after its own day is spent, and its change stands.
-    if repeal.effective > act.effective {
+    if section.day.is_before(repeal.effective) {
       add_step(
         edit steps,
-        act.effective,
+        section.day,
         Citation { act: act.id, section: number, former: at },
         instruction,
       )
@@ -287,7 +301,7 @@ fn steps_of(act: Act, amended: Sections) -> Map<ActId, List<Step>> {
 
 fn add_step(
   edit steps: Map<ActId, List<Step>>,
-  effective: Date,
+  effective: Day,
   take source: Citation,
   instruction: Instruction,
 ) {
@@ -310,18 +324,23 @@ spec fn steps_for(steps: Map<ActId, List<Step>>, target: ActId) -> [Step] {
 
 // Whether the act, with these sections, tells the target to take the step.
 spec fn orders(act: Act, sections: Sections, target: ActId, step: Step) -> Bool {
-  step.effective == act.effective
-    and step.source.act == act.id
-    and standing(act, sections, step.source)?.content is some(:amend(instruction))
+  step.source.act == act.id
+    and standing(sections, step.source) is some(section)
+    and step.effective == section.day
+    and section.content is :amend(instruction)
     and instruction.act == target
     and instruction.section == step.section
     and instruction.change == step.change
 }
 
-// The cited section, if it's in force or was repealed on a later day than the act took effect.
-spec fn standing(act: Act, sections: Sections, source: Citation) -> Section? {
+// The cited section, if it's in force or was repealed after its own day.
+spec fn standing(sections: Sections, source: Citation) -> Section? {
   at = source.former else return sections.in_force.get(source.section)
   (number, section) = try sections.repealed.get(at)
   repeal = try section.history.last()
-  if number == source.section and repeal.effective > act.effective { section } else { none }
+  if number == source.section and rank(repeal.effective) > rank(section.day) {
+    section
+  } else {
+    none
+  }
 }

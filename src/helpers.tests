@@ -1,11 +1,14 @@
 // Short ways to write the acts that tests need.
 import time { Date }
 import ./acts { Act, ActId, Change, Content, Instruction, Replacement, SectionNumber, Words }
+import ./days { Day }
 import ./findings { Findings }
 import ./ledger { Job }
 import ./schedule { Schedule }
 
 pub fn date(text: Str) -> Date { Date.read(text) else panic("a test's date is valid") }
+
+pub fn day(text: Str) -> Day { Day.read(text) else panic("a test's day is valid") }
 
 pub fn words(find: Words, put: Text) -> Change { :replace_words(Replacement { find, put }) }
 
@@ -50,8 +53,8 @@ pub fn source_in(library: [Act], id: Str) -> acts.Source {
 
 // Runs a schedule to its end. Each choice picks which of the fetches and consolidations that are
 // under way finishes next. When the choices run out, the oldest does.
-pub fn findings_for(library: [Act], laws: [ActId], day: Date, choices: [u8] = []) -> Findings {
-  var plan = Schedule.new(laws, day), fetches = List<ActId>(), jobs = List<Job>(), turn = 0
+pub fn findings_for(library: [Act], laws: [ActId], as_of: Date, choices: [u8] = []) -> Findings {
+  var plan = Schedule.new(laws, as_of), fetches = List<ActId>(), jobs = List<Job>(), turn = 0
   while not plan.is_done() {
     while plan.next_fetch() is some(id) { fetches.push(id) }
     while plan.next_job() is some(job) { jobs.push(job) }

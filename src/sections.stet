@@ -1,19 +1,21 @@
 // An act's sections, and what one change does to them.
 import time { Date }
 import ./acts { ActId, Change, Content, Replacement, SectionNumber, Words }
+import ./days { Day }
 import ./wording
 
 // A repealed section's number can be used again, so `former` gives its place among the act's
 // repealed sections. It's none for a section that's in force.
 pub data Citation { act: ActId, section: SectionNumber, former: Size? = none }
 
-// A change to one section, with the section of the amendment that makes it.
-pub data Step { effective: Date, source: Citation, section: SectionNumber, change: Change }
+// A change to one section, with the section of the amendment that makes it, and that section's day.
+pub data Step { effective: Day, source: Citation, section: SectionNumber, change: Change }
 
-// The history stays with a section when it's renumbered or repealed.
-pub data Section { content: Content, history: List<Step> = [] }
+// The day and the history stay with a section when it's renumbered or repealed.
+pub data Section { content: Content, day: Day, history: List<Step> = [] }
 
 pub type Sections {
+  pub readonly act_date: Date,
   pub readonly in_force: Map<SectionNumber, Section>,
   pub readonly repealed: List<(SectionNumber, Section)> = [],
 }
@@ -25,17 +27,19 @@ pub type Misfit =
   | words_absent(Words)
   | words_ambiguous(Words)
 
-pub fn Sections.as_enacted(contents: Map<SectionNumber, Content>) -> Sections {
+pub fn Sections.as_enacted(act_date: Date, contents: Map<SectionNumber, Content>) -> Sections {
+  claim result.act_date == act_date
   claim result.repealed.is_empty() and every number, _ in result.in_force { contents.has(number) }
   claim every number, content in contents {
     result.in_force.get(number) is some(section)
       and section.content == content
+      and section.day == :on(act_date)
       and section.history.is_empty()
   }
 
   var in_force = Map<SectionNumber, Section>()
-  for number, content in contents { in_force[number] = Section { content } }
-  Sections { in_force }
+  for number, content in contents { in_force[number] = Section { content, day: :on(act_date) } }
+  Sections { act_date, in_force }
 }
 
 pub fn Sections.cited(self, citation: Citation) -> read Section {
@@ -61,6 +65,12 @@ pub fn Sections.apply(edit self, step: Step) {
     @content_of(number) == (old self).content_of(step.section) and not @in_force.has(step.section)
   }
 
+  // It keeps its day, and a new one has its act's.
+  claim @act_date == old @act_date
+  claim if succeeds and step.change is not :repeal {
+    @day_of(step.destination()) == ((old self).day_of(step.section) else :on(@act_date))
+  }
+
   // No other section is changed, overwritten or lost, and none appears from nowhere.
   claim every number, section in old @in_force {
     number == step.section or @in_force.get(number) == section
@@ -81,10 +91,11 @@ pub fn Sections.apply(edit self, step: Step) {
       and @repealed == old @repealed + [entry]
       and entry.0 == step.section
       and (old self).content_of(step.section) == entry.1.content
+      and (old self).day_of(step.section) == entry.1.day
       and entry.1.history == (old self).history_of(step.section) + [step]
   }
 
-  var section = Section { content: @content_after(step) }
+  var section = Section { content: @content_after(step), day: @day_after(step) }
   if @in_force.swap_remove(step.section) is some(earlier) { section.history = earlier.history }
   section.history.push(step)
 
@@ -150,6 +161,8 @@ spec fn Sections.content_of(self, number: SectionNumber) -> Content? {
   @in_force.get(number)?.content
 }
 
+spec fn Sections.day_of(self, number: SectionNumber) -> Day? { @in_force.get(number)?.day }
+
 // The section's number after the step.
 pub fn Step.destination(self) -> SectionNumber {
   if @change is :renumber(number) { number } else { @section }
@@ -173,6 +186,10 @@ fn Sections.content_after(self, step: Step) -> Content {
     :replace(new_content) => new_content
     :replace_words(replacement) => reworded(current.content, replacement)
   }
+}
+
+fn Sections.day_after(self, step: Step) -> Day {
+  @in_force.get(step.section)?.day else :on(@act_date)
 }
 
 // An instruction's words are those that it puts into its own target, however deeply it's nested.

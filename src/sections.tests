@@ -1,8 +1,8 @@
-import ./helpers { amend, date, words }
+import ./helpers { amend, date, day, words }
 
 fn step(section: SectionNumber, change: Change) -> Step {
   Step {
-    effective: date("2020-01-01"),
+    effective: day("2020-01-01"),
     source: Citation { act: "fees", section: "1" },
     section,
     change,
@@ -13,7 +13,7 @@ fn starting_with(first: Content) -> Sections {
   var contents = Map<SectionNumber, Content>()
   contents["1"] = first
   contents["2"] = :text("Ships give way to ships under sail, and to rafts.")
-  Sections.as_enacted(contents)
+  Sections.as_enacted(date("2010-01-01"), contents)
 }
 
 test "a section's history follows it from insertion to repeal" {
@@ -29,8 +29,16 @@ test "a section's history follows it from insertion to repeal" {
   for next in steps { sections.apply(next) }
 
   expect sections.in_force == original.in_force
-  expect sections.repealed
-    == [("3", Section { content: :text("Pay in five days."), history: copy steps[..] })]
+  expect sections.repealed == [
+    (
+      "3",
+      Section {
+        content: :text("Pay in five days."),
+        day: day("2010-01-01"),
+        history: copy steps[..],
+      },
+    ),
+  ]
 }
 
 test "a repealed section's number can be used again, with a history of its own" {
@@ -40,7 +48,8 @@ test "a repealed section's number can be used again, with a history of its own" 
 
   insertion = step("1", :insert(:text("New.")))
   sections.apply(insertion)
-  expect sections.in_force["1"] == Section { content: :text("New."), history: [insertion] }
+  expect sections.in_force["1"]
+    == Section { content: :text("New."), day: day("2010-01-01"), history: [insertion] }
 }
 
 test "a step that doesn't fit is refused" {
