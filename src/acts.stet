@@ -2,6 +2,7 @@
 // numbered sections, so the changes that amend a law can also amend an amendment.
 import json { Json }
 import time { Date }
+import ./days { Day }
 import ./lines
 
 // An id becomes a file's name, so it has to be short, and distinct on a disk that ignores case.
@@ -17,8 +18,11 @@ pub data Act is Json {
   effective: Date,
   amends: Set<ActId> = Set(),
   amended_by: Set<ActId> = Set(),
-  sections: Map<SectionNumber, Content>,
+  sections: Map<SectionNumber, Provision>,
 }
+
+// A section as it's enacted or inserted, with any day that it was given, as written.
+pub data Provision { content: Content, effective: Day? = none }
 
 // What a section says.
 pub type Content = text(Text) | amend(Instruction)
@@ -26,7 +30,7 @@ pub type Content = text(Text) | amend(Instruction)
 pub data Instruction { act: ActId, section: SectionNumber, change: Change }
 
 pub type Change =
-  | insert(Content)
+  | insert(Provision)
   | replace(Content)
   | replace_words(Replacement)
   | renumber(SectionNumber)
@@ -36,6 +40,31 @@ pub data Replacement { find: Words, put: Text }
 
 // The repository's answer for an id.
 pub type Source = found(Frozen<Act>) | missing | unreadable(Text)
+
+// In JSON, a section's `effective` stands beside its `text` or `amend`.
+pub data WrittenProvision { text: Text? = none, amend: Instruction? = none, effective: Day? = none }
+
+pub WrittenProvision is Json { null_is_none = false }
+
+pub Provision is StandIn {
+  rejection = "must be text or amend"
+
+  fn stand_in(self) -> WrittenProvision {
+    match @content {
+      :text(text) => WrittenProvision { text, effective: @effective }
+      :amend(amend) => WrittenProvision { amend, effective: @effective }
+    }
+  }
+
+  fn from_stand_in(take written: WrittenProvision) -> Provision? {
+    WrittenProvision { text, amend, effective } = take written
+    match take (text, amend) {
+      (some(words), none) => Provision { content: :text(words), effective }
+      (none, some(instruction)) => Provision { content: :amend(instruction), effective }
+      else => none
+    }
+  }
+}
 
 const digits = ascii_set("0123456789")
 

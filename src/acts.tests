@@ -1,3 +1,4 @@
+import ./helpers { day, insert }
 import ./model
 
 const fees = `
@@ -17,12 +18,12 @@ test "an act is read with each kind of change" {
   expect "{act.effective}" == "2020-04-01"
   expect act.amends.keys() == ["harbor"] and act.amended_by.keys() == ["correction"]
 
-  changes = act.sections.filter_map((_, content) => {
-    if content is :amend(instruction) { some(instruction.change) } else { none }
+  changes = act.sections.filter_map((_, provision) => {
+    if provision.content is :amend(instruction) { some(instruction.change) } else { none }
   })
 
   expect changes == [
-    :insert(:text("New.")),
+    insert(:text("New.")),
     :replace(:text("Other.")),
     :replace_words(Replacement { find: "ten", put: "twenty" }),
     :renumber("7"),
@@ -44,8 +45,34 @@ test "a doubtful act is unreadable" {
     (`"2A"`, `""`),
     (`"ten"`, `" "`),
     (`"repeal"`, `"suspend"`),
+    (`{"text": "New."}`, `{}`),
+    (`{"text": "New."}`, `{"effective": "by order"}`),
+    (`"New."`, `"New.", "amend": null`),
+    (`"New."`, `"New.", "amend": {"act": "a", "section": "1", "change": "repeal"}`),
+    (`"New."`, `"New.", "efective": "by order"`),
+    (`"New."`, `"New.", "effective": "by order", "effective": "by order"`),
+    (`"New."`, `"New.", "effective": "By order"`),
+    (`"New."`, `"New.", "effective": "2021-1-1"`),
+    (`"New."`, `"New.", "effective": null`),
+    (`"Other."`, `"Other.", "effective": "2021-01-01"`),
   )
   expect parse("fees", fees.replace(good, bad)) is :unreadable(_)
+}
+
+test "a section may be given a day, and so may what an insert adds, at any depth" {
+  staged = fees
+    .replace(`"This is the Fees Act."`, `"This is the Fees Act.", "effective": "2021-01-01"`)
+    .replace(
+      `{"text": "Other."}`,
+      `{"amend": {"act": "a", "section": "1", "change": {"insert": {"effective": "by order", "text": "Deep."}}}}`,
+    )
+  :found(act) = parse("fees", staged) else panic("the sample is readable")
+  expect act.sections["1"].effective == day("2021-01-01") and act.sections["2"].effective is none
+  expect act.sections["3"].content == helpers.amend(
+    "harbor",
+    "3",
+    :replace(helpers.amend("a", "1", insert(:text("Deep."), day("by order")))),
+  )
 }
 
 test "an act that's cut short is unreadable" {
@@ -56,6 +83,12 @@ test "instructions nested without end are unreadable, and don't overflow the sta
   opening = `{"amend": {"act": "a", "section": "1", "change": {"insert": `
   nested = opening.repeat(20_000) + `{"text": "New."}` + `}}}`.repeat(20_000)
   expect parse("fees", fees.replace(`{"text": "New."}`, nested)) is :unreadable(_)
+}
+
+test "instructions nested 85 deep can be read, as they could before sections had days" {
+  opening = `{"amend": {"act": "a", "section": "1", "change": {"insert": `
+  nested = opening.repeat(84) + `{"text": "New."}` + `}}}`.repeat(84)
+  expect parse("fees", fees.replace(`{"text": "New."}`, nested)) is :found(_)
 }
 
 test "sections sort by number, and then by letters" {

@@ -55,7 +55,7 @@ fn files_for(id: ActId, verdict: Verdict, snapshot: Snapshot) -> List<File> {
   claim if verdict is :delivered(law) {
     result is [text, history]
       and text.name == "laws/{id}.txt"
-      and text.text.ends_with(texts.law_text(law))
+      and text.text.ends_with(texts.law_text(law, snapshot.findings.day))
       and history.name == "histories/{id}.txt"
       and history.text.ends_with(texts.history_text(law, snapshot.findings))
   } else {
@@ -65,7 +65,7 @@ fn files_for(id: ActId, verdict: Verdict, snapshot: Snapshot) -> List<File> {
   :delivered(law) = verdict else return []
   heading = "{law.act.title}\n{notice_of(snapshot)}"
   [
-    File { name: "laws/{id}.txt", text: heading + texts.law_text(law) },
+    File { name: "laws/{id}.txt", text: heading + texts.law_text(law, snapshot.findings.day) },
     File { name: "histories/{id}.txt", text: heading + texts.history_text(law, snapshot.findings) },
   ]
 }

@@ -1,6 +1,6 @@
 import random
 import ./acts { Act, ActId }
-import ./helpers { amend, date, findings_for, garbled, new_act, new_law, words }
+import ./helpers { amend, date, findings_for, garbled, new_act, new_law, insert, words }
 import ./invented { Case }
 import ./model { Model }
 
@@ -157,7 +157,7 @@ test "a spent repeal stands too" {
 }
 
 test "a spent instruction goes before one that took its number, and each has its own alterations" {
-  insertion = amend("fees", "1", :insert(amend("harbor", "1", words("twenty", "thirty"))))
+  insertion = amend("fees", "1", insert(amend("harbor", "1", words("twenty", "thirty"))))
   files = delivery_after([revision(more: [insertion])])
   expect below_heading(files[0]) == "1. A ship pays thirty crowns."
   expect below_heading(files[1]).cut_text("\n\n").0 == `
@@ -216,6 +216,10 @@ test "a whole delivery is the model's, byte for byte" {
     ". In harbor, ",
     `replace "the red ship" with`,
     "not in force until",
+    "[Not in force until 20",
+    "[Not in force until a day",
+    "\" (from 2005-01-01)",
+    "] (from ",
     "is missing",
     "is unreadable",
     "amends itself",

@@ -41,7 +41,7 @@ test "a law and an amendment have to agree that one amends the other" {
 
 test "an instruction with a misspelled target isn't passed over" {
   var fees = new_act("fees", "2020-01-01", [amend("harbor", "1", words("10", "20"))])
-  fees.sections["2"] = amend("habror", "1", :repeal)
+  fees.sections["2"] = acts.Provision { content: amend("habror", "1", :repeal) }
   expect faults_in([new_law("harbor", ["fees"]), fees], ["harbor"])
     == [("fees", :omits_target("habror"))]
 }

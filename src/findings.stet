@@ -29,8 +29,8 @@ pub fn Findings.targets(self, id: ActId) -> List<ActId> {
   if @consolidated.get(id) is some(done) { return done.steps_by_target.keys() }
 
   var targets = Set<ActId>()
-  for content in act.sections.values() {
-    if content is :amend(order) { targets.add(order.act) }
+  for provision in act.sections.values() {
+    if provision.content is :amend(order) { targets.add(order.act) }
   }
 
   targets.keys()
@@ -110,7 +110,9 @@ pub spec fn Findings.instructs(self, id: ActId, target: ActId) -> Bool {
     and if @consolidated.get(id) is some(done) {
       done.steps_by_target.has(target)
     } else {
-      any content in act.sections.values() { content is :amend(order) and order.act == target }
+      any provision in act.sections.values() {
+        provision.content is :amend(order) and order.act == target
+      }
     }
 }
 

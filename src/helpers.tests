@@ -1,6 +1,8 @@
 // Short ways to write the acts that tests need.
 import time { Date }
-import ./acts { Act, ActId, Change, Content, Instruction, Replacement, SectionNumber, Words }
+import ./acts {
+  Act, ActId, Change, Content, Instruction, Provision, Replacement, SectionNumber, Words,
+}
 import ./days { Day }
 import ./findings { Findings }
 import ./ledger { Job }
@@ -11,6 +13,10 @@ pub fn date(text: Str) -> Date { Date.read(text) else panic("a test's date is va
 pub fn day(text: Str) -> Day { Day.read(text) else panic("a test's day is valid") }
 
 pub fn words(find: Words, put: Text) -> Change { :replace_words(Replacement { find, put }) }
+
+pub fn insert(content: Content, effective: Day? = none) -> Change {
+  :insert(Provision { content, effective })
+}
 
 pub fn amend(act: ActId, section: SectionNumber, change: Change) -> Content {
   :amend(Instruction { act, section, change })
@@ -27,7 +33,7 @@ pub fn new_act(id: ActId, effective: Str, contents: [Content], amended_by: [ActI
   }
 
   for index, content in contents {
-    act.sections["{index + 1}"] = content
+    act.sections["{index + 1}"] = Provision { content }
     if content is :amend(instruction) { act.amends.add(instruction.act) }
   }
 

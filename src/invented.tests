@@ -1,7 +1,8 @@
 // Invents repositories, and licenses for them, to compare the program with the model.
 import random
-import ./acts { Act, ActId, Content, SectionNumber, Words }
-import ./helpers { amend, date, garbled, new_act, words }
+import ./acts { Act, ActId, Content, Provision, SectionNumber, Words }
+import ./days { Day }
+import ./helpers { amend, date, day, garbled, new_act, words }
 import ./snapshot { License }
 
 pub data Case { library: List<Act>, license: License }
@@ -13,9 +14,15 @@ const revisions: List<ActId> = ["revision-9", "revision-10"]
 // There are few dates, so there are many ties. Some days are one of them, or the day before.
 const dates: List<Text> = ["2020-01-01", "2020-02-29", "2020-02-29", "2021-01-01", "2023-01-01"]
 
-const days: List<Text> = [
+const license_days: List<Text> = [
   "2019-12-31", "2020-02-28", "2020-02-29", "2020-12-31", "2021-01-01", "2022-01-01", "2023-01-01",
   "9999-12-31",
+]
+
+// A section's day may be before its act's date or on it, and may tie with any other day.
+const section_days: List<Text> = [
+  "2005-01-01", "2020-02-29", "2020-03-01", "2020-12-31", "2021-01-01", "2023-01-01", "by order",
+  "by order",
 ]
 
 // Neither of these is in order, either as it stands or as plain text.
@@ -44,16 +51,29 @@ pub fn case(seed: u32) -> Case {
   rng.shuffle(edit licensed)
   Case {
     library: indexed(library).filter_map(act => perhaps_damaged(edit rng, act)),
-    license: License { customer: "Ann", as_of: date(pick(edit rng, days)), laws: Set.of(licensed) },
+    license: License {
+      customer: "Ann",
+      as_of: date(pick(edit rng, license_days)),
+      laws: Set.of(licensed),
+    },
   }
 }
 
 fn pick<T: Copy>(edit rng: random.Rng, choices: [T]) -> T { choices[rng.below(choices.size)] }
 
+fn perhaps_staged(edit rng: random.Rng, content: Content) -> Provision {
+  effective: Day? = if rng.below(4) == 0 { day(pick(edit rng, section_days)) } else { none }
+  Provision { content, effective }
+}
+
 // A few laws come into force late, and may be amended before that.
 fn invent_law(edit rng: random.Rng, id: ActId) -> Act {
   var law = new_act(id, if rng.below(8) == 0 { pick(edit rng, dates) } else { "2010-01-01" }, [])
-  for number in enacted_numbers { law.sections[number] = :text(pick(edit rng, wordings)) }
+  for number in enacted_numbers {
+    text = pick(edit rng, wordings)
+    law.sections[number] = perhaps_staged(edit rng, :text(text))
+  }
+
   law
 }
 
@@ -68,7 +88,7 @@ fn invent_amendment(edit rng: random.Rng, id: ActId, earlier: [Act]) -> Act {
     }
 
     if content is :amend(instruction) { act.amends.add(instruction.act) }
-    act.sections[number] = content
+    act.sections[number] = perhaps_staged(edit rng, content)
   }
 
   act
@@ -83,7 +103,12 @@ fn invent_revision(edit rng: random.Rng, id: ActId, target: Act) -> Act {
   refill = if other == number { insertion } else { amend(target.id, other, :renumber(number)) }
   contents = [repeal, refill, repeal, insertion]
   effective = pick(edit rng, ["{target.effective}", "2020-03-01", "2020-12-31", "2021-01-02"])
-  new_act(id, effective, contents[..1 + rng.below(4)])
+  var act = new_act(id, effective, contents[..1 + rng.below(4)])
+  for section in act.sections.keys() {
+    act.sections[section] = perhaps_staged(edit rng, act.sections[section].content)
+  }
+
+  act
 }
 
 fn invent_instruction(edit rng: random.Rng, target: Act) -> Content {
@@ -91,10 +116,10 @@ fn invent_instruction(edit rng: random.Rng, target: Act) -> Content {
   is_rash = rng.below(30) == 0
   existing = pick(edit rng, if is_rash { spare_numbers } else { target.sections.keys() })
   unused = pick(edit rng, if is_rash { target.sections.keys() } else { spare_numbers })
-  content = pick(edit rng, target.sections.values())
+  content = pick(edit rng, target.sections.values()).content
   find = pick(edit rng, targets)
   amend(target.id, existing, match rng.below(9) {
-    0 | 1 => return amend(target.id, unused, :insert(content))
+    0 | 1 => return amend(target.id, unused, :insert(perhaps_staged(edit rng, content)))
     2 => :replace(content)
     3 => :renumber(unused)
     4 => :repeal

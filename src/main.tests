@@ -4,6 +4,7 @@ import server/scenarios {
   checkpoint, peer_address, read_file, run_command, set_peer_behavior, write_file,
 }
 import ./acts
+import ./commencement
 import ./helpers { amend, garbled, new_act, new_law, words }
 import ./invented
 import ./model { Model }
@@ -167,6 +168,27 @@ test "an amendment that's damaged or empty is unreadable, and isn't an outage" {
     set_peer_behavior("repository", Behavior { path: "/acts/fees.json", body })
     expect run_command(command)
       == CommandResult { exit_code: 1, stdout: "As of 2022-01-01: 1 delivered, 1 withheld.\n" }
+    expect read_file("delivery/withheld.txt") is some(list)
+      and list.contains("\nharbor: because of fees\n\nActs at fault\n  fees is unreadable: ")
+  })
+}
+
+test "an amendment is unreadable if one of its days is malformed or misplaced" {
+  first_change = `{"replace_words": {"find": "ten", "put": "twenty"}}`
+  (good, bad) = each(
+    (`"2023-01-01"`, `"2023-02-30"`),
+    (`"2023-01-01"`, `"soon"`),
+    (`"2023-01-01"`, `null`),
+    (first_change, `{"replace": {"text": "Free.", "effective": "2016-01-01"}}`),
+  )
+  with_tool(command => {
+    body = commencement.fees_json
+    set_peer_behavior("repository", Behavior {
+      path: "/acts/fees.json",
+      body: body.replace(good, bad),
+    })
+
+    expect run_command(command).exit_code == 1
     expect read_file("delivery/withheld.txt") is some(list)
       and list.contains("\nharbor: because of fees\n\nActs at fault\n  fees is unreadable: ")
   })

@@ -1,8 +1,10 @@
 // A slow, recursive reading of the spec. It shares only its types with the program. It knows only
-// words with spaces between them, and none that need escaping.
+// words with spaces between them, and none that need escaping. It keeps a section's day as text, so
+// "undated" sorts after every date.
 import time { Date }
-import ./acts { Act, ActId, Content, Instruction, Replacement, SectionNumber }
-import ./helpers { amend, garbled, words }
+import ./acts { Act, ActId, Content, Instruction, Provision, Replacement, SectionNumber }
+import ./days { Day }
+import ./helpers { amend, garbled, insert, words }
 
 pub data Model { library: List<Act>, laws: List<ActId>, day: Date }
 
@@ -10,15 +12,16 @@ pub data Model { library: List<Act>, laws: List<ActId>, day: Date }
 data Clause {
   number: SectionNumber,
   content: Content,
+  day: Text = "",
   enacted: Text = "",
-  repealed_on: Date? = none,
+  repealed_on: Text = "",
   events: List<Event> = [],
 }
 
 // An instruction that was carried out, and the events that had shaped that instruction.
-data Event { effective: Date, source: Text, instruction: Instruction, shaped_by: List<Event> }
+data Event { effective: Text, source: Text, instruction: Instruction, shaped_by: List<Event> }
 
-data Standing { clauses: List<Clause>, former: List<Clause> = [] }
+data Standing { act_date: Date, clauses: List<Clause>, former: List<Clause> = [] }
 type Reading = stands(Standing) | spoiled_by(List<(ActId, Text)>) | unknown
 
 // Why an instruction can't be carried out.
@@ -37,7 +40,7 @@ pub fn Model.delivery(self) -> List<(Text, Text)> {
       withheld.add("{law}: not in force until {act.effective}\n")
     } else {
       :stands(standing) = @reading(law) else panic("a law with no fault can be read")
-      files.push(("laws/{law}.txt", "The {law} act\n{notice}{standing.wording()}"))
+      files.push(("laws/{law}.txt", "The {law} act\n{notice}{standing.wording(@day)}"))
       files.push(("histories/{law}.txt", "The {law} act\n{notice}{standing.history()}"))
       delivered.add("{law}: The {law} act\n")
     }
@@ -103,8 +106,8 @@ fn Model.faults_shown_by(self, id: ActId) -> List<(ActId, Text)> {
 
 fn Model.targets_of(self, act: Act) -> Set<ActId> {
   contents = match @reading(act.id) {
-    :stands(standing) => standing.operative(act).map(clause => clause.content)
-    else => act.sections.values()
+    :stands(standing) => standing.operative().map(clause => clause.content)
+    else => act.sections.values().map(provision => provision.content)
   }
 
   Set.of(contents.filter_map(content => if content is :amend(order) {
@@ -121,18 +124,18 @@ fn Model.reading(self, id: ActId, path: [ActId] = []) -> Reading {
   listed = @amendments_of(id).filter_map(other => @act(other))
   if path.has(id) or listed.size < @amendments_of(id).size { return :unknown }
 
-  var due = List<(ActId, Event)>()
-  for amendment in listed.sorted_by(other => ("{other.effective}", padded(other.id), other.id)) {
+  var ordered = List<(ActId, Event)>()
+  for amendment in listed.sorted_by(other => (padded(other.id), other.id)) {
     if amendment.effective > @day { continue }
     :stands(standing) = @reading(amendment.id, path + [id]) else return :unknown
-    for clause in standing.operative(amendment) {
+    for clause in standing.operative() {
       :amend(instruction) = clause.content else continue
       if instruction.act != id { continue }
-      due.push(
+      ordered.push(
         (
           amendment.id,
           Event {
-            effective: amendment.effective,
+            effective: clause.day,
             source: "{amendment.id} s. {clause.number}",
             instruction,
             shaped_by: clause.events,
@@ -142,11 +145,15 @@ fn Model.reading(self, id: ActId, path: [ActId] = []) -> Reading {
     }
   }
 
+  ordered.sort_by(((_, event)) => event.effective[..])
+  due = ordered.filter(((_, event)) => event.effective <= "{@day}")
   var standing = Standing {
-    clauses: act.sections.map((number, content) => Clause {
+    act_date: act.effective,
+    clauses: act.sections.map((number, provision) => Clause {
       number,
-      content,
-      enacted: "  {act.effective} enacted as section {number}: {quoted(content)}\n",
+      content: provision.content,
+      day: counts_as(provision.effective, act.effective),
+      enacted: "  {act.effective} enacted as section {number}: {as_given(provision)}\n",
     }),
   }
 
@@ -172,9 +179,17 @@ fn Model.reading(self, id: ActId, path: [ActId] = []) -> Reading {
   :stands(standing)
 }
 
+fn counts_as(given: Day?, act_date: Date) -> Text {
+  match given {
+    none => "{act_date}"
+    some(:on(date)) => "{max(date, act_date)}"
+    some(:by_order) => "undated"
+  }
+}
+
 // The clauses whose instructions count, in order. The sort keeps the order of those that tie.
-fn Standing.operative(self, act: Act) -> List<Clause> {
-  spent = @former.filter(clause => clause.repealed_on is some(day) and day > act.effective)
+fn Standing.operative(self) -> List<Clause> {
+  spent = @former.filter(clause => clause.repealed_on > clause.day)
   (spent + @clauses).sorted_by(clause => rank(clause.number))
 }
 
@@ -196,24 +211,29 @@ fn Standing.after(self, event: Event) -> Standing {
   var clause = copy named.first() else Clause { number, content: :text("") }
   clause.events.push(event)
   match change {
-    :insert(content) | :replace(content) => clause.content = content
+    :insert(provision) => {
+      clause.content = provision.content
+      clause.day = counts_as(provision.effective, @act_date)
+    }
+    :replace(content) => clause.content = content
     :replace_words(swap) => clause.content = reword(clause.content, swap)
     :renumber(to) if @clauses.any(other => other.number == to) => fail Objection.taken(to)
     :renumber(to) => clause.number = to
     :repeal => return Standing {
+      ..self,
       clauses: others,
       former: @former + [Clause { ..clause, repealed_on: event.effective }],
     }
   }
 
-  Standing { clauses: others + [clause], former: @former }
+  Standing { ..self, clauses: others + [clause] }
 }
 
 fn reword(content: Content, replacement: Replacement) -> Content {
   match content {
     :text(text) => :text(swap_words(text, replacement))
     :amend(order) => amend(order.act, order.section, match order.change {
-      :insert(inner) => :insert(reword(inner, replacement))
+      :insert(inner) => insert(reword(inner.content, replacement), inner.effective)
       :replace(inner) => :replace(reword(inner, replacement))
       :replace_words(inner) => words(inner.find, swap_words(inner.put, replacement))
       :renumber(_) | :repeal => fail Objection.absent(replacement.find)
@@ -261,8 +281,11 @@ fn rank(number: Str) -> (Int, Text) {
 
 // ## Writing it out
 
-fn Standing.wording(self) -> Text {
+fn Standing.wording(self, today: Date) -> Text {
   lines = @clauses.map(clause => match clause.content {
+    _ if clause.day == "undated" =>
+      "\n{clause.number}. [Not in force until a day to be appointed.]\n"
+    _ if clause.day > "{today}" => "\n{clause.number}. [Not in force until {clause.day}.]\n"
     :text(wording) => "\n{clause.number}. {wording}\n"
     :amend(instruction) => "\n{clause.number}. In {instruction.act}, {in_words(instruction)}.\n"
   })
@@ -303,11 +326,19 @@ fn alterations(events: [Event]) -> Text {
 fn in_words(instruction: Instruction) -> Text {
   section = "section {instruction.section}"
   match instruction.change {
-    :insert(content) => "insert as {section} {quoted(content)}"
+    :insert(provision) => "insert as {section} {as_given(provision)}"
     :replace(content) => "replace {section} with {quoted(content)}"
     :replace_words(swap) => "replace \"{swap.find}\" with \"{swap.put}\" in {section}"
     :renumber(to) => "renumber {section} as {to}"
     :repeal => "repeal {section}"
+  }
+}
+
+fn as_given(provision: Provision) -> Text {
+  quoted(provision.content) + match provision.effective {
+    none => ""
+    some(:on(date)) => " (from {date})"
+    some(:by_order) => " (from a day to be appointed)"
   }
 }
 

@@ -1,6 +1,6 @@
 // An act's sections, and what one change does to them.
 import time { Date }
-import ./acts { ActId, Change, Content, Replacement, SectionNumber, Words }
+import ./acts { ActId, Change, Content, Provision, Replacement, SectionNumber, Words }
 import ./days { Day }
 import ./wording
 
@@ -27,19 +27,38 @@ pub type Misfit =
   | words_absent(Words)
   | words_ambiguous(Words)
 
-pub fn Sections.as_enacted(act_date: Date, contents: Map<SectionNumber, Content>) -> Sections {
+pub fn Sections.as_enacted(act_date: Date, provisions: Map<SectionNumber, Provision>) -> Sections {
   claim result.act_date == act_date
-  claim result.repealed.is_empty() and every number, _ in result.in_force { contents.has(number) }
-  claim every number, content in contents {
+  claim result.repealed.is_empty() and every number, _ in result.in_force { provisions.has(number) }
+  claim every number, provision in provisions {
     result.in_force.get(number) is some(section)
-      and section.content == content
-      and section.day == :on(act_date)
+      and section.content == provision.content
+      and is_day_given(section.day, provision.effective, act_date)
       and section.history.is_empty()
   }
 
   var in_force = Map<SectionNumber, Section>()
-  for number, content in contents { in_force[number] = Section { content, day: :on(act_date) } }
+  for number, provision in provisions {
+    in_force[number] = Section {
+      content: provision.content,
+      day: day_given(provision.effective, act_date),
+    }
+  }
+
   Sections { act_date, in_force }
+}
+
+// No section takes effect before the act in which it stands.
+fn day_given(effective: Day?, act_date: Date) -> Day {
+  if effective is some(day) and not day.has_come_by(act_date) { day } else { :on(act_date) }
+}
+
+spec fn is_day_given(day: Day, effective: Day?, act_date: Date) -> Bool {
+  match effective {
+    none => day == :on(act_date)
+    some(:on(date)) => day == :on(if date < act_date { act_date } else { date })
+    some(:by_order) => day is :by_order
+  }
 }
 
 pub fn Sections.cited(self, citation: Citation) -> read Section {
@@ -51,9 +70,13 @@ pub fn Sections.apply(edit self, step: Step) {
   claim if fails { identical(self, old self) }
 
   // The section then says what the step calls for, and a renumbered one has left its old number.
-  claim if succeeds and step.change is :insert(content) | :replace(content) {
-    @content_of(step.section) == content
+  claim if succeeds and step.change is :insert(provision) {
+    @content_of(step.section) == provision.content
+      and @day_of(step.section) is some(day)
+      and is_day_given(day, provision.effective, @act_date)
   }
+
+  claim if succeeds and step.change is :replace(content) { @content_of(step.section) == content }
 
   claim if succeeds and step.change is :replace_words(replacement) {
     (old self).content_of(step.section) is some(was)
@@ -65,10 +88,10 @@ pub fn Sections.apply(edit self, step: Step) {
     @content_of(number) == (old self).content_of(step.section) and not @in_force.has(step.section)
   }
 
-  // It keeps its day, and a new one has its act's.
+  // Replacing, rewording or renumbering it keeps its day.
   claim @act_date == old @act_date
-  claim if succeeds and step.change is not :repeal {
-    @day_of(step.destination()) == ((old self).day_of(step.section) else :on(@act_date))
+  claim if succeeds and step.change is :replace(_) | :replace_words(_) | :renumber(_) {
+    @day_of(step.destination()) == (old self).day_of(step.section)
   }
 
   // No other section is changed, overwritten or lost, and none appears from nowhere.
@@ -134,7 +157,8 @@ spec fn can_reword(content: Content, find: Str) -> Bool {
   match content {
     :text(text) => wording.stands_once(text, find)
     :amend(instruction) => match instruction.change {
-      :insert(inner) | :replace(inner) => can_reword(inner, find)
+      :insert(inner) => can_reword(inner.content, find)
+      :replace(inner) => can_reword(inner, find)
       :replace_words(inner) => wording.stands_once(inner.put, find)
       :renumber(_) | :repeal => false
     }
@@ -148,7 +172,9 @@ spec fn is_reworded(was: Content, replacement: Replacement, now: Content) -> Boo
     (:amend(a), :amend(b)) => a.act == b.act
       and a.section == b.section
       and match (a.change, b.change) {
-        (:insert(x), :insert(y)) | (:replace(x), :replace(y)) => is_reworded(x, replacement, y)
+        (:insert(x), :insert(y)) =>
+          x.effective == y.effective and is_reworded(x.content, replacement, y.content)
+        (:replace(x), :replace(y)) => is_reworded(x, replacement, y)
         (:replace_words(x), :replace_words(y)) =>
           x.find == y.find and wording.is_replaced(x.put, replacement, y.put)
         else => false
@@ -175,8 +201,8 @@ spec fn Sections.history_of(self, number: SectionNumber) -> [Step] {
 // Returns what the step's section will say, or fails if the step doesn't fit.
 fn Sections.content_after(self, step: Step) -> Content {
   current = @in_force.get(step.section) else {
-    :insert(content) = step.change else fail Misfit.no_such_section
-    return content
+    :insert(provision) = step.change else fail Misfit.no_such_section
+    return provision.content
   }
 
   match step.change {
@@ -188,8 +214,11 @@ fn Sections.content_after(self, step: Step) -> Content {
   }
 }
 
+// Returns the day that the step's section will have, given that the step fits.
 fn Sections.day_after(self, step: Step) -> Day {
-  @in_force.get(step.section)?.day else :on(@act_date)
+  if step.change is :insert(provision) { return day_given(provision.effective, @act_date) }
+
+  @in_force[step.section].day
 }
 
 // An instruction's words are those that it puts into its own target, however deeply it's nested.
@@ -201,7 +230,10 @@ fn reworded(content: Content, replacement: Replacement) -> Content {
     :text(text) => :text(reworded_text(text, replacement))
     :amend(instruction) => {
       change: Change = match instruction.change {
-        :insert(inner) => :insert(reworded(inner, replacement))
+        :insert(inner) => :insert(Provision {
+          content: reworded(inner.content, replacement),
+          effective: inner.effective,
+        })
         :replace(inner) => :replace(reworded(inner, replacement))
         :replace_words(inner) => {
           :replace_words(Replacement { ..inner, put: reworded_text(inner.put, replacement) })

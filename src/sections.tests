@@ -1,4 +1,4 @@
-import ./helpers { amend, date, day, words }
+import ./helpers { amend, day, insert, new_act, words }
 
 fn step(section: SectionNumber, change: Change) -> Step {
   Step {
@@ -10,15 +10,16 @@ fn step(section: SectionNumber, change: Change) -> Step {
 }
 
 fn starting_with(first: Content) -> Sections {
-  var contents = Map<SectionNumber, Content>()
-  contents["1"] = first
-  contents["2"] = :text("Ships give way to ships under sail, and to rafts.")
-  Sections.as_enacted(date("2010-01-01"), contents)
+  act = new_act("harbor", "2010-01-01", [
+    first,
+    :text("Ships give way to ships under sail, and to rafts."),
+  ])
+  Sections.as_enacted(act.effective, act.sections)
 }
 
 test "a section's history follows it from insertion to repeal" {
   steps = [
-    step("1A", :insert(:text("Pay at once."))),
+    step("1A", insert(:text("Pay at once."))),
     step("1A", :replace(:text("Pay in ten days."))),
     step("1A", :renumber("3")),
     step("3", words("ten", "five")),
@@ -46,7 +47,7 @@ test "a repealed section's number can be used again, with a history of its own" 
   sections.apply(step("1", :repeal))
   expect sections.apply(step("1", :repeal)) fails :no_such_section
 
-  insertion = step("1", :insert(:text("New.")))
+  insertion = step("1", insert(:text("New.")))
   sections.apply(insertion)
   expect sections.in_force["1"]
     == Section { content: :text("New."), day: day("2010-01-01"), history: [insertion] }
@@ -54,7 +55,7 @@ test "a repealed section's number can be used again, with a history of its own" 
 
 test "a step that doesn't fit is refused" {
   var sections = starting_with(:text("Pay ten crowns."))
-  expect sections.apply(step("1", :insert(:text("New.")))) fails :number_taken("1")
+  expect sections.apply(step("1", insert(:text("New.")))) fails :number_taken("1")
   expect sections.apply(step("1", :renumber("2"))) fails :number_taken("2")
   expect sections.apply(step("3", :replace(:text("New.")))) fails :no_such_section
   expect sections.apply(step("3", :renumber("4"))) fails :no_such_section
@@ -65,10 +66,10 @@ test "a step that doesn't fit is refused" {
 // Each kind of instruction that puts this text into a law.
 fn instructions_that_put(text: Text) -> List<Content> {
   [
-    amend("harbor", "1", :insert(:text(text))),
+    amend("harbor", "1", insert(:text(text))),
     amend("harbor", "1", :replace(:text(text))),
     amend("harbor", "1", words("ten marks", text)),
-    amend("tolls", "2", :insert(amend("harbor", "1", words("ten marks", text)))),
+    amend("tolls", "2", insert(amend("harbor", "1", words("ten marks", text)))),
   ]
 }
 

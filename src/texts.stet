@@ -1,23 +1,31 @@
 // Writes out a finished law, and the history of each of its sections.
-import ./acts { Act, Change, Content, SectionNumber }
+import time { Date }
+import ./acts { Act, Change, Content, Provision, SectionNumber }
 import ./consolidation { Consolidated }
+import ./days { Day }
 import ./findings { Findings }
 import ./lines { quote }
 import ./sections { Citation, Section, Step }
 
-pub fn law_text(law: Consolidated) -> Text {
+pub fn law_text(law: Consolidated, today: Date) -> Text {
   var text = ""
   for number in numbers_in_order(law) {
-    wording = match law.sections.in_force[number].content {
-      :text(words) => words
-      :amend(instruction) =>
-        "In {instruction.act}, {describe(instruction.section, instruction.change)}."
-    }
-
-    text.add("\n{number}. {lines.indented(wording)}\n")
+    text.add("\n{number}. {lines.indented(wording(law.sections.in_force[number], today))}\n")
   }
 
   text
+}
+
+fn wording(section: Section, today: Date) -> Text {
+  if not section.day.has_come_by(today) {
+    return "[Not in force until {describe_day(section.day)}.]"
+  }
+
+  match section.content {
+    :text(words) => words
+    :amend(instruction) =>
+      "In {instruction.act}, {describe(instruction.section, instruction.change)}."
+  }
 }
 
 pub fn history_text(law: Consolidated, findings: Findings) -> Text {
@@ -47,7 +55,7 @@ fn section_history(act: Act, number: SectionNumber, section: Section, findings: 
   if first?.change is not some(:insert(_)) {
     original = first?.section else number
     text.add(
-      "  {act.effective} enacted as section {original}: {describe_content(act.sections[original])}\n"
+      "  {act.effective} enacted as section {original}: {describe_provision(act.sections[original])}\n"
     )
   }
 
@@ -81,13 +89,22 @@ pub fn cite(citation: Citation) -> Text { "{citation.act} s. {citation.section}"
 
 fn describe(section: SectionNumber, change: Change) -> Text {
   match change {
-    :insert(content) => "insert as section {section} {describe_content(content)}"
+    :insert(provision) => "insert as section {section} {describe_provision(provision)}"
     :replace(content) => "replace section {section} with {describe_content(content)}"
     :replace_words(words) =>
       "replace {quote(words.find)} with {quote(words.put)} in section {section}"
     :renumber(number) => "renumber section {section} as {number}"
     :repeal => "repeal section {section}"
   }
+}
+
+fn describe_provision(provision: Provision) -> Text {
+  content = describe_content(provision.content)
+  if provision.effective is some(day) { "{content} (from {describe_day(day)})" } else { content }
+}
+
+fn describe_day(day: Day) -> Text {
+  if day is :on(date) { "{date}" } else { "a day to be appointed" }
 }
 
 fn describe_content(content: Content) -> Text {

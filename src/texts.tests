@@ -1,5 +1,5 @@
 import ./findings { Findings }
-import ./helpers { amend, date, findings_for, new_act, words }
+import ./helpers { amend, date, findings_for, new_act, insert, words }
 
 fn amended_harbor() -> Findings {
   library = [
@@ -24,7 +24,7 @@ fn amended_harbor() -> Findings {
       "2021-01-01",
       [
         amend("fees", "1", words("20", "12")),
-        amend("fees", "4", :insert(amend("harbor", "2", :insert(:text("Show:\n1. a lamp."))))),
+        amend("fees", "4", insert(amend("harbor", "2", insert(:text("Show:\n1. a lamp."))))),
       ],
       ["errata"],
     ),
@@ -34,12 +34,12 @@ fn amended_harbor() -> Findings {
 }
 
 test "a law's sections are written in order of number" {
-  expect law_text(amended_harbor().consolidated["harbor"])
+  expect law_text(amended_harbor().consolidated["harbor"], date("2022-01-01"))
     == "\n2. Show:\n    1. a lamp.\n\n3. Give way.\n\n10. Pay 13.\n"
 }
 
 test "a section that amends another act is written as an instruction" {
-  expect law_text(amended_harbor().consolidated["errata"])
+  expect law_text(amended_harbor().consolidated["errata"], date("2022-01-01"))
     == "\n1. In correction, replace \"12\" with \"13\" in section 1.\n"
 }
 
@@ -69,5 +69,6 @@ test "a history has each change, and each alteration behind it" {
 test "words after a carriage return don't pass for a section" {
   law = new_act("harbor", "2010-01-01", [:text("Show:\r2. a lamp.")])
   findings = findings_for([law], ["harbor"], date("2022-01-01"))
-  expect law_text(findings.consolidated["harbor"]) == "\n1. Show:\r    2. a lamp.\n"
+  expect law_text(findings.consolidated["harbor"], date("2022-01-01"))
+    == "\n1. Show:\r    2. a lamp.\n"
 }

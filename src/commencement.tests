@@ -1,0 +1,149 @@
+// Staged acts, from the JSON that the repository holds to the files that the customer gets.
+import ./acts { Act, ActId }
+import ./delivery
+import ./helpers { amend, date, day, findings_for, insert, new_act, words }
+import ./invented
+import ./snapshot { License }
+
+const harbor_json = `
+  {"id": "harbor", "title": "Harbor Act", "effective": "2010-01-01", "amended_by": ["fees"],
+  "sections": {
+  "1": {"text": "A ship pays ten crowns."},
+  "2": {"text": "No ship sails at night."},
+  "3": {"text": "Pilots need a permit.", "effective": "by order"}}}
+  `
+
+pub const fees_json = `
+  {"id": "fees", "title": "Fees Act", "effective": "2015-01-01", "amends": ["harbor"], "sections": {
+  "1": {"amend": {"act": "harbor", "section": "1",
+    "change": {"replace_words": {"find": "ten", "put": "twenty"}}}},
+  "2": {"effective": "2023-01-01", "amend": {"act": "harbor", "section": "1",
+    "change": {"replace_words": {"find": "twenty", "put": "thirty"}}}},
+  "3": {"amend": {"act": "harbor", "section": "2", "change": "repeal"}, "effective": "by order"}}}
+  `
+
+fn parsed(id: Str, body: Str) -> Act {
+  :found(act) = acts.parse(id, body) else panic("the test's act is readable")
+  act.value
+}
+
+fn library_with(later: [Act]) -> List<Act> {
+  invented.indexed([parsed("harbor", harbor_json), parsed("fees", fees_json)] + later)
+}
+
+// What each file has below its heading.
+fn files_from(library: [Act], as_of: Str, laws: [ActId] = ["harbor"]) -> Map<Text, Text> {
+  license = License { customer: "Ann", as_of: date(as_of), laws: Set.of(laws) }
+  files = delivery.files_of(snapshot.judge(license, findings_for(library, laws, license.as_of)))
+  Map.of(files, file => (file.name, "{(file.text.cut_text("\n\n").1 else "").trim()}"))
+}
+
+fn text(as_of: Str, later: [Act] = []) -> Text {
+  files_from(library_with(later), as_of)["laws/harbor.txt"]
+}
+
+fn history(as_of: Str, later: [Act] = []) -> Text {
+  files_from(library_with(later), as_of)["histories/harbor.txt"]
+}
+
+fn withheld(as_of: Str, later: [Act]) -> Text {
+  files_from(library_with(later), as_of)["withheld.txt"]
+}
+
+// ## Sections' days
+
+test "a section and an instruction each wait for their own day" {
+  expect text("2022-01-01") == `
+    1. A ship pays twenty crowns.
+
+    2. No ship sails at night.
+
+    3. [Not in force until a day to be appointed.]
+    `
+  expect history("2022-01-01") == `
+    Section 1
+      2010-01-01 enacted as section 1: "A ship pays ten crowns."
+      2015-01-01 fees s. 1: replace "ten" with "twenty" in section 1
+
+    Section 2
+      2010-01-01 enacted as section 2: "No ship sails at night."
+
+    Section 3
+      2010-01-01 enacted as section 3: "Pilots need a permit." (from a day to be appointed)
+    `
+  expect text("2023-01-01").starts_with("1. A ship pays thirty crowns.")
+  expect text("2014-12-31").starts_with("1. A ship pays ten crowns.")
+}
+
+fn rise(put: Text) -> Act {
+  new_act("rise", "2020-01-01", [amend("harbor", "1", words("twenty crowns", put))])
+}
+
+test "another act's change may come between two stages" {
+  later = [rise("twenty marks")]
+  expect text("2023-01-01", later).starts_with("1. A ship pays thirty marks.")
+  expect history("2023-01-01", later).cut_text("\n\n").0 == `
+    Section 1
+      2010-01-01 enacted as section 1: "A ship pays ten crowns."
+      2015-01-01 fees s. 1: replace "ten" with "twenty" in section 1
+      2020-01-01 rise s. 1: replace "twenty crowns" with "twenty marks" in section 1
+      2023-01-01 fees s. 2: replace "twenty" with "thirty" in section 1
+    `
+}
+
+test "an instruction needn't fit until its day" {
+  later = [rise("forty marks")]
+  expect text("2022-12-31", later).starts_with("1. A ship pays forty marks.")
+  expect withheld("2023-01-01", later).starts_with("harbor: because of fees\n")
+}
+
+test "a repeal cancels an instruction up to its own day, or while it has none" {
+  (effective, fee, spent) = each(("2023-01-01", "twenty", 1), ("2023-01-02", "thirty", 2))
+  later = [
+    new_act("revision", effective, List.filled_by(3, i => amend("fees", "{i + 1}", :repeal))),
+  ]
+  expect text("2024-01-01", later).starts_with("1. A ship pays {fee} crowns.\n\n2. No ship")
+  expect history("2024-01-01", later).count("\n    not undone {effective} by revision") == spent
+}
+
+fn late(effective: Str) -> Act {
+  dusk = amend("harbor", "2", words("night", "dusk"))
+  new_act("late", "2020-01-01", [amend("fees", "4", insert(dusk, day(effective)))])
+}
+
+test "an inserted instruction has its own day, but none before the act in which it stands" {
+  expect text("2020-12-31", [late("2021-01-01")]).contains("2. No ship sails at night.")
+
+  (given, counted) = each(("2021-01-01", "2021-01-01"), ("2012-01-01", "2015-01-01"))
+  expect text("2021-01-01", [late(given)]).contains("2. No ship sails at dusk.")
+  expect history("2021-01-01", [late(given)]).contains(
+    "\n  {counted} fees s. 4: replace \"night\" with \"dusk\" in section 2\n"
+      + "    as altered 2020-01-01 by late s. 1: in fees, insert as section 4"
+      + " [in harbor, replace \"night\" with \"dusk\" in section 2] (from {given})\n\nSection 3\n"
+  )
+}
+
+test "replacing or renumbering a section keeps its day" {
+  redo = new_act("redo", "2020-01-01", [
+    amend("fees", "2", :replace(amend("harbor", "1", words("twenty", "fifty")))),
+    amend("fees", "2", :renumber("9")),
+  ])
+  (as_of, fee, ending) = each(
+    ("2022-01-01", "twenty", "\n9. [Not in force until 2023-01-01.]"),
+    ("2023-01-01", "fifty", "\n9. In harbor, replace \"twenty\" with \"fifty\" in section 1."),
+  )
+  files = files_from(library_with([redo]), as_of, ["harbor", "fees"])
+  expect files["laws/harbor.txt"].starts_with("1. A ship pays {fee} crowns.")
+  expect files["laws/fees.txt"].ends_with(ending)
+}
+
+test "the indexes have to cover an instruction whose day hasn't come" {
+  var stray =
+    new_act("stray", "2020-01-01", [amend("harbor", "1", :repeal), amend("mills", "1", :repeal)])
+  for number in ["1", "2"] { stray.sections[number].effective = day("by order") }
+  expect withheld("2022-01-01", [stray]) == "None."
+
+  stray.amends.swap_remove("mills")
+  expect withheld("2022-01-01", [stray])
+    .ends_with("stray has an instruction for mills, but doesn't say that it amends it")
+}
