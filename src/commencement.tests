@@ -70,8 +70,15 @@ test "a section and an instruction each wait for their own day" {
 
     Section 3
       2010-01-01 enacted as section 3: "Pilots need a permit." (from a day to be appointed)
+
+    Changes not yet in force
+      2023-01-01 fees s. 2: replace "twenty" with "thirty" in section 1
+      undated fees s. 3: repeal section 2
     `
   expect text("2023-01-01").starts_with("1. A ship pays thirty crowns.")
+  expect history("2023-01-01")
+    .ends_with("\n\nChanges not yet in force\n  undated fees s. 3: repeal section 2")
+  expect not history("2014-12-31").contains("not yet in force")
   expect text("2014-12-31").starts_with("1. A ship pays ten crowns.")
 }
 
@@ -104,6 +111,7 @@ test "a repeal cancels an instruction up to its own day, or while it has none" {
   ]
   expect text("2024-01-01", later).starts_with("1. A ship pays {fee} crowns.\n\n2. No ship")
   expect history("2024-01-01", later).count("\n    not undone {effective} by revision") == spent
+  expect not history("2024-01-01", later).contains("not yet in force")
 }
 
 fn late(effective: Str) -> Act {
@@ -135,6 +143,26 @@ test "replacing or renumbering a section keeps its day" {
   files = files_from(library_with([redo]), as_of, ["harbor", "fees"])
   expect files["laws/harbor.txt"].starts_with("1. A ship pays {fee} crowns.")
   expect files["laws/fees.txt"].ends_with(ending)
+}
+
+test "changes to come are in order of effect, with their alterations, and needn't fit" {
+  var bill = new_act("bill", "2020-01-01", [
+    amend("harbor", "7", :repeal),
+    amend("harbor", "8", :repeal),
+    amend("fees", "2", words("thirty", "forty")),
+    amend("fees", "3", :repeal),
+  ])
+  bill.sections["1"].effective = day("by order")
+  bill.sections["2"].effective = day("9999-12-31")
+  bill.sections["4"].effective = day("2022-01-02")
+  expect history("2022-01-01", [bill]).ends_with(`
+    Changes not yet in force
+      2023-01-01 fees s. 2: replace "twenty" with "forty" in section 1
+        as altered 2020-01-01 by bill s. 3: in fees, replace "thirty" with "forty" in section 2
+      9999-12-31 bill s. 2: repeal section 8
+      undated bill s. 1: repeal section 7
+      undated fees s. 3: repeal section 2
+    `)
 }
 
 test "the indexes have to cover an instruction whose day hasn't come" {

@@ -7,11 +7,16 @@ import ./sections { Citation, Misfit, Section, Sections, Step }
 pub type Consolidated {
   pub readonly act: Frozen<Act>,
   pub readonly sections: Sections,
+  // What its amendments in force will do to it after the day, in order of effect.
+  pub readonly pending: List<Step>,
   // What this act, as amended, does to each of the others.
   pub readonly steps_by_target: Map<ActId, List<Step>>,
 }
   // The steps are the act's instructions, in force or spent, each once and with its own day.
   claim lists_instructions(@steps_by_target, @act, @sections)
+
+// The steps that an act's amendments have for it, split at the end of a day.
+data Agenda { due: List<Step>, pending: List<Step> }
 
 pub data Conflict { step: Step, misfit: Misfit }
 
@@ -25,7 +30,7 @@ pub fn consolidate(
 ) -> Consolidated {
   proved require are_distinct(amendments)
 
-  spec due = steps_due(act.id, amendments, day)
+  spec due = agenda(act.id, amendments, day).due
   spec enacted = Sections.as_enacted(act.effective, act.sections)
 
   claim before Sections.apply(_, step) { step.effective.has_come_by(day) }
@@ -34,6 +39,8 @@ pub fn consolidate(
   claim if succeeds {
     identical(result.act, act) and identical(enacted.after_all(due), some(result.sections))
   }
+
+  claim if succeeds { result.pending == agenda(act.id, amendments, day).pending }
 
   // It fails only if a step doesn't fit the act as the earlier steps left it.
   claim if fails conflicts {
@@ -44,7 +51,7 @@ pub fn consolidate(
     every conflict in conflicts.found { due.has(conflict.step) }
   }
 
-  steps = steps_due(act.id, amendments, day)
+  Agenda { due: steps, pending } = agenda(act.id, amendments, day)
   var amended = Sections.as_enacted(act.effective, act.sections), found = List<Conflict>()
 
   // Once a step is left out, the sections that it names aren't known, so later steps for them can't
@@ -71,7 +78,7 @@ pub fn consolidate(
 
   if not found.is_empty() { fail Conflicts { found } }
 
-  Consolidated { act, steps_by_target: steps_of(act, amended), sections: amended }
+  Consolidated { act, pending, steps_by_target: steps_of(act, amended), sections: amended }
 }
 
 spec fn is_first_misfit(step: Step, enacted: Sections, due: [Step]) -> Bool {
@@ -80,23 +87,27 @@ spec fn is_first_misfit(step: Step, enacted: Sections, due: [Step]) -> Bool {
   }
 }
 
-// Returns what the amendments do to the target by the end of the day, in order of effect.
-fn steps_due(target: ActId, amendments: [Frozen<Consolidated>], day: Date) -> List<Step> {
+// Returns what the amendments do to the target by the end of the day, and what they'll do later.
+fn agenda(target: ActId, amendments: [Frozen<Consolidated>], day: Date) -> Agenda {
   // A step is there once for each amendment in force that orders it, so no other step is.
   claim every step: Step {
-    result.count_of(step) == amendments.count(
+    result.due.count_of(step) + result.pending.count_of(step) == amendments.count(
       amendment => amendment.act.effective <= day
-        and step.effective.has_come_by(day)
         and orders(amendment.act, amendment.sections, target, step)
     )
   }
 
-  claim every step in result {
-    step.effective.has_come_by(day) and is_ordered_by_any(amendments, target, step)
+  claim every step in result.due {
+    step.effective is :on(date) and date <= day and is_ordered_by_any(amendments, target, step)
   }
 
-  claim every i in 1..result.size { may_precede(result[i - 1], result[i]) }
-  claim result.sorted(goes_before)
+  claim every step in result.pending {
+    (step.effective is not :on(date) or date > day) and is_ordered_by_any(amendments, target, step)
+  }
+
+  claim every i in 1..result.due.size { may_precede(result.due[i - 1], result.due[i]) }
+  claim every i in 1..result.pending.size { may_precede(result.pending[i - 1], result.pending[i]) }
+  claim result.due.sorted(goes_before), result.pending.sorted(goes_before)
 
   var steps = List<Step>()
   for at, amendment in amendments {
@@ -113,7 +124,10 @@ fn steps_due(target: ActId, amendments: [Frozen<Consolidated>], day: Date) -> Li
     if amendment.steps_by_target.get(target) is some(more) { steps.extend(more) }
   }
 
-  in_order_of_effect(steps, day)
+  Agenda {
+    due: in_order_of_effect(steps.filter(step => step.effective.has_come_by(day))),
+    pending: in_order_of_effect(steps.filter(step => not step.effective.has_come_by(day))),
+  }
 }
 
 // Steps go by day, then by their amendment's id, and then by its section numbers. Under one
@@ -137,18 +151,15 @@ spec fn rank(day: Day) -> (Int, Int, Int) {
   if day is :on(date) { (date.year, date.month, date.day) } else { (9999, 13, 1) }
 }
 
-// Returns the steps that have taken effect by the end of the day.
-fn in_order_of_effect(steps: [Step], day: Date) -> List<Step> {
-  claim is_permutation(result, steps.filter(step => step.effective.has_come_by(day)))
-  claim every step in result { step.effective.has_come_by(day) }
+fn in_order_of_effect(take steps: List<Step>) -> List<Step> {
+  claim is_permutation(result, old steps)
   claim every i in 1..result.size { not result[i].effective.is_before(result[i - 1].effective) }
   claim every i in 1..result.size { may_precede(result[i - 1], result[i]) }
   claim result.sorted(goes_before)
 
-  var due = steps.filter(step => step.effective.has_come_by(day))
-  prove is_strict_weak_order(due, goes_before)
-  due.sort_with(goes_before)
-  due
+  prove is_strict_weak_order(steps, goes_before)
+  steps.sort_with(goes_before)
+  steps
 }
 
 fn goes_before(a: Step, b: Step) -> Bool {
@@ -185,11 +196,12 @@ pub proof fn order_of_amendments_is_ignored(
 ) {
   require is_permutation(a, b), are_distinct(b)
 
-  claim steps_due(target, a, day) == steps_due(target, b, day)
+  claim agenda(target, a, day) == agenda(target, b, day)
 
   // A section of an amendment, in force or former, holds just one instruction, so different steps
   // never tie.
-  permutation_sorted(steps_due(target, a, day), steps_due(target, b, day), goes_before)
+  permutation_sorted(agenda(target, a, day).due, agenda(target, b, day).due, goes_before)
+  permutation_sorted(agenda(target, a, day).pending, agenda(target, b, day).pending, goes_before)
 }
 
 // A repeal after an instruction's own day leaves its act ordering the same changes, in the same

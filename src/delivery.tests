@@ -220,6 +220,8 @@ test "a whole delivery is the model's, byte for byte" {
     "[Not in force until a day",
     "\" (from 2005-01-01)",
     "] (from ",
+    "Changes not yet in force\n  20",
+    "\n  undated ",
     "is missing",
     "is unreadable",
     "amends itself",
@@ -285,18 +287,34 @@ test "a late repeal of any instruction changes no other act's text, and only add
       }
     })
 
+    // No repeal is late for an instruction that has no day, so it's no longer a change to come.
+    cancelled = numbers.map(number => "  undated {swept.id} s. {number}: ")
     after = delivery_for(Case { ..case, library: library + [sweep] })
     expect after.map(file => file.name) == before.map(file => file.name)
     for at, file in after {
       if file.name.ends_with("/{swept.id}.txt") { continue }
       kept = file.text.lines()
         .filter(line => not line.starts_with("    not undone 2030-01-01 by sweep "))
-      expect kept == before[at].text.lines()
-      if file.text != before[at].text { noted += 1 }
+      expect kept == without(cancelled, before[at].text).lines()
+      if kept != file.text.lines() { noted += 1 }
     }
   }
 
   expect noted > 100
+}
+
+// The text without the changes to come that begin in these ways, and without their alterations.
+fn without(beginnings: [Text], text: Str) -> Text {
+  var kept = "", is_dropped = false
+  for line in text.lines() {
+    if not line.starts_with("    ") {
+      is_dropped = beginnings.any(start => line.starts_with(start))
+    }
+
+    if not is_dropped { kept.add("{line}\n") }
+  }
+
+  kept.trim_suffix("\nChanges not yet in force\n")
 }
 
 test "a misfit in a section that nothing else names hides no other fault" {

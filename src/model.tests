@@ -21,7 +21,13 @@ data Clause {
 // An instruction that was carried out, and the events that had shaped that instruction.
 data Event { effective: Text, source: Text, instruction: Instruction, shaped_by: List<Event> }
 
-data Standing { act_date: Date, clauses: List<Clause>, former: List<Clause> = [] }
+data Standing {
+  act_date: Date,
+  clauses: List<Clause>,
+  former: List<Clause> = [],
+  to_come: List<Event> = [],
+}
+
 type Reading = stands(Standing) | spoiled_by(List<(ActId, Text)>) | unknown
 
 // Why an instruction can't be carried out.
@@ -149,6 +155,7 @@ fn Model.reading(self, id: ActId, path: [ActId] = []) -> Reading {
   due = ordered.filter(((_, event)) => event.effective <= "{@day}")
   var standing = Standing {
     act_date: act.effective,
+    to_come: ordered[due.size..].map(((_, event)) => event),
     clauses: act.sections.map((number, provision) => Clause {
       number,
       content: provision.content,
@@ -296,16 +303,19 @@ fn Standing.wording(self, today: Date) -> Text {
 fn Standing.history(self) -> Text {
   current = @clauses.map(clause => "\nSection {clause.number}\n{clause.history()}")
   former = @former.map(clause => "\nFormer section {clause.number}\n{clause.history()}")
-  current.join("") + former.join("")
+  heading = if @to_come.is_empty() { "" } else { "\nChanges not yet in force\n" }
+  current.join("") + former.join("") + heading + listed(@to_come)
 }
 
-fn Clause.history(self) -> Text {
-  entries = @events.map(event => {
+fn Clause.history(self) -> Text { @enacted + listed(@events) }
+
+fn listed(events: [Event]) -> Text {
+  entries = events.map(event => {
     "  {event.effective} {event.source}: {in_words(event.instruction)}\n"
       + alterations(event.shaped_by)
   })
 
-  @enacted + entries.join("")
+  entries.join("")
 }
 
 // These events, then all that shaped them, and so on.

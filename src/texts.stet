@@ -40,6 +40,10 @@ pub fn history_text(law: Consolidated, findings: Findings) -> Text {
     text.add(section_history(law.act, number, section, findings))
   }
 
+  if not law.pending.is_empty() {
+    text.add("\nChanges not yet in force\n{entries(law.pending, findings)}")
+  }
+
   text
 }
 
@@ -59,8 +63,14 @@ fn section_history(act: Act, number: SectionNumber, section: Section, findings: 
     )
   }
 
-  for step in section.history {
-    text.add("  {step.effective} {cite(step.source)}: {describe(step.section, step.change)}\n")
+  text + entries(section.history, findings)
+}
+
+fn entries(steps: [Step], findings: Findings) -> Text {
+  var text = ""
+  for step in steps {
+    date = if step.effective is :by_order { "undated" } else { "{step.effective}" }
+    text.add("  {date} {cite(step.source)}: {describe(step.section, step.change)}\n")
     text.add(alterations(step.source, findings))
   }
 
