@@ -35,6 +35,7 @@ pub type Change =
   | replace_words(Replacement)
   | renumber(SectionNumber)
   | repeal
+  | commence(Day)
 
 pub data Replacement { find: Words, put: Text }
 

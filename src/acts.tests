@@ -10,7 +10,9 @@ const fees = `
   "4": {"amend": {"act": "harbor", "section": "4",
     "change": {"replace_words": {"find": "ten", "put": "twenty"}}}},
   "5": {"amend": {"act": "harbor", "section": "5", "change": {"renumber": "7"}}},
-  "6": {"amend": {"act": "harbor", "section": "6", "change": "repeal"}}}}
+  "6": {"amend": {"act": "harbor", "section": "6", "change": "repeal"}},
+  "7": {"amend": {"act": "harbor", "section": "8", "change": {"commence": "2021-06-01"}}},
+  "8": {"amend": {"act": "harbor", "section": "9", "change": {"commence": "by order"}}}}}
   `
 
 test "an act is read with each kind of change" {
@@ -28,6 +30,8 @@ test "an act is read with each kind of change" {
     :replace_words(Replacement { find: "ten", put: "twenty" }),
     :renumber("7"),
     :repeal,
+    :commence(day("2021-06-01")),
+    :commence(:by_order),
   ]
 }
 

@@ -175,3 +175,94 @@ test "the indexes have to cover an instruction whose day hasn't come" {
   expect withheld("2022-01-01", [stray])
     .ends_with("stray has an instruction for mills, but doesn't say that it amends it")
 }
+
+// ## Orders
+
+fn order_and_pilots() -> List<Act> {
+  [
+    new_act("order", "2016-01-01", [
+      amend("fees", "3", :commence(day("2017-01-01"))),
+      amend("harbor", "3", :commence(day("2018-01-01"))),
+    ]),
+    new_act("pilots", "2017-06-01", [amend("harbor", "3", words("permit", "license"))]),
+  ]
+}
+
+test "an order commences a section of a law or of an amendment" {
+  later = order_and_pilots()
+  expect text("2016-12-31", later).contains("2. No ship sails at night.")
+  expect text("2017-12-31", later)
+    == "1. A ship pays twenty crowns.\n\n3. [Not in force until 2018-01-01.]"
+  expect text("2018-01-01", later) == "1. A ship pays twenty crowns.\n\n3. Pilots need a license."
+  expect history("2018-01-01", later).ends_with(`
+    Section 3
+      2010-01-01 enacted as section 3: "Pilots need a permit." (from a day to be appointed)
+      2016-01-01 order s. 2: commence section 3 on 2018-01-01
+      2017-06-01 pilots s. 1: replace "permit" with "license" in section 3
+
+    Former section 2
+      2010-01-01 enacted as section 2: "No ship sails at night."
+      2017-01-01 fees s. 3: repeal section 2
+        as altered 2016-01-01 by order s. 1: in fees, commence section 3 on 2017-01-01
+
+    Changes not yet in force
+      2023-01-01 fees s. 2: replace "twenty" with "thirty" in section 1
+    `)
+}
+
+test "a missing order withholds the law" {
+  library = library_with(order_and_pilots()).filter(act => act.id != "order")
+  expect files_from(library, "2022-01-01")["withheld.txt"].starts_with("harbor: because of order\n")
+}
+
+fn delay(effective: Str, until: Str) -> List<Act> {
+  [new_act("delay", effective, [amend("fees", "2", :commence(day(until)))])]
+}
+
+test "an order can put a section off, up to the day that it would start" {
+  (until, dated, described) = each(
+    ("2025-01-01", "2025-01-01", "2025-01-01"),
+    ("by order", "undated", "a day to be appointed"),
+  )
+  later = delay("2023-01-01", until)
+  expect text("2024-01-01", later).starts_with("1. A ship pays twenty crowns.")
+  expect history("2024-01-01", later).ends_with(
+    "\nChanges not yet in force\n"
+      + "  {dated} fees s. 2: replace \"twenty\" with \"thirty\" in section 1\n"
+      + "    as altered 2023-01-01 by delay s. 1: in fees, commence section 2 on {described}\n"
+      + "  undated fees s. 3: repeal section 2"
+  )
+}
+
+test "an order that comes too late, or gives a day in the past, withholds the law" {
+  (effective, until, reason) = each(
+    ("2023-01-02", "2025-01-01", "is already in force"),
+    ("2022-06-01", "2022-05-31", "can't commence in the past"),
+  )
+  expect withheld("2024-01-01", delay(effective, until))
+    == "harbor: because of delay\n\n"
+      + "Acts at fault\n  delay s. 1 can't be applied to fees: section 2 {reason}"
+}
+
+test "an order's date counts as the act's if it's earlier, but is described as written" {
+  expect history("2022-01-01", delay("2014-01-01", each("2013-01-01", "2014-06-01")))
+    .contains("\n  2015-01-01 fees s. 2: ")
+  expect history("2022-01-01", delay("2014-01-01", "2014-06-01")).contains("2 on 2014-06-01\n")
+}
+
+test "an order has its own day, and can be altered, cancelled or spent" {
+  var order = new_act("order", "2016-01-01", [amend("harbor", "3", :commence(day("2019-01-01")))])
+  order.sections["1"].effective = day("2018-01-01")
+  expect text("2017-12-31", [order]).ends_with("until a day to be appointed.]")
+  expect history("2017-12-31", [order])
+    .contains("in force\n  2018-01-01 order s. 1: commence section 3 on 2019-01-01\n")
+
+  altered = acts.Change.replace(amend("harbor", "3", :commence(day("2030-01-01"))))
+  (effective, change, ending) = each(
+    ("2018-01-01", acts.Change.repeal, "3. [Not in force until a day to be appointed.]"),
+    ("2018-01-02", acts.Change.repeal, "3. Pilots need a permit."),
+    ("2020-01-01", altered, "3. [Not in force until 2030-01-01.]"),
+  )
+  revision = new_act("revision", effective, [amend("order", "1", change)])
+  expect text("2022-01-01", [order, revision]).ends_with(ending)
+}

@@ -1,7 +1,7 @@
 // Works out how one act stood on a day, given how each of its amendments stood on that day.
 import time { Date }
 import ./acts { Act, ActId, Instruction, SectionNumber }
-import ./days { Day }
+import ./days { Day, rank }
 import ./sections { Citation, Misfit, Section, Sections, Step }
 
 pub type Consolidated {
@@ -144,11 +144,6 @@ spec fn may_precede(a: Step, b: Step) -> Bool {
 
 spec fn place(step: Step) -> ((Int, Int, Int), (List<u8>, Str), (Int, Str)) {
   (rank(step.effective), acts.id_order(step.source.act), acts.section_order(step.source.section))
-}
-
-// A day that's to be appointed ranks as if it were in a month after all others.
-spec fn rank(day: Day) -> (Int, Int, Int) {
-  if day is :on(date) { (date.year, date.month, date.day) } else { (9999, 13, 1) }
 }
 
 fn in_order_of_effect(take steps: List<Step>) -> List<Step> {

@@ -19,3 +19,8 @@ pub Day is Shown, FromText {
 pub fn Day.has_come_by(self, today: Date) -> Bool { self is :on(date) and date <= today }
 
 pub fn Day.is_before(self, other: Day) -> Bool { self is :on(date) and not other.has_come_by(date) }
+
+// The order of days, for claims. One that's to be appointed is in a month after all others.
+pub spec fn rank(day: Day) -> (Int, Int, Int) {
+  if day is :on(date) { (date.year, date.month, date.day) } else { (9999, 13, 1) }
+}

@@ -132,5 +132,7 @@ fn describe_misfit(step: Step, misfit: Misfit) -> Text {
     :number_taken(number) => "there's already a section {number}"
     :words_absent(words) => "section {step.section} doesn't have the words {quote(words)}"
     :words_ambiguous(words) => "section {step.section} has the words {quote(words)} more than once"
+    :already_in_force => "section {step.section} is already in force"
+    :in_the_past => "section {step.section} can't commence in the past"
   }
 }

@@ -233,6 +233,11 @@ test "a whole delivery is the model's, byte for byte" {
     "there's already",
     "doesn't have the words",
     "more than once",
+    ": commence section",
+    ", commence section",
+    " on a day to be appointed",
+    "is already in force",
+    "can't commence in the past",
   ]
   expect signs.filter(sign => files.count(file => file.text.contains(sign)) <= 100).is_empty()
 }

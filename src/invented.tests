@@ -10,6 +10,7 @@ pub data Case { library: List<Act>, license: License }
 const laws: List<ActId> = ["harbor", "bees", "mills"]
 const amendments: List<ActId> = ["d", "a-9", "a-09", "a-10", "b"]
 const revisions: List<ActId> = ["revision-9", "revision-10"]
+const orders: List<ActId> = ["order-9", "order-10"]
 
 // There are few dates, so there are many ties. Some days are one of them, or the day before.
 const dates: List<Text> = ["2020-01-01", "2020-02-29", "2020-02-29", "2021-01-01", "2023-01-01"]
@@ -40,6 +41,8 @@ pub fn case(seed: u32) -> Case {
   for id in revisions.first_items(rng.below(4)) {
     library.push(invent_revision(edit rng, id, pick(edit rng, library[laws.size..])))
   }
+
+  for id in orders.first_items(rng.below(3)) { library.push(invent_order(edit rng, id, library)) }
 
   // An entry that's dropped before the index is made is missing from both its sides.
   if rng.below(10) == 0 {
@@ -111,6 +114,21 @@ fn invent_revision(edit rng: random.Rng, id: ActId, target: Act) -> Act {
   act
 }
 
+// It mostly commences sections that were given a late day, and may commence one twice.
+fn invent_order(edit rng: random.Rng, id: ActId, earlier: [Act]) -> Act {
+  var contents = List<Content>()
+  for target in earlier {
+    for number, provision in target.sections {
+      is_late = provision.effective is some(given) and not given.has_come_by(date("2020-12-31"))
+      while rng.below(if is_late { 4 } else { 200 }) == 0 {
+        contents.push(amend(target.id, number, :commence(day(pick(edit rng, section_days[1..])))))
+      }
+    }
+  }
+
+  new_act(id, pick(edit rng, ["2019-01-01", "2020-02-29", "2020-03-01", "2021-01-01"]), contents)
+}
+
 fn invent_instruction(edit rng: random.Rng, target: Act) -> Content {
   // A few name a section that only another instruction could have made, or one that's in the way.
   is_rash = rng.below(30) == 0
@@ -119,6 +137,7 @@ fn invent_instruction(edit rng: random.Rng, target: Act) -> Content {
   content = pick(edit rng, target.sections.values()).content
   find = pick(edit rng, targets)
   amend(target.id, existing, match rng.below(9) {
+    0 if rng.below(4) == 0 => :commence(day(pick(edit rng, section_days)))
     0 | 1 => return amend(target.id, unused, :insert(perhaps_staged(edit rng, content)))
     2 => :replace(content)
     3 => :renumber(unused)

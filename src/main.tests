@@ -180,6 +180,7 @@ test "an amendment is unreadable if one of its days is malformed or misplaced" {
     (`"2023-01-01"`, `"soon"`),
     (`"2023-01-01"`, `null`),
     (first_change, `{"replace": {"text": "Free.", "effective": "2016-01-01"}}`),
+    (first_change, `{"commence": "soon"}`),
   )
   with_tool(command => {
     body = commencement.fees_json

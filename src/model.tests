@@ -31,7 +31,7 @@ data Standing {
 type Reading = stands(Standing) | spoiled_by(List<(ActId, Text)>) | unknown
 
 // Why an instruction can't be carried out.
-type Objection = no_section | taken(Text) | absent(Text) | repeated(Text)
+type Objection = no_section | taken(Text) | absent(Text) | repeated(Text) | started | backdated
 
 // The name and the text of each file in Ann's delivery.
 pub fn Model.delivery(self) -> List<(Text, Text)> {
@@ -226,6 +226,9 @@ fn Standing.after(self, event: Event) -> Standing {
     :replace_words(swap) => clause.content = reword(clause.content, swap)
     :renumber(to) if @clauses.any(other => other.number == to) => fail Objection.taken(to)
     :renumber(to) => clause.number = to
+    :commence(_) if clause.day < event.effective => fail Objection.started
+    :commence(given) if counts_as(given, @act_date) < event.effective => fail Objection.backdated
+    :commence(given) => clause.day = counts_as(given, @act_date)
     :repeal => return Standing {
       ..self,
       clauses: others,
@@ -243,7 +246,7 @@ fn reword(content: Content, replacement: Replacement) -> Content {
       :insert(inner) => insert(reword(inner.content, replacement), inner.effective)
       :replace(inner) => :replace(reword(inner, replacement))
       :replace_words(inner) => words(inner.find, swap_words(inner.put, replacement))
-      :renumber(_) | :repeal => fail Objection.absent(replacement.find)
+      :renumber(_) | :repeal | :commence(_) => fail Objection.absent(replacement.find)
     })
   }
 }
@@ -341,6 +344,8 @@ fn in_words(instruction: Instruction) -> Text {
     :replace_words(swap) => "replace \"{swap.find}\" with \"{swap.put}\" in {section}"
     :renumber(to) => "renumber {section} as {to}"
     :repeal => "repeal {section}"
+    :commence(:on(date)) => "commence {section} on {date}"
+    :commence(:by_order) => "commence {section} on a day to be appointed"
   }
 }
 
@@ -365,5 +370,7 @@ fn Objection.in_words(self, section: Str) -> Text {
     :taken(number) => "there's already a section {number}"
     :absent(target) => "section {section} doesn't have the words \"{target}\""
     :repeated(target) => "section {section} has the words \"{target}\" more than once"
+    :started => "section {section} is already in force"
+    :backdated => "section {section} can't commence in the past"
   }
 }

@@ -1,7 +1,7 @@
 // An act's sections, and what one change does to them.
 import time { Date }
 import ./acts { ActId, Change, Content, Provision, Replacement, SectionNumber, Words }
-import ./days { Day }
+import ./days { Day, rank }
 import ./wording
 
 // A repealed section's number can be used again, so `former` gives its place among the act's
@@ -26,6 +26,8 @@ pub type Misfit =
   | number_taken(SectionNumber)
   | words_absent(Words)
   | words_ambiguous(Words)
+  | already_in_force
+  | in_the_past
 
 pub fn Sections.as_enacted(act_date: Date, provisions: Map<SectionNumber, Provision>) -> Sections {
   claim result.act_date == act_date
@@ -88,6 +90,12 @@ pub fn Sections.apply(edit self, step: Step) {
     @content_of(number) == (old self).content_of(step.section) and not @in_force.has(step.section)
   }
 
+  claim if succeeds and step.change is :commence(given) {
+    @content_of(step.section) == (old self).content_of(step.section)
+      and @day_of(step.section) is some(day)
+      and is_day_given(day, given, @act_date)
+  }
+
   // Replacing, rewording or renumbering it keeps its day.
   claim @act_date == old @act_date
   claim if succeeds and step.change is :replace(_) | :replace_words(_) | :renumber(_) {
@@ -125,7 +133,7 @@ pub fn Sections.apply(edit self, step: Step) {
   match step.change {
     :repeal => @repealed.push((step.section, section))
     :renumber(number) => @in_force[number] = section
-    :insert(_) | :replace(_) | :replace_words(_) => @in_force[step.section] = section
+    :insert(_) | :replace(_) | :replace_words(_) | :commence(_) => @in_force[step.section] = section
   }
 }
 
@@ -150,6 +158,9 @@ pub spec fn Sections.fits(self, step: Step) -> Bool {
     :replace(_) | :repeal => true
     :renumber(number) => not @in_force.has(number)
     :replace_words(replacement) => can_reword(content, replacement.find)
+    :commence(given) => @day_of(step.section) is some(day)
+      and rank(day) >= rank(step.effective)
+      and (rank(given) >= rank(step.effective) or rank(:on(@act_date)) >= rank(step.effective))
   }
 }
 
@@ -160,7 +171,7 @@ spec fn can_reword(content: Content, find: Str) -> Bool {
       :insert(inner) => can_reword(inner.content, find)
       :replace(inner) => can_reword(inner, find)
       :replace_words(inner) => wording.stands_once(inner.put, find)
-      :renumber(_) | :repeal => false
+      :renumber(_) | :repeal | :commence(_) => false
     }
   }
 }
@@ -208,17 +219,24 @@ fn Sections.content_after(self, step: Step) -> Content {
   match step.change {
     :insert(_) => fail Misfit.number_taken(step.section)
     :renumber(number) if @in_force.has(number) => fail Misfit.number_taken(number)
-    :renumber(_) | :repeal => current.content
+    :renumber(_) | :repeal | :commence(_) => current.content
     :replace(new_content) => new_content
     :replace_words(replacement) => reworded(current.content, replacement)
   }
 }
 
-// Returns the day that the step's section will have, given that the step fits.
+// Returns the day that the step's section will have, or fails if an order comes too late.
 fn Sections.day_after(self, step: Step) -> Day {
   if step.change is :insert(provision) { return day_given(provision.effective, @act_date) }
 
-  @in_force[step.section].day
+  current = @in_force.get(step.section) else fail Misfit.no_such_section
+  :commence(given) = step.change else return current.day
+  if current.day.is_before(step.effective) { fail Misfit.already_in_force }
+
+  day = day_given(given, @act_date)
+  if day.is_before(step.effective) { fail Misfit.in_the_past }
+
+  day
 }
 
 // An instruction's words are those that it puts into its own target, however deeply it's nested.
@@ -238,7 +256,7 @@ fn reworded(content: Content, replacement: Replacement) -> Content {
         :replace_words(inner) => {
           :replace_words(Replacement { ..inner, put: reworded_text(inner.put, replacement) })
         }
-        :renumber(_) | :repeal => fail Misfit.words_absent(replacement.find)
+        :renumber(_) | :repeal | :commence(_) => fail Misfit.words_absent(replacement.find)
       }
 
       :amend(acts.Instruction { ..instruction, change })

@@ -84,3 +84,23 @@ test "a repeal has no words to replace" {
   var sections = starting_with(amend("harbor", "1", :repeal))
   expect sections.apply(step("1", words("harbor", "mills"))) fails :words_absent("harbor")
 }
+
+test "an order has no words to replace" {
+  var sections = starting_with(amend("harbor", "1", :commence(:by_order)))
+  expect sections.apply(step("1", words("order", "decree"))) fails :words_absent("order")
+}
+
+test "an order needs a section, then one that isn't in force, and then a day that isn't past" {
+  var sections = starting_with(:text("Pay ten crowns."))
+  sections.apply(step("3", insert(:text("New."), day("2020-01-01"))))
+
+  backdated = Change.commence(day("2019-12-31"))
+  expect sections.apply(step("4", backdated)) fails :no_such_section
+  expect sections.apply(step("1", backdated)) fails :already_in_force
+  expect sections.apply(step("3", backdated)) fails :in_the_past
+
+  for new_day in ["2020-01-01", "9999-12-31", "by order", "2020-01-01"].map(day) {
+    sections.apply(step("3", :commence(new_day)))
+    expect sections.in_force["3"].day == new_day
+  }
+}

@@ -105,6 +105,7 @@ fn describe(section: SectionNumber, change: Change) -> Text {
       "replace {quote(words.find)} with {quote(words.put)} in section {section}"
     :renumber(number) => "renumber section {section} as {number}"
     :repeal => "repeal section {section}"
+    :commence(day) => "commence section {section} on {describe_day(day)}"
   }
 }
 
