@@ -76,3 +76,12 @@ sections = range(1, 10 * SIZE + 1)
 publish("code", [fee for _ in sections], ["revision"])
 publish("revision", [replace("code", 0, 1, section) for section in sections])
 check("many-sections", ["code"], f"{sections[-1]}. Pay 1.")
+
+# Every instruction waits for an order, which starts the even ones and puts off the rest.
+publish("staged", [fee for _ in sections], ["stages"])
+stages = [{**replace("staged", 0, 1, section), "effective": "by order"} for section in sections]
+publish("stages", stages, ["order"])
+changes = {section: {"commence": f"{2021 + section % 2 * 9}-01-01"} for section in sections}
+publish("order", [{"amend": {"act": "stages", "section": str(n), "change": changes[n]}} for n in sections])
+check("many-orders", ["staged"], f"{sections[-1]}. Pay 1.")
+assert Path("many-orders/histories/staged.txt").read_text().count("\n  2030-01-01 stages") == 5 * SIZE
