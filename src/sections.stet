@@ -102,6 +102,12 @@ pub fn Sections.apply(edit self, step: Step) {
     @day_of(step.destination()) == (old self).day_of(step.section)
   }
 
+  // An order never moves a section that was in force before its own day, nor starts one before it.
+  claim if succeeds and step.change is :commence(_) and step.effective is :on(ordered) {
+    ((old self).day_of(step.section) is not some(:on(was)) or was >= ordered)
+      and (@day_of(step.section) is not some(:on(now)) or now >= ordered)
+  }
+
   // No other section is changed, overwritten or lost, and none appears from nowhere.
   claim every number, section in old @in_force {
     number == step.section or @in_force.get(number) == section

@@ -17,6 +17,13 @@ pub fn law_text(law: Consolidated, today: Date) -> Text {
 }
 
 fn wording(section: Section, today: Date) -> Text {
+  // Before its day, a section shows nothing but that day. From then on, it shows its words.
+  claim match section.day {
+    :by_order => result == "[Not in force until a day to be appointed.]"
+    :on(date) if today < date => result == "[Not in force until {date}.]"
+    :on(_) => section.content is not :text(words) or result == words
+  }
+
   if not section.day.has_come_by(today) {
     return "[Not in force until {describe_day(section.day)}.]"
   }
