@@ -42,8 +42,8 @@
 - A history gives each `effective` and each order's date as written. A text's `Not in force until`
   gives the section's day, as the orders that have been applied left it.
 - `Changes not yet in force` has the uncancelled instructions of amendments in force, in order of
-  effect. Those with no day go last, as if on one day. An alteration whose own day hasn't come shows
-  only in the history of the amendment that it will alter.
+  effect. Those with no day go last, as if on one day. An alteration whose own day hasn't come isn't
+  listed under the change that it will alter.
 
 ### Altering and repealing amendments
 - An instruction that's repealed after its own day is *spent*, and its change stands. It's applied

@@ -17,7 +17,7 @@ once (8), and `--timeout` how long each reply may take (60s). The folder must be
 | File | Holds |
 |-|-|
 | laws/ID.txt | a finished law |
-| histories/ID.txt | each section's history, with the alterations behind each change |
+| histories/ID.txt | each section's history, with the alterations behind each change, and the changes not yet in force |
 | contents.txt | the laws delivered |
 | withheld.txt | the laws withheld, and why |
 
@@ -50,22 +50,62 @@ numbered like 9, 9A and 10, and stand in that order.
 | `{"replace_words": {"find": "ten", "put": "twelve"}}` | replaces whole words, which must be there exactly once |
 | `{"renumber": "4A"}` | gives it a number that's free |
 | `"repeal"` | removes it |
+| `{"commence": "2018-01-01"}` or `{"commence": "by order"}` | gives it a new day |
 
 The same changes alter an amendment. There, `insert` and `replace` take an `{"amend": …}` in place
 of the text, and `replace_words` works on the words that the instruction would put into its target.
 
-An alteration reaches back, so the amendment is applied as altered, on its own date. The exception
-is a repeal on a later day than the amendment took effect. The instruction is then *spent*: its
-change stands, and the history lists the repeal as `not undone`. To undo a change, replace its
-instruction.
+An alteration reaches back, so an instruction is applied as altered, on its own day. The exception
+is a repeal after that day. The instruction is then *spent*: its change stands, and the history
+lists the repeal as `not undone`. To undo a change, replace its instruction.
 
-Changes that take effect on or before the day are applied by date, then by their amendment's id,
-with act-9 before act-10, and then by its section numbers.
+Changes whose day has come are applied by that day, then by their amendment's id, with act-9 before
+act-10, and then by its section numbers.
 
 A law is withheld if it isn't in force yet, or if it or any act that it depends on is at fault. An
 act is at fault if it's missing (404 or 410) or unreadable, has a change that doesn't fit, or amends
 itself through any chain, or if its `amends` or `amended_by` disagrees with the acts that were
 fetched. NOTES.md has the finer rules.
+
+### Staged acts and orders
+A section's day is its act's date, unless it has a later `effective`: a date, or `"by order"` if no
+day has been appointed. What an `insert` adds may have one too, but what a `replace` puts may not.
+This act commences in three stages:
+
+    {
+      "id": "pilots", "title": "Pilots Act", "effective": "2015-01-01",
+      "amends": ["harbor-act"], "amended_by": ["pilots-order"],
+      "sections": {
+        "1": {"text": "The harbor master examines pilots."},
+        "2": {"text": "Pilots need a permit.", "effective": "by order"},
+        "3": {"amend": {"act": "harbor-act", "section": "3", "change": "repeal"},
+              "effective": "2023-01-01"}
+      }
+    }
+
+An *order* is an instruction that gives a section a new day. It doesn't fit if the section's day, or
+the new one, is before the order's own.
+
+    {
+      "id": "pilots-order", "title": "Pilots (Commencement) Order", "effective": "2016-01-01",
+      "amends": ["pilots"],
+      "sections": {
+        "1": {"amend": {"act": "pilots", "section": "2", "change": {"commence": "2018-01-01"}}}
+      }
+    }
+
+As of 2017-01-01, the Pilots Act reads:
+
+    1. The harbor master examines pilots.
+
+    2. [Not in force until 2018-01-01.]
+
+    3. [Not in force until 2023-01-01.]
+
+The Harbor Act still has its section 3, and its history ends:
+
+    Changes not yet in force
+      2023-01-01 pilots s. 3: repeal section 3
 
 ## Limits
 - Target words go unchecked in a law outside the license, or in a text that can't be worked out. So
@@ -86,15 +126,22 @@ space or at an end of the text, and never between two ASCII letters or digits.
 the change calls for, a renumbered section has left its old number, and the change is at the end of
 its history. No other section is touched.
 
-**One act.** Each instruction that its amendments in force have for it, spent or not, is applied
-once, with its amendment's date, by date, id and section. Under one number, the spent ones go first,
-in order of repeal. Nothing else is applied, so no cancelled instruction is, and nothing after the
-day is. The first that doesn't fit is recorded against its amendment. Judging those after it is only
-tested, and so is which of two ids or two section numbers comes first.
+**A section's day.** As enacted, inserted or ordered, it's the day that was given, or the act's date
+if that's later or none was given. Replacing, rewording or renumbering keeps it. An order never
+moves a section whose day is before its own, and never starts one before its own day. Until a
+section's day, its wording is only `[Not in force until …]`, and from then on a section of text has
+its own words. Putting those wordings together as a law's text is only tested.
 
-**A late repeal.** After a repeal on a later day than an amendment took effect, the amendment orders
-the same changes, in the same order, with the same dates and section numbers. That the delivered
-texts and histories then keep those changes is only tested.
+**One act.** Each instruction that its amendments in force have for it, spent or not, is applied
+once if its day has come, by that day, id and section. Under one day and number, the spent ones go
+first, in order of repeal. Nothing else is applied, so no cancelled instruction is, and none whose
+day hasn't come. Those still to come are each kept once for the history, in the same order, with the
+undated ones last. The first change that doesn't fit is recorded against its amendment. Judging
+those after it is only tested, and so is which of two ids or two section numbers comes first.
+
+**A late repeal.** After a repeal on a later day than an instruction's own, its amendment orders the
+same changes, in the same order, with the same days and section numbers. That the delivered texts
+and histories then keep those changes is only tested.
 
 **The schedule.** The acts that it lists for fetching are the laws and all that they depend on, and
 no others. An act is queued as soon as its own amendments are consolidated, and no sooner. When the
@@ -131,12 +178,12 @@ take its findings once it's done. That's only tested. An act's amendments are th
   each change and the reasons for each law withheld. Every file is compared, byte for byte, with a
   slow model's on 5,000 invented repositories, and on others through the real command. They vary the
   day and the license, and have lettered sections, targets of several words, late laws, licensed
-  amendments, spent instructions, reused numbers, cycles, wrong indexes, and missing and unreadable
-  acts.
+  amendments, staged sections, orders, spent instructions, reused numbers, cycles, wrong indexes,
+  and missing and unreadable acts.
 - That a delivery is the same as if later amendments had never been made, if those can be read.
 - That a late repeal changes no other act's text, and only adds `not undone` lines to its history.
 - That the tasks fetch independent laws together, and lose no work in any order.
 - Reading acts, finding cycles, and where a word ends at punctuation or outside ASCII.
 - That an outage, a crash or a failing disk leaves a whole delivery or none, and the exit codes.
-- Size: 2,000 laws, amendments to one section or links in a chain, and 20,000 sections in one law
-  or spent instructions in one amendment.
+- Size: 2,000 laws, amendments to one section or links in a chain, and 20,000 sections in one law,
+  or spent instructions, staged instructions or orders in one amendment.
