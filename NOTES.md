@@ -1,10 +1,11 @@
 # Notes
 
 ## Open questions about the spec
-- Is an order "in the past" if its date is before its own day, but the act that it commences is no
-  earlier than the order? Say that an order of 2014 gives 2013 to a section of an act of 2015. An
-  earlier date counts as the act's date "however it's given", so for now the order fits, and the
-  section starts in 2015. If the date as written is meant, the order should be a misfit.
+- What if the repository is down for an act, and the mirror answers 404 or 410? The mirror has only
+  the acts that are used most, so that doesn't show that the act is missing, and by rule 7 no law may
+  be withheld for it. For now the run exits with 3, and gives both reasons.
+- What if the mirror's copy is unreadable? It's "used like any other", so for now the laws that
+  depend on it are withheld, though the repository's own copy may be sound.
 
 ## Rules that must always hold
 1. The same sources give exactly the same delivery, whatever order they arrive in.
@@ -24,6 +25,8 @@
     one before that day.
 12. Sources with no order and no section's `effective`, if they can be read, give the same delivery
     as before sections had days.
+13. The mirror is asked for an act only if the repository is down for that act.
+14. An act from the mirror gives exactly the same delivery as the same act from the repository.
 
 ## Other rules
 ### Sections' days and orders
@@ -36,6 +39,8 @@
 - An order is an instruction like any other, and has no words to replace. It doesn't fit if the
   section isn't there, or else if the section's day is before the order's own, or else if the new
   day is. So it can still put a section off on the very day that it would start.
+- The new day is judged once an earlier date has been counted as the act's. So an order of 2014 that
+  gives 2013 to a section of an act of 2015 fits, and the section starts in 2015.
 - An instruction whose day hasn't come isn't applied, and needn't fit. For fetching, waiting,
   indexes, cycles and which laws a fault withholds, it counts like any other, and the acts' own
   dates decide.
@@ -102,3 +107,17 @@
   carriage returns.
 - A timeout, a lost connection, or a status of 408, 429, 500, 502, 503 or 504 gets up to four
   attempts. Redirects aren't followed. A reply of 1 GiB or more is an outage.
+
+### The mirror
+- The repository is *down* for an act if its attempts end in a timeout, a connection that can't be
+  made or is lost, or one of those six statuses. Each act is asked of it first, however many it has
+  been down for.
+- A host name that can't be found counts as a connection that can't be made. A reply of status 200
+  that stalls or breaks off counts as a timeout or a lost connection, and so do headers that are
+  incomplete or malformed. With any other status, the status decides.
+- It isn't down if its certificate or its TLS is refused, or if a reply of status 200 is a page, is
+  too large, has malformed chunks, or gave no length and isn't JSON. Those end the run.
+- The mirror's replies are read by the same rules, except that it can't make an act missing. If it
+  doesn't give the act, for any reason, the run exits with 3 and gives both reasons.
+- An act's `came from the mirror` line is printed as it arrives, even if it's unreadable or the run
+  fails later.
