@@ -250,6 +250,14 @@ test "an order's date counts as the act's if it's earlier, but is described as w
   expect history("2022-01-01", delay("2014-01-01", "2014-06-01")).contains("2 on 2014-06-01\n")
 }
 
+test "an order may give a date before its own, if the act that it commences is later" {
+  var harbor = new_act("harbor", "2015-01-01", [:text("Pilots need a permit.")], ["order"])
+  harbor.sections["1"].effective = day("by order")
+  order = new_act("order", "2014-01-01", [amend("harbor", "1", :commence(day("2013-01-01")))])
+  files = files_from([harbor, order], "2015-01-01")
+  expect files["laws/harbor.txt"] == "1. Pilots need a permit." and files["withheld.txt"] == "None."
+}
+
 test "an order has its own day, and can be altered, cancelled or spent" {
   var order = new_act("order", "2016-01-01", [amend("harbor", "3", :commence(day("2019-01-01")))])
   order.sections["1"].effective = day("2018-01-01")
