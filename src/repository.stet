@@ -5,17 +5,15 @@ import ./acts { ActId, Source }
 
 pub type Repository { api: web.Client }
 
-// The repository neither sent an act nor said that it's missing. This ends the run, since
-// withholding a law for it would make the delivery depend on luck.
-pub data Outage { id: ActId, reason: Text }
+// The repository neither sent an act nor said that it's missing. No law is withheld for this, since
+// that would make the delivery depend on luck. If the repository isn't simply down, the cause may
+// be a wrong address or a lapsed account.
+pub data Outage { id: ActId, reason: Text, is_down: Bool = false }
+
+const down_statuses: List<u16> = [408, 429, 500, 502, 503, 504]
 
 pub fn at(url: Url, timeout: Duration) -> Repository {
-  retry = web.Retry {
-    max_attempts: 4,
-    first_delay: 500ms,
-    statuses: [408, 429, 500, 502, 503, 504],
-  }
-
+  retry = web.Retry { max_attempts: 4, first_delay: 500ms, statuses: down_statuses }
   Repository { api: web.Client { site: web.site(url), timeout, retry } }
 }
 
@@ -35,10 +33,11 @@ pub fn Repository.fetch(self, id: ActId) -> Source {
   }
 
   sent = @api.send("/acts/{id}.json", web.Request { max_body: json.max_size })
-  :response(response) = sent else fail Outage { id, reason: sent.describe() }
+  is_down = shows_down(sent)
+  :response(response) = sent else fail Outage { id, reason: sent.describe(), is_down }
   if response.status is 404 | 410 { return :missing }
   if response.status != 200 {
-    fail Outage { id, reason: "the status was {response.status}" }
+    fail Outage { id, reason: "the status was {response.status}", is_down }
   }
 
   if is_page(response.body) {
@@ -51,6 +50,20 @@ pub fn Repository.fetch(self, id: ActId) -> Source {
   }
 
   source
+}
+
+// Whether the attempts ended in a timeout, a connection that couldn't be made or was lost, or one
+// of the statuses that a server gives when it's down.
+fn shows_down(sent: web.SendResult) -> Bool {
+  match sent {
+    :timed_out | :lost(_) => true
+    :not_sent(cause) => cause is :refused(_) | :timed_out | :peer_closed | :too_many
+    :truncated(200, :ended_early | :stream_reset(_) | :unmarked_end) => true
+    :truncated(200, :timed_out | :stalled | :out_of_time) => true
+    :truncated(status, _) | :too_large(status, _) => down_statuses.has(status)
+    :response(response) => down_statuses.has(response.status)
+    :invalid(_) | :canceled(_) => false
+  }
 }
 
 const white_space = ascii_set(" \t\n\u{b}\u{c}\r")

@@ -4,6 +4,11 @@ fn fetch_given(replies: List<web.SendResult>) -> Source {
   with Http = web.FakeHttp { replies } { at("https://laws.example", 30s).fetch("bees") }
 }
 
+fn is_down_after(replies: List<web.SendResult>) -> Bool {
+  _ = fetch_given(replies) catch Outage(outage) { return outage.is_down }
+  panic("the test's replies are an outage")
+}
+
 test "an act is found, missing or unreadable" {
   expect fetch_given([web.reply(200, bees)]) is :found(_)
   expect fetch_given([web.reply(404)]) is :missing
@@ -19,6 +24,54 @@ test "a passing failure is tried again" {
 test "a lasting failure is an outage, and not a missing act" {
   reply = each(web.reply(503), web.reply(403), web.reply(302), web.SendResult.timed_out)
   expect fetch_given(List.filled(4, reply)) fails Outage { id: "bees", .. }
+}
+
+test "of all the statuses, just six show that the repository is down" {
+  for status in u16(201)..600 {
+    if status is 404 | 410 { continue }
+    expected = status is 408 | 429 | 500 | 502 | 503 | 504
+    for reply in [web.reply(status), :truncated(status, :ended_early), :too_large(status, :body)] {
+      expect is_down_after(List.filled(4, reply)) == expected
+    }
+  }
+}
+
+test "it's down after a timeout, or a connection that can't be made or is lost" {
+  reply: web.SendResult = each(
+    :timed_out,
+    :not_sent(:timed_out),
+    :not_sent(:refused(:not_listening)),
+    :not_sent(:refused(:no_such_host)),
+    :not_sent(:peer_closed),
+    :not_sent(:too_many),
+    :lost(:no_response),
+    :lost(:bad_headers),
+    :truncated(200, :ended_early),
+    :truncated(200, :unmarked_end),
+    :truncated(200, :timed_out),
+    :truncated(200, :stalled),
+  )
+  expect is_down_after(List.filled(4, reply))
+}
+
+test "it isn't down after any other failure, even one that follows a 503" {
+  reply: web.SendResult = each(
+    web.reply(403),
+    web.reply(200, "<html>Sign in</html>"),
+    :response(web.Response { status: 200, body: "Sign in", maybe_truncated: true }),
+    :too_large(200, :body),
+    :truncated(200, :bad_framing),
+    :truncated(404, :ended_early),
+    :canceled(none),
+  )
+  expect not is_down_after(List.filled(4, reply))
+  expect not is_down_after([web.reply(503)] + List.filled(3, reply))
+}
+
+test "it isn't down if a setting or a certificate stands in the way" {
+  cause: web.NotSent =
+    each(:denied, :untrusted(:wrong_host), :tls_mismatch, :needs_client_certificate)
+  expect not is_down_after([:not_sent(cause)])
 }
 
 test "a reply that may have been cut short is an outage, and not an unreadable act" {
