@@ -26,6 +26,21 @@ and 3 if the repository or the disk failed. A reply of status 200 that begins wi
 maintenance page does, is such a failure. After a 3, run it again. If the summary can't be printed,
 it exits with 101, or 141 for a closed pipe, though the delivery has been saved.
 
+### A mirror
+With `--mirror URL`, a run carries on while the repository is down. The mirror serves up-to-date
+copies at `acts/ID.json`, and needn't have every act.
+
+Every act is asked of the repository first. It's *down* for that act if its four attempts end in a
+timeout, a connection that can't be made or is lost, or a status of 408, 429, 500, 502, 503 or 504.
+The mirror is then asked, with the same timeout and attempts. Its act is used like any other, and
+standard error gets a line such as `statutes: fees came from the mirror`.
+
+Any other failure of the repository, such as a 403, a web page or an untrusted certificate, ends the
+run with 3. So does a mirror that's down too, or doesn't have the act, and the message then gives
+both reasons:
+
+    statutes: can't fetch fees: the status was 503; from the mirror: it has no copy
+
 ## The sources
 A license is `{"customer": "Ann", "as_of": "2022-01-01", "laws": ["harbor-act"]}`.
 
@@ -63,9 +78,9 @@ Changes whose day has come are applied by that day, then by their amendment's id
 act-10, and then by its section numbers.
 
 A law is withheld if it isn't in force yet, or if it or any act that it depends on is at fault. An
-act is at fault if it's missing (404 or 410) or unreadable, has a change that doesn't fit, or amends
-itself through any chain, or if its `amends` or `amended_by` disagrees with the acts that were
-fetched. NOTES.md has the finer rules.
+act is at fault if it's missing (404 or 410 from the repository) or unreadable, has a change that
+doesn't fit, or amends itself through any chain, or if its `amends` or `amended_by` disagrees with
+the acts that were fetched. NOTES.md has the finer rules.
 
 ### Staged acts and orders
 A section's day is its act's date, unless it has a later `effective`: a date, or `"by order"` if no

@@ -1,4 +1,4 @@
-// statutes LICENSE --repository URL --out FOLDER
+// statutes LICENSE --repository URL [--mirror URL] --out FOLDER
 //
 // Builds the collection of laws that a license promises, as they stood on the license's day.
 import cli
@@ -8,7 +8,8 @@ import json
 import settings
 import system
 import ./delivery
-import ./repository { Outage }
+import ./mirror
+import ./repository { Outage, Repository }
 import ./snapshot { License, Snapshot }
 import ./workers
 
@@ -16,6 +17,7 @@ import ./workers
 data Options {
   license: cli.File,               // a JSON file that names the customer, the day and the laws
   repository: cli.Setting,         // the repository's address
+  mirror: cli.Setting?,            // a mirror to ask for any act that the repository is down for
   out: cli.File,                   // the folder to create for the delivery
   jobs: workers.FetcherCount = 8,  // how many acts to fetch at once
   timeout: Duration = 60s,         // how long to wait for each reply
@@ -24,6 +26,7 @@ data Options {
 Options is cli.Cli {
   license as "LICENSE"
   repository as "--repository URL"
+  mirror as "--mirror URL"
   out as "-o --out FOLDER"
   jobs as "-j --jobs"
 }
@@ -43,6 +46,14 @@ fn read_license(path: Path) -> License {
   body = io.read(path) catch e { fail file_failure(e.reason, "can't read the license: {e}") }
   json.decode_strict<License>(body) catch e {
     fail Failure.bad_request("can't read the license: {e}")
+  }
+}
+
+fn server_at(option: Str, address: cli.Setting, timeout: Duration) -> Repository {
+  url = settings.parse_url(address.setting())
+    else fail Failure.bad_request("{option} must be an http or https address")
+  repository.at(url, timeout) catch e {
+    fail Failure.bad_request("can't use {option}: {e.operator_message()}")
   }
 }
 
@@ -69,18 +80,15 @@ fn deliver(options: Options) -> Snapshot {
     fail file_failure(system.fs_error_of(e), "can't use --out: {e.operator_message()}")
   }
 
-  url = settings.parse_url(options.repository.setting())
-    else fail Failure.bad_request("--repository must be an http or https address")
-  source = repository.at(url, options.timeout) catch e {
-    fail Failure.bad_request("can't use --repository: {e.operator_message()}")
-  }
+  primary = server_at("--repository", options.repository, options.timeout)
+  fallback = options.mirror.map(address => server_at("--mirror", address, options.timeout))
 
   findings = with Http = client.new_pool(quiet: true) {
     workers.gather(
       license.laws.keys(),
       license.as_of,
       options.jobs,
-      id => source.fetch(id),
+      id => mirror.fetch(primary, fallback, id),
     ) catch e {
       fail Failure.not_delivered(match e {
         Outage(outage) => "can't fetch {outage.id}: {outage.reason}"

@@ -1,7 +1,8 @@
 // These tests run the real main against a fake repository, on a simulated network and disk.
 import server/scenarios {
-  Behavior, CommandResult, FakeResponse, PeerRequest, Peers, check_all_or_nothing, check_concurrent,
-  checkpoint, peer_address, read_file, run_command, set_peer_behavior, write_file,
+  Behavior, Checkpoint, CommandResult, FakeResponse, PeerRequest, Peers, check_all_or_nothing,
+  check_concurrent, checkpoint, peer_address, read_file, run_command, set_peer, set_peer_behavior,
+  write_file,
 }
 import ./acts
 import ./commencement
@@ -11,12 +12,18 @@ import ./model { Model }
 
 with scenarios
 
-shared type FakeRepository { library: List<acts.Act> }
+// The repository and the mirror have the same acts. Under a key such as "mirror fees", `failures`
+// has the statuses with which that server answers its next requests for that act.
+shared type FakeRepository { library: List<acts.Act>, failures: Map<Text, List<Int>> = Map() }
 
 FakeRepository is Peers {
   fn respond(edit self, request: PeerRequest) -> FakeResponse {
     var act = copy @library.first_where(held => request.route == ["GET", "acts", "{held.id}.json"])
       else return FakeResponse { status: 404 }
+    if edit @failures.get("{request.peer} {act.id}") is some(statuses) and not statuses.is_empty() {
+      return FakeResponse { status: statuses.remove(0) }
+    }
+
     if act.title == garbled { act.id = "garbled" }
     FakeResponse {
       body: json.encode_deep(act) catch _ { panic("the test's acts are shallow") },
@@ -225,4 +232,170 @@ test "two runs with one folder act as if one ran after the other" {
     "can't save the delivery",
     "it's busy",
   ]))
+}
+
+// ## The mirror
+
+const summary = "As of 2022-01-01: 1 delivered, 0 withheld.\n"
+const fees_line = "statutes: fees came from the mirror\n"
+
+// The scene is given a command line with a mirror. It delivers harbor, which needs fees and fix.
+fn with_mirror(scene: fn(Str)) {
+  Peers.library = [
+    new_act("harbor", "2010-01-01", [:text("A ship pays ten crowns.")], ["fees"]),
+    new_act("fees", "2015-01-01", [amend("harbor", "1", words("ten", "twenty"))], ["fix"]),
+    new_act("fix", "2016-01-01", [amend("fees", "1", words("twenty", "thirty"))]),
+  ]
+
+  mirror_address = peer_address("mirror")
+  with_tool(command => {
+    write_file("license.json", license_json.replace(`, "bees"`, ""))
+    scene("{command} --mirror {mirror_address}")
+  })
+}
+
+fn without_mirror(command: Str) -> Str { command.cut_text(" --mirror").0 }
+
+fn answer_fees(peer: Str, behavior: Behavior) {
+  set_peer_behavior(peer, Behavior { ..behavior, path: "/acts/fees.json" })
+}
+
+// How many requests the peer has had for harbor, for fees and for fix.
+fn requests(since: Checkpoint, peer: Str) -> List<Int> {
+  ["harbor", "fees", "fix"].map(
+    id => since.outgoing_calls("GET /acts/{id}.json").count(call => call.peer == peer)
+  )
+}
+
+fn expect_harbor_delivered() {
+  expect read_file("delivery/laws/harbor.txt") is some(text)
+    and text.ends_with("\n1. A ship pays thirty crowns.\n")
+
+  model = Model { library: Peers.library, laws: ["harbor"], day: helpers.date("2022-01-01") }
+  for (name, text) in model.delivery() { expect read_file("delivery/{name}") == text }
+}
+
+// The folder has to be new, so a run that succeeds shows that none was left.
+fn expect_no_folder(command: Str) {
+  set_peer("repository", :ok)
+  expect run_command(command) == CommandResult { stdout: summary }
+}
+
+test "the mirror isn't asked while the repository gives each act in its usual attempts" {
+  (failures, is_listening) = each((0, true), (2, true), (3, true), (0, false))
+  Peers.failures["repository fees"] = List.filled(failures, 503)
+  with_mirror(command => {
+    if not is_listening { set_peer("mirror", :down, optional: true) }
+    since = checkpoint()
+    expect run_command(command) == CommandResult { stdout: summary }
+    expect requests(since, "repository") == [1, failures + 1, 1]
+    expect requests(since, "mirror") == [0, 0, 0]
+    expect_harbor_delivered()
+  })
+}
+
+test "an act that the repository is down for comes from the mirror, and no other does" {
+  response: scenarios.PeerResponse = each(:status(503), :stall)
+  with_mirror(command => {
+    answer_fees("repository", Behavior { response })
+    expect run_command("{without_mirror(command)} --timeout 1s").exit_code == 3
+
+    since = checkpoint()
+    expect run_command("{command} --timeout 1s")
+      == CommandResult { stdout: summary, stderr: fees_line }
+    expect requests(since, "repository") == [1, 4, 1] and requests(since, "mirror") == [0, 1, 0]
+    expect_harbor_delivered()
+  })
+}
+
+test "every act comes from the mirror if the repository can't be reached, or hangs up" {
+  response: scenarios.PeerResponse = each(:down, :drop)
+  with_mirror(command => {
+    set_peer("repository", response)
+    run = run_command(command)
+    expect run.exit_code == 0 and run.stdout == summary
+    expect run.stderr.lines().map(line => copy line).sorted()
+      == ["fees", "fix", "harbor"].map(id => "statutes: {id} came from the mirror")
+    expect_harbor_delivered()
+  })
+}
+
+test "if the mirror is down too, it exits with 3 and gives both reasons" {
+  (response, reason) = each(
+    (scenarios.PeerResponse.status(502), "the status was 502"),
+    (scenarios.PeerResponse.slow(2s), "no response in time"),
+  )
+  with_mirror(command => {
+    answer_fees("repository", Behavior { response: :status(503) })
+    answer_fees("mirror", Behavior { response })
+    since = checkpoint()
+    expect run_command("{command} --timeout 1s") == CommandResult {
+      exit_code: 3,
+      stderr: "statutes: can't fetch fees: the status was 503; from the mirror: {reason}\n",
+    }
+
+    expect requests(since, "repository") == [1, 4, 0] and requests(since, "mirror") == [0, 4, 0]
+    expect_no_folder(command)
+  })
+}
+
+test "the mirror is tried again after a passing failure" {
+  Peers.failures["mirror fees"] = [502]
+  with_mirror(command => {
+    answer_fees("repository", Behavior { response: :status(503) })
+    expect run_command(command) == CommandResult { stdout: summary, stderr: fees_line }
+    expect_harbor_delivered()
+  })
+}
+
+test "any other failure of the repository ends the run, just as it does with no mirror" {
+  behavior = each(Behavior { response: :status(403) }, Behavior { body: "<html>Sign in</html>" })
+  with_mirror(command => {
+    answer_fees("repository", behavior)
+    since = checkpoint()
+    run = run_command(command)
+    expect run.exit_code == 3 and run == run_command(without_mirror(command))
+    expect requests(since, "mirror") == [0, 0, 0]
+    expect_no_folder(command)
+  })
+}
+
+test "the mirror isn't asked for an act that the repository lacks, or that's unreadable there" {
+  behavior = each(Behavior { response: :status(404) }, Behavior { body: "[]" })
+  with_mirror(command => {
+    answer_fees("repository", behavior)
+    since = checkpoint()
+    expect run_command(command)
+      == CommandResult { exit_code: 1, stdout: "As of 2022-01-01: 0 delivered, 1 withheld.\n" }
+    expect requests(since, "mirror") == [0, 0, 0]
+  })
+}
+
+test "a mirror that doesn't give the act ends the run, and never makes the act missing" {
+  (behavior, reason) = each(
+    (Behavior { response: :status(404) }, "it has no copy"),
+    (Behavior { response: :status(410) }, "it has no copy"),
+    (Behavior { response: :status(403) }, "the status was 403"),
+    (Behavior { body: "<html>Sign in</html>" }, "the reply was a web page, and not an act"),
+  )
+  with_mirror(command => {
+    answer_fees("repository", Behavior { response: :status(503) })
+    answer_fees("mirror", behavior)
+    expect run_command(command) == CommandResult {
+      exit_code: 3,
+      stderr: "statutes: can't fetch fees: the status was 503; from the mirror: {reason}\n",
+    }
+
+    expect_no_folder(command)
+  })
+}
+
+test "a bad address for the mirror exits with 2 before anything is fetched" {
+  address = each("ftp://mirror.example", "mirror.example", "http://ann@mirror.example")
+  with_tool(command => {
+    since = checkpoint()
+    run = run_command("{command} --mirror {address}")
+    expect run.exit_code == 2 and run.stderr.contains("--mirror")
+    expect since.outgoing_calls("GET").is_empty()
+  })
 }
