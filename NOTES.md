@@ -107,6 +107,8 @@
   carriage returns.
 - A timeout, a lost connection, or a status of 408, 429, 500, 502, 503 or 504 gets up to four
   attempts. Redirects aren't followed. A reply of 1 GiB or more is an outage.
+- Without `--mirror`, an act may get fewer attempts once many requests have been failing for 10 to
+  20 seconds. With it, the length of an outage takes no attempt from either server.
 
 ### The mirror
 - The repository is *down* for an act if its attempts end in a timeout, a connection that can't be

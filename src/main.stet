@@ -49,10 +49,12 @@ fn read_license(path: Path) -> License {
   }
 }
 
-fn server_at(option: Str, address: cli.Setting, timeout: Duration) -> Repository {
+fn server_at(option: Str, address: cli.Setting, options: Options) -> Repository {
   url = settings.parse_url(address.setting())
     else fail Failure.bad_request("{option} must be an http or https address")
-  repository.at(url, timeout) catch e {
+
+  // A run with a mirror outlasts a long outage, and each act is still owed all of its attempts.
+  repository.at(url, options.timeout, budget: options.mirror is none) catch e {
     fail Failure.bad_request("can't use {option}: {e.operator_message()}")
   }
 }
@@ -80,8 +82,8 @@ fn deliver(options: Options) -> Snapshot {
     fail file_failure(system.fs_error_of(e), "can't use --out: {e.operator_message()}")
   }
 
-  primary = server_at("--repository", options.repository, options.timeout)
-  fallback = options.mirror.map(address => server_at("--mirror", address, options.timeout))
+  primary = server_at("--repository", options.repository, options)
+  fallback = options.mirror.map(address => server_at("--mirror", address, options))
 
   findings = with Http = client.new_pool(quiet: true) {
     workers.gather(

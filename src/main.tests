@@ -399,3 +399,22 @@ test "a bad address for the mirror exits with 2 before anything is fetched" {
     expect since.outgoing_calls("GET").is_empty()
   })
 }
+
+test "however long an outage lasts, each act gets all its attempts at both servers" {
+  laws = List.filled_by(80, i => new_law("law-{i}"))
+  with_mirror(command => {
+    Peers.library = laws
+    for law in laws { Peers.failures["mirror {law.id}"] = [502, 502, 502] }
+    write_file(
+      "license.json",
+      license_json.replace(`["harbor", "bees"]`, json.encode(laws.map(law => law.id))),
+    )
+    set_peer("repository", :status(503))
+    since = checkpoint()
+    run = run_command(command)
+    expect run.exit_code == 0 and run.stderr.lines().size == laws.size
+    for peer in ["repository", "mirror"] {
+      expect since.outgoing_calls("GET").count(call => call.peer == peer) == 4 * laws.size
+    }
+  })
+}

@@ -12,8 +12,9 @@ pub data Outage { id: ActId, reason: Text, is_down: Bool = false }
 
 const down_statuses: List<u16> = [408, 429, 500, 502, 503, 504]
 
-pub fn at(url: Url, timeout: Duration) -> Repository {
-  retry = web.Retry { max_attempts: 4, first_delay: 500ms, statuses: down_statuses }
+// With `budget`, a server that has kept failing for 10 to 20 seconds gets fewer attempts.
+pub fn at(url: Url, timeout: Duration, budget: Bool = true) -> Repository {
+  retry = web.Retry { max_attempts: 4, first_delay: 500ms, statuses: down_statuses, budget }
   Repository { api: web.Client { site: web.site(url), timeout, retry } }
 }
 
