@@ -418,3 +418,46 @@ test "however long an outage lasts, each act gets all its attempts at both serve
     }
   })
 }
+
+test "whichever acts come from the mirror, the delivery is the model's" (
+  seed: u32,
+  down: [Bool; 8],
+) {
+  case = invented.case(seed)
+  model = Model { library: case.library, laws: case.license.laws.keys(), day: case.license.as_of }
+  expected = Map.of_pairs(model.delivery())
+  with_mirror(command => {
+    Peers.library = case.library
+    write_file("license.json", json.encode(case.license))
+    usual = run_command(without_mirror(command).replace("--out delivery", "--out usual"))
+
+    for index, act in case.library {
+      if down[index % 8] { Peers.failures["repository {act.id}"] = [500, 502, 503, 504] }
+    }
+
+    since = checkpoint()
+    run = run_command(command)
+    expect run.exit_code == usual.exit_code and run.stdout == usual.stdout
+    names = case.library.flat_map(act => ["laws/{act.id}.txt", "histories/{act.id}.txt"])
+    for name in names + expected.keys() {
+      expect read_file("delivery/{name}") == expected.get(name)
+    }
+
+    // The mirror had one request for each act whose failures were all used, and no other.
+    mirrored = case.library.filter(act => Peers.failures.get("repository {act.id}") is some([]))
+    expect since.outgoing_calls("GET").count(call => call.peer == "mirror") == mirrored.size
+    expect run.stderr.lines().map(line => copy line).sorted()
+      == mirrored.map(act => "statutes: {act.id} came from the mirror").sorted()
+  })
+}
+
+test "whatever fails at either server, a delivery that appears is the right one" {
+  set_time_limit(120s)
+  with_mirror(command => {
+    Peers.failures["repository fees"] = List.filled(4, 503)
+    run = simulate(() => run_command(command))
+    if run.exit_code == 0 or read_file("delivery/withheld.txt") is not none {
+      expect_harbor_delivered()
+    }
+  })
+}
