@@ -129,6 +129,8 @@ The Harbor Act still has its section 3, and its history ends:
 - An ordinary space or a line break always ends a word, even in "10 000". In a script without
   spaces, words inside a sentence don't match.
 - A maintenance page that doesn't begin with `<` may pass for an unreadable act.
+- The mirror is trusted to be up to date. While the repository is down, each act still waits out its
+  attempts there, for about 3 seconds or four timeouts, so a higher `--jobs` helps.
 
 ## What's proved
 Each proof is about calls that return. None rules out a panic or a run that never ends.
@@ -170,9 +172,15 @@ schedule is done, no act that's ready is left unfinished.
 - A law is delivered if it's in force, and neither it nor anything that it depends on has one of
   those faults, is the target of such a change, or amends itself. None is delivered before it's in
   force.
-- Fetching an act reports it missing only after a 404 or a 410.
+- Fetching an act reports it missing only after a 404 or a 410, and never on the mirror's word.
 - Fetching an act fails if the reply has status 200 and begins with `<`, after any byte order mark
   and ASCII white space. That the run then ends with no delivery is only tested.
+
+**The mirror.** In fetching an act, the mirror is asked only for that act, and only once the
+repository has been found to be down for it. A timeout or a lost or refused connection before any
+status counts as down, and a whole reply does just if it has one of the six statuses. An act from
+either server is handed on just as it was read. How a broken reply of status 200 or a TLS failure
+counts is only tested, and so is which option names which server.
 
 **The delivery.** The files given to be saved are a text and a history for each law delivered, made
 from that law's own consolidation and under its own id, and the two lists. Two finished schedules
@@ -200,5 +208,7 @@ take its findings once it's done. That's only tested. An act's amendments are th
 - That the tasks fetch independent laws together, and lose no work in any order.
 - Reading acts, finding cycles, and where a word ends at punctuation or outside ASCII.
 - That an outage, a crash or a failing disk leaves a whole delivery or none, and the exit codes.
-- Size: 2,000 laws, amendments to one section or links in a chain, and 20,000 sections in one law,
-  or spent instructions, staged instructions or orders in one amendment.
+- That the files are the model's whichever acts come from the mirror, the number of attempts at each
+  server, even in a long outage, and the lines on standard error.
+- Size: 2,000 acts from the mirror, 2,000 laws, amendments to one section or links in a chain, and
+  20,000 sections in one law, or spent instructions, staged instructions or orders in one amendment.

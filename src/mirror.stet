@@ -5,6 +5,30 @@ import ./repository { Outage, Repository }
 
 // Asks the repository for an act, and then any mirror if the repository is down.
 pub fn fetch(primary: Repository, mirror: Repository?, id: ActId) -> Source {
+  // Only this act is asked for, and of no other server until the repository has been down for it.
+  claim before Repository.fetch(server, asked) {
+    asked == id
+      and (identical(server, primary) or (identical(mirror, some(server)) and was_down(primary)))
+  }
+
+  claim never uses network except [Repository.fetch]
+
+  // If the repository is down, a mirror is always tried.
+  claim mirror is none or not was_down(primary) or fetch_copy called
+
+  // Whichever server gave the act, it's handed on as it was read.
+  claim if succeeds {
+    any Repository.fetch(_, _) returned source { identical(source, result) }
+  }
+
+  // An act that either server gave is never dropped.
+  claim if fails {
+    every Repository.fetch(_, _) returned source { source is :missing }
+  }
+
+  // No law is withheld because the mirror lacks an act.
+  claim if succeeds and result is :missing { Repository.fetch never failed }
+
   primary.fetch(id) catch outage {
     if not outage.is_down { fail outage }
     fallback = mirror else fail outage
@@ -22,4 +46,10 @@ fn fetch_copy(mirror: Repository, id: ActId) -> Source {
   source = mirror.fetch(id)
   if source is :missing { fail Outage { id, reason: "it has no copy" } }
   source
+}
+
+spec fn was_down(server: Repository) -> Bool {
+  any Repository.fetch(asked, _) failed Outage(outage) {
+    identical(asked, server) and outage.is_down
+  }
 }

@@ -33,6 +33,23 @@ pub fn Repository.fetch(self, id: ActId) -> Source {
     }
   }
 
+  // It's down just when its attempts ended in one of the ways that count.
+  claim if fails Outage(outage) {
+    outage.id == id
+      and any web.Client.send(_, _, _) returned answer { outage.is_down == shows_down(answer) }
+  }
+
+  // A refusal or a page is never passed off as the repository being down.
+  claim if fails Outage(outage) and outage.is_down {
+    every web.Client.send(_, _, _) returned answer {
+      answer is not :response(reply) or is_down_status(reply.status)
+    }
+  }
+
+  claim if succeeds {
+    every web.Client.send(_, _, _) returned answer { not shows_down(answer) }
+  }
+
   sent = @api.send("/acts/{id}.json", web.Request { max_body: json.max_size })
   is_down = shows_down(sent)
   :response(response) = sent else fail Outage { id, reason: sent.describe(), is_down }
@@ -56,6 +73,10 @@ pub fn Repository.fetch(self, id: ActId) -> Source {
 // Whether the attempts ended in a timeout, a connection that couldn't be made or was lost, or one
 // of the statuses that a server gives when it's down.
 fn shows_down(sent: web.SendResult) -> Bool {
+  claim if sent is :timed_out | :lost(_) | :not_sent(:refused(_) | :timed_out) { result }
+  claim if sent is :response(reply) { result == is_down_status(reply.status) }
+  claim if sent is :truncated(status, _) and status != 200 { result == is_down_status(status) }
+
   match sent {
     :timed_out | :lost(_) => true
     :not_sent(cause) => cause is :refused(_) | :timed_out | :peer_closed | :too_many
@@ -91,3 +112,5 @@ spec fn begins_with_tag(body: [u8]) -> Bool {
     body[at] == '<' and every i in start..at { body[i] is ' ' | '\t'..='\r' }
   }
 }
+
+spec fn is_down_status(status: u16) -> Bool { status is 408 | 429 | 500 | 502 | 503 | 504 }
