@@ -143,54 +143,68 @@ space or at an end of the text, and never between two ASCII letters or digits.
 the change calls for, a renumbered section has left its old number, and the change is at the end of
 its history. No other section is touched.
 
-**A section's day.** As enacted, inserted or ordered, it's the day that was given, or the act's date
-if that's later or none was given. Replacing, rewording or renumbering keeps it. An order never
-moves a section whose day is before its own, and never starts one before its own day. Until a
-section's day, its wording is only `[Not in force until …]`, and from then on a section of text has
-its own words. Putting those wordings together as a law's text is only tested.
+**A section's day.** It's the day that the section was given when it was enacted, inserted or
+ordered. If that's before its act's date, or none was given, it's the act's date. Replacing,
+rewording or renumbering keeps it. Until that day, the section's wording is only `[Not in force
+until …]`, and from then on a section of text has its own words.
 
-**One act.** Each instruction that its amendments in force have for it, spent or not, is applied
-once if its day has come, by that day, id and section. Under one day and number, the spent ones go
-first, in order of repeal. Nothing else is applied, so no cancelled instruction is, and none whose
-day hasn't come. Those still to come are each kept once for the history, in the same order, with the
-undated ones last. The first change that doesn't fit is recorded against its amendment. Judging
-those after it is only tested, and so is which of two ids or two section numbers comes first.
+**An order.** It never moves a section that was in force before the order's own day, and never
+starts one before that day. But a later act that alters the order reaches back to that day, and so
+can move a section that has come into force since.
 
-**A late repeal.** After a repeal on a later day than an instruction's own, its amendment orders the
-same changes, in the same order, with the same days and section numbers. That the delivered texts
-and histories then keep those changes is only tested.
+**One act.**
+- Each instruction that its amendments in force have for it, spent or not, is applied once if its
+  day has come. Nothing else is applied, so no cancelled instruction is.
+- They go by day, then by id, and then by section number. If those all tie, the spent ones go first,
+  in order of repeal. Which of two ids or two section numbers comes first is only tested.
+- Those still to come are each kept once for the history, in the same order, with undated ones last.
+- The first change that doesn't fit is recorded against its amendment. Judging those after it is
+  only tested.
+
+**A late repeal.** If an instruction is repealed after its own day, its amendment still makes the
+same changes, in the same order, with the same days and section numbers. That the amended law then
+comes out the same is only tested.
 
 **The schedule.** The acts that it lists for fetching are the laws and all that they depend on, and
-no others. An act is queued as soon as its own amendments are consolidated, and no sooner. When the
-schedule is done, no act that's ready is left unfinished.
+no others. An act is queued to be finished as soon as its own amendments are finished, and no
+sooner. When the schedule is done, no act that's ready is left unfinished.
+
+**Fetching one act.**
+- It's reported missing only after a 404 or a 410, and never on the mirror's word.
+- The fetch fails if the reply has status 200 and begins with `<`, after any byte order mark and
+  ASCII white space. That the run then ends with no delivery is only tested.
+- The mirror is asked only for that act, and only once the repository has been counted as down for
+  it. An act from either server is handed on just as it was read.
+- The repository counts as down if the connection is refused, or if a request times out or is lost
+  with no status. After a whole reply, it does just if the status is 408, 429, 500, 502, 503 or 504.
+
+It isn't proved that nothing else counts as down, such as a TLS failure or a broken reply of status
+200. So the proofs don't show that a wrong address always ends the run.
 
 **Verdicts.** Each licensed law gets one, and no other law gets any.
 - A law is withheld if any chain of amendments in force leads from it to an act that was found to
-  be missing or unreadable, to have a change that didn't fit, or to have a wrong index.
+  be missing or unreadable, to have a change that didn't fit, or to have a wrong `amends` or
+  `amended_by`.
 - No law is delivered if its `amended_by` leaves out a fetched act that's in force and has an
   instruction for it. An act that couldn't be finished is read as enacted for this.
 - A law is delivered if it's in force, and neither it nor anything that it depends on has one of
   those faults, is the target of such a change, or amends itself. None is delivered before it's in
   force.
-- Fetching an act reports it missing only after a 404 or a 410, and never on the mirror's word.
-- Fetching an act fails if the reply has status 200 and begins with `<`, after any byte order mark
-  and ASCII white space. That the run then ends with no delivery is only tested.
 
-**The mirror.** In fetching an act, the mirror is asked only for that act, and only once the
-repository has been found to be down for it. A timeout or a lost or refused connection before any
-status counts as down, and a whole reply does just if it has one of the six statuses. An act from
-either server is handed on just as it was read. How a broken reply of status 200 or a TLS failure
-counts is only tested, and so is which option names which server.
+**The delivery.** Its files are the two lists, and a text and a history for each law delivered,
+made from that law and named by its id. The same license and the same answers from the servers give
+exactly the same files, in whatever order the work finishes.
 
-**The delivery.** The files given to be saved are a text and a history for each law delivered, made
-from that law's own consolidation and under its own id, and the two lists. Two finished schedules
-for the same laws and day, with the same answers from the repository, give exactly the same files,
-whatever order their fetches and consolidations finished in.
+**Where the proofs stop.** These jobs are only tested:
+- Reading. That covers which option names which server, that a sound reply is accepted, and that an
+  act is read as it was written.
+- Running the schedule. The proofs suppose that the tasks in src/workers.stet give it the servers'
+  answers and the results of its own jobs, and take its findings once it's done.
+- Writing and saving the files. No proof would notice a section left out of a text, a change left
+  out of a history, or a law left out of either list.
 
-**Where the proofs stop.** The proofs about the schedule, and those that build on it, suppose that
-the tasks in src/workers.stet hand it the repository's answers and the results of its own jobs, and
-take its findings once it's done. That's only tested. An act's amendments are those that its
-`amended_by` lists, so nothing is proved about one that's never fetched.
+An act's amendments are those that its `amended_by` lists, so nothing is proved about one that's
+never fetched.
 
 ## What's checked on every run
 - That a law with no fault has been finished. So a cycle that was overlooked would stop the run.
