@@ -76,3 +76,87 @@ A run or a law that's refused:
 - The run ends with 3 if the repository is down for a single act that the mirror lacks.
 - An amendment that inserts a section, and in its next instruction commences it on a later day, has
   its law withheld: `section 4 is already in force`. The section took the older law's date.
+
+## 2027-01-08, a second review, at 4435bfd
+The code is the same, so the four bugs above are still open. I ran the built program where that
+review didn't look:
+- low limits on open files and on file size, with up to 1,000 jobs, by HTTP and by trusted TLS
+- replies that take up to 330 s, drip, pause, fail just once or are compressed, and a certificate
+  that changes between attempts
+- four signals while fetching and while saving, each followed by another run, closed standard
+  streams, and odd values of `--out` and `--timeout`
+- malformed and deeply nested JSON, control characters, and names that try to forge a line
+- 1,500 random repositories, each with 1 job and with 20, and large ones whose laws amend each other
+
+I saw no panic, no partial delivery, and no delivery that depended on the number of jobs. The cases
+below start from the same three acts, unless they say otherwise.
+
+### Bugs
+1. **The mirror is asked for acts that a healthy repository was never asked for.**
+   - Input: a license for 300 unamended laws, `--jobs 300`, `--mirror`, and a repository that answers
+     every request with the act after 3 s. Run it under `ulimit -n 256`, which also sets the hard
+     limit. Or 3,000 laws, `--jobs 1000` and an https repository that takes 1 s, under
+     `ulimit -n 1024`.
+   - Right: no request to the mirror, whether the run then waits or exits with 3. By the ticket,
+     "Every act is still asked of the repository first", and rule 13 allows the mirror only if the
+     repository is down. It was up throughout, and the program itself had run out of files.
+   - Did: exited with 0, having taken 41 to 44 of the 300 acts from the mirror in each of four runs,
+     and 15 of the 3,000. The repository got no request for any of them. Standard error does mention
+     the limit. If the repository takes 4 s, the run exits with 3 and blames the limit, after trying
+     the mirror. A soft limit alone does no harm.
+2. **A large license whose laws amend each other takes minutes, after everything has been fetched.**
+   - Input: `act-0` to `act-19999`, all of 2010 and all licensed, with true indexes. Each has a
+     section 1 of text, and ten instructions that replace section 1 of the ten acts before it.
+   - Right: a few seconds. With a license for just `act-0`, the same 20,000 acts are fetched and
+     finished in 1.8 s. And 20,000 licensed laws that amend each other in groups of 20, with a
+     delivery of the same size, take 3.4 s.
+   - Did: made its last fetch at 0.6 s, and ended at 145 s, with nothing printed meanwhile. 10,000
+     acts took 35 s. Where each act amends ten earlier ones at random, 4,000 took 3 s, 10,000 took
+     19 s, and 20,000 took about 110 s.
+3. **A compressed reply is delivered to the customer as an act's fault, even if it's a web page.**
+   - Input: the repository answers for fees with 200 and `Content-Encoding: gzip`, as a store of
+     precompressed files may, although the request asks for `identity`. The body is
+     `<html>Sign in</html>`, or the sound act, in gzip.
+   - Right: for the page, exit 3 and no folder, by rule 9. For the act, "thirty crowns", or else
+     exit 3. The act isn't at fault, and the header says why the bytes aren't JSON.
+   - Did: in both cases exited with 1, and saved a delivery that withholds harbor, with `fees is
+     unreadable: must be JSON in UTF-8`.
+4. **An untrusted certificate counts as down if an earlier attempt got a 503.**
+   - Input: `--mirror`, and an https repository that gives harbor and fees. It answers the first
+     request for fix with 503 and `Connection: close`, and from then on shows an untrusted
+     certificate.
+   - Right: exit 3, no folder, and no request to the mirror. The attempts ended in a refused
+     certificate, which README.md and NOTES.md both say ends the run.
+   - Did: made two attempts, printed `Tls.connect was rejected: …`, took fix from the mirror, and
+     exited with 0.
+5. **One more header takes away an act's attempts,** as `Retry-After: 300` does in the first review.
+   - Input: `--mirror`, and 503 with `x-should-retry: false` for just the first request for fees.
+   - Right: a second attempt gets fees, since README.md calls a server down only after four.
+   - Did: made one attempt, and took fees from the mirror.
+
+### For the owner to decide
+README.md or NOTES.md names or implies each of these, and the list above doesn't have them.
+
+A text that may be wrong, or a run that hides a mistake:
+- A staged instruction follows the number, and not the section. An act of 2012 repeals s. 2 from
+  2020. An act of 2015 renumbers s. 2 as 3, and s. 1 as 2. As of 2022, the old s. 1 is gone and the
+  old s. 2 stands, with exit 0.
+- One slip hides another. `omni` amends harbor, and also looks for words that docks s. 1 never had.
+  If an earlier amendment to docks s. 1 doesn't fit either, harbor is delivered with omni's change,
+  though both laws are licensed. Rule 3 would withhold it.
+- "five" is replaced in a "twenty-five" that's broken across lines, "5" in "-5", and "10" in "10–20".
+  So are "4A" in "4A.1", and "10" in a "10 000" that has a hair space (U+200A), which NOTES.md doesn't
+  name.
+- A `--repository` that begins `http://` but names a TLS port counts as down. Every act comes from
+  the mirror, with exit 0, though the ticket wants to know of a wrong address.
+- A section's control characters reach laws/ID.txt as they are, including NUL, ESC and U+202E. The
+  text after U+001C or U+001E isn't indented, though some readers break a line there.
+
+A sound law that's withheld:
+- A wrong index gets a sound amendment blamed. `rise` changes "ten" to "twelve" in docks, and `omni`
+  amends harbor and changes that "twelve". Docks doesn't list rise, and all three of harbor, docks
+  and rise are licensed. The run reports docks's index, but also says that omni doesn't fit, and
+  withholds harbor.
+- An amendment that repeals its own instruction from 2030 withholds harbor as of 2022, as a cycle.
+- An amendment of 2030 with one unknown field withholds harbor as of 2022.
+- A sign-in page in UTF-16 passes for an unreadable act.
