@@ -461,3 +461,49 @@ test "whatever fails at either server, a delivery that appears is the right one"
     }
   })
 }
+
+// ## Marks that join
+
+// Delivers harbor with this text, which fees amends.
+fn with_rewording(text: Text, find: acts.Words, put: Text, scene: fn(CommandResult)) {
+  with_mirror(command => {
+    Peers.library = [
+      new_act("harbor", "2010-01-01", [:text(text)], ["fees"]),
+      new_act("fees", "2015-01-01", [amend("harbor", "1", words(find, put))]),
+    ]
+
+    scene(run_command(command))
+  })
+}
+
+test "a law is withheld if a mark joins the target words to more of a word or a number" {
+  (text, find) = each(
+    ("Pay 10，000 crowns.", "10"),
+    ("Pay １０．５ crowns.", "１０"),
+    ("Open at 10：30.", "10"),
+    ("Pay 1\u{ff0f}10 of it.", "10"),
+    ("An R&D grant.", "D"),
+    ("The owner‘s ship.", "owner"),
+    ("The owner´s ship.", "owner"),
+  )
+  with_rewording(text, find, "20", run => {
+    expect run.exit_code == 1 and read_file("delivery/laws/harbor.txt") is none
+    expect read_file("delivery/withheld.txt") is some(list)
+      and list.contains("section 1 doesn't have the words \"{find}\"")
+  })
+}
+
+test "target words are replaced beside a mark that joins them to nothing" {
+  (text, find, put, expected) = each(
+    ("Pay 10，000 crowns, or 10 a day.", "10", "20", "Pay 10，000 crowns, or 20 a day."),
+    ("Pay 10，000 crowns.", "10，000", "20，000", "Pay 20，000 crowns."),
+    ("Pay 10， or less.", "10", "20", "Pay 20， or less."),
+    ("An R & D grant.", "D", "E", "An R & E grant."),
+    ("The ‘owner’ pays.", "owner", "master", "The ‘master’ pays."),
+    ("See section 5(2).", "5", "6", "See section 6(2)."),
+  )
+  with_rewording(text, find, put, run => {
+    expect run == CommandResult { stdout: summary }
+    expect read_file("delivery/laws/harbor.txt") is some(law) and law.ends_with("\n1. {expected}\n")
+  })
+}
