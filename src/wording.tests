@@ -113,3 +113,58 @@ test "a word matches whole and never in part, whatever is around it or hidden in
     }
   }
 }
+
+// ## Every mark
+
+// README.md's table. Each row's marks join the neighbors that the row's name gives.
+const join_words = "-\u{2010}\u{2011}'’‘´&·_"
+const join_letters = "."
+const join_digits = ".,:/．，：\u{ff0f}\u{2044}\u{66b}\u{66c}\u{a0}\u{2007}\u{2009}\u{202f}"
+
+// All of Unicode's punctuation, symbols, spaces and controls.
+fn all_marks() -> List<Text> {
+  var marks = List<Text>()
+  for code in u32(0)..0x2_0000 {
+    char = Char.of(code) else continue
+    label = unicode.category(char).label
+    if label[0] is 'P' | 'S' | 'Z' or label == "Cc" { marks.push("{char}") }
+  }
+
+  marks
+}
+
+fn is_found(text: Str, find: Words) -> Bool {
+  _ = marked(text, find) catch _ { return false }
+  true
+}
+
+test "just the listed marks join their neighbors, and any other ends a word" {
+  (left, right, joining) = each(
+    ("10", "25", join_words + join_digits),
+    ("１０", "٢٥", join_words + join_digits),
+    ("Ré", "d", join_words + join_letters),
+    ("s", "5", join_words),
+    ("5", "s", join_words),
+  )
+  marks = all_marks()
+  expect marks.size > 9000
+
+  // The mark may be outside the target words, or at either end of them.
+  wrong = marks.filter(
+    mark => [left, right, left + mark, mark + right].any(
+      find => is_found("Pay {left}{mark}{right} now", find) == joining.contains(mark)
+    )
+  )
+  expect wrong == []
+}
+
+test "no mark joins a word to a space or to an end of the text" {
+  word = each("10", "owner")
+  wrong = all_marks().filter(mark => {
+    // A point before a digit begins a number.
+    before = if mark == "." and word == "10" { "" } else { mark }
+    not is_found("{before}{word}{mark}", word) or not is_found("9 {before}{word}{mark} 9", word)
+  })
+
+  expect wrong == []
+}
