@@ -27,6 +27,7 @@
     as before sections had days.
 13. The mirror is asked for an act only if the repository is down for that act.
 14. An act from the mirror gives exactly the same delivery as the same act from the repository.
+15. Target words never match beside a mark that joins them to more of a word or a number.
 
 ## Other rules
 ### Sections' days and orders
@@ -89,10 +90,9 @@
   whatever that amendment's `amends` says. An amendment that can't be finished is read as enacted.
 
 ### Words and sections
-- Target words match exactly, including case and spaces, and never as part of a word or a number:
-  "ten" isn't in "often", "five" in "twenty-five", "owner" in "owner's", or "10" in "10,000",
-  "1/10", "10:30" or ".10". A no-break or thin space between digits doesn't end a number, and an
-  invisible mark such as a soft hyphen doesn't end a word.
+- Target words match exactly, including case and spaces, and never as part of a word or a number.
+  README.md lists the marks that join. A full-width point joins only digits, so "D" matches in
+  "Ph．D", and "5" in "．5".
 - An ordinary space or a line break always ends a word. So "10" matches in "10 000", and "five" in a
   "twenty-five" that's broken across lines. "5" matches in "-5", and "10" in "10–20". In a script
   without spaces, words inside a sentence don't match.

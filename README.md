@@ -82,6 +82,19 @@ act is at fault if it's missing (404 or 410 from the repository) or unreadable, 
 doesn't fit, or amends itself through any chain, or if its `amends` or `amended_by` disagrees with
 the acts that were fetched. NOTES.md has the finer rules.
 
+### Whole words
+Target words never match beside a mark that joins them to more of a word or a number. So "10" isn't
+in "10，000", nor "D" in "R&D".
+
+| Between | These marks join |
+|-|-|
+| any two letters or digits | the hyphens `-`, U+2010 and U+2011; the apostrophes `'`, `’`, `‘` and `´`; `&`, `·` and `_` |
+| two letters | `.` |
+| two digits | `,` `.` `:` `/` and their full-width forms (U+FF0C, U+FF0E, U+FF1A, U+FF0F); the fraction slash (U+2044); Arabic's separators (U+066B, U+066C); no-break and thin spaces (U+00A0, U+2007, U+2009, U+202F) |
+
+A `.` also begins a number such as ".5". A combining accent is part of its word, and an invisible
+mark, such as a soft hyphen, is passed over. A zero-width space isn't.
+
 ### Staged acts and orders
 A section's day is its act's date, unless it has a later `effective`: a date, or `"by order"` if no
 day has been appointed. What an `insert` adds may have one too, but what a `replace` puts may not.
@@ -126,8 +139,9 @@ The Harbor Act still has its section 3, and its history ends:
 - Target words go unchecked in a law outside the license, or in a text that can't be worked out. So
   a law may be withheld under one license and delivered under another.
 - An amendment that `amended_by` leaves out may go unnoticed.
-- An ordinary space or a line break always ends a word, even in "10 000". In a script without
-  spaces, words inside a sentence don't match.
+- Any mark that "Whole words" doesn't list ends a word, so "5" matches in "5(2)". So does an
+  ordinary space or a line break, even in "10 000". In a script without spaces, words inside a
+  sentence don't match.
 - A maintenance page that doesn't begin with `<` may pass for an unreadable act.
 - The mirror is trusted to be up to date. While the repository is down, each act still waits out its
   attempts there, for about 3 seconds or four timeouts, so a higher `--jobs` helps.
@@ -220,7 +234,8 @@ never fetched.
 - That a delivery is the same as if later amendments had never been made, if those can be read.
 - That a late repeal changes no other act's text, and only adds `not undone` lines to its history.
 - That the tasks fetch independent laws together, and lose no work in any order.
-- Reading acts, finding cycles, and where a word ends at punctuation or outside ASCII.
+- Reading acts, finding cycles, and where a word ends at punctuation or outside ASCII. Each of
+  Unicode's punctuation marks, symbols and spaces is tried against the list of those that join.
 - That an outage, a crash or a failing disk leaves a whole delivery or none, and the exit codes.
 - That the files are the model's whichever acts come from the mirror, the number of attempts at each
   server, even in a long outage, and the lines on standard error.

@@ -120,11 +120,13 @@ fn is_invisible(char: Char) -> Bool { unicode.category(char) is :format and char
 fn joins(left: Char, mark: Char, right: Char) -> Bool {
   are_digits = unicode.is_digit(left) and unicode.is_digit(right)
   match mark {
-    '-' | '\u{2010}' | '\u{2011}' | '\'' | '’' | '·' | '_' =>
+    '-' | '\u{2010}' | '\u{2011}' | '\'' | '’' | '‘' | '´' | '&' | '·' | '_' =>
       is_word_char(left) and is_word_char(right)
     '.' => are_digits or (unicode.is_letter(left) and unicode.is_letter(right))
     // The last three are the fraction slash, and Arabic's decimal and thousands separators.
     ',' | ':' | '/' | '\u{2044}' | '\u{66b}' | '\u{66c}' => are_digits
+    // The full-width comma, point, colon and slash.
+    '\u{ff0c}' | '\u{ff0e}' | '\u{ff1a}' | '\u{ff0f}' => are_digits
     // No-break and thin spaces group digits.
     '\u{a0}' | '\u{2007}' | '\u{2009}' | '\u{202f}' => are_digits
     else => false
