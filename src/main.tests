@@ -1,4 +1,5 @@
 // These tests run the real main against a fake repository, on a simulated network and disk.
+import gzip
 import server/scenarios {
   Behavior, Checkpoint, CommandResult, FakeResponse, PeerRequest, Peers, check_all_or_nothing,
   check_concurrent, checkpoint, peer_address, read_file, run_command, set_peer, set_peer_behavior,
@@ -13,8 +14,13 @@ import ./model { Model }
 with scenarios
 
 // The repository and the mirror have the same acts. Under a key such as "mirror fees", `failures`
-// has the statuses with which that server answers its next requests for that act.
-shared type FakeRepository { library: List<acts.Act>, failures: Map<Text, List<Int>> = Map() }
+// has the statuses with which that server answers its next requests for that act. `replies` is
+// the same, with whole replies.
+shared type FakeRepository {
+  library: List<acts.Act>,
+  failures: Map<Text, List<Int>> = Map(),
+  replies: Map<Text, List<FakeResponse>> = Map(),
+}
 
 FakeRepository is Peers {
   fn respond(edit self, request: PeerRequest) -> FakeResponse {
@@ -22,6 +28,10 @@ FakeRepository is Peers {
       else return FakeResponse { status: 404 }
     if edit @failures.get("{request.peer} {act.id}") is some(statuses) and not statuses.is_empty() {
       return FakeResponse { status: statuses.remove(0) }
+    }
+
+    if edit @replies.get("{request.peer} {act.id}") is some(replies) and not replies.is_empty() {
+      return replies.remove(0)
     }
 
     if act.title == garbled { act.id = "garbled" }
@@ -505,5 +515,48 @@ test "target words are replaced beside a mark that joins them to nothing" {
   with_rewording(text, find, put, run => {
     expect run == CommandResult { stdout: summary }
     expect read_file("delivery/laws/harbor.txt") is some(law) and law.ends_with("\n1. {expected}\n")
+  })
+}
+
+// ## Encoded replies
+
+const gzip_reason = "the reply had the encoding \"gzip\", and wasn't a readable act"
+
+fn in_gzip(is_page: Bool) -> FakeResponse {
+  body = if is_page { "<html>Sign in</html>" } else { json.encode_deep(Peers.library[1]) }
+  FakeResponse { headers: [("Content-Encoding", "gzip")], binary_body: gzip.compress(body) }
+}
+
+test "a compressed act or page ends the run, and isn't blamed on the act" {
+  is_page = each(false, true)
+  with_mirror(command => {
+    Peers.replies["repository fees"] = [in_gzip(is_page)]
+    since = checkpoint()
+    expect run_command(command)
+      == CommandResult { exit_code: 3, stderr: "statutes: can't fetch fees: {gzip_reason}\n" }
+    expect requests(since, "repository") == [1, 1, 0] and requests(since, "mirror") == [0, 0, 0]
+    expect_no_folder(command)
+  })
+}
+
+test "so does one from the mirror" {
+  is_page = each(false, true)
+  with_mirror(command => {
+    answer_fees("repository", Behavior { response: :status(503) })
+    Peers.replies["mirror fees"] = [in_gzip(is_page)]
+    expect run_command(command) == CommandResult {
+      exit_code: 3,
+      stderr: "statutes: can't fetch fees: the status was 503; from the mirror: {gzip_reason}\n",
+    }
+
+    expect_no_folder(command)
+  })
+}
+
+test "an act that's readable as it stands is used, whatever encoding it's said to have" {
+  with_mirror(command => {
+    answer_fees("repository", Behavior { headers: [("Content-Encoding", "utf-8")] })
+    expect run_command(command) == CommandResult { stdout: summary }
+    expect_harbor_delivered()
   })
 }
