@@ -120,3 +120,46 @@ test "a reply isn't an outage for a `<` that comes later, or with another status
   expect fetch_given([web.reply(200, bees.replace("Bees", "<Bees>"))]) is :found(_)
   expect fetch_given([web.reply(each(404, 410), "<html>Not found</html>")]) is :missing
 }
+
+// ## Encodings
+
+fn fetch_encoded(values: [Text], body: [u8], maybe_truncated: Bool) -> Source {
+  headers = web.Headers.of(values.map(value => ("Content-Encoding", value[..])))
+  fetch_given([:response(web.Response { status: 200, headers, body, maybe_truncated })])
+}
+
+// None of these is a readable act.
+fn bad_bodies(noise: [u8]) -> List<List<u8>> {
+  [noise, [], concat(["<", noise]), concat(["[]"]), concat([bees.replace("bees", "wasps")])]
+}
+
+test "no act is blamed for a reply in any encoding, and the outage names it" (noise: List<u8>) {
+  for name in ["gzip", "GZIP", "br", "zstd", "utf-8", "identity2"] {
+    spellings: List<List<Text>> = [[name], ["identity", name], [name, ""], ["identity, {name}"]]
+    for values in spellings {
+      for has_no_length in [false, true] {
+        expect fetch_encoded(values, bees, has_no_length) is :found(_)
+        for body in bad_bodies(noise) {
+          _ = fetch_encoded(values, body, has_no_length) catch Outage(outage) {
+            expect outage.reason.contains("\"{name}\"") and not outage.is_down
+            continue
+          }
+
+          panic("an encoded reply was taken for the act")
+        }
+      }
+    }
+  }
+}
+
+test "an encoding whose name isn't text is an encoding too" {
+  headers = web.Headers { head: concat(["Content-Encoding: ", [0xff], "\r\n"]) }
+  expect fetch_given([:response(web.Response { status: 200, headers })]) fails Outage { .. }
+}
+
+test "`identity` is no encoding, and only a reply of status 200 is judged by its encoding" {
+  value = each("identity", "Identity", "", "identity , identity,")
+  expect fetch_encoded([value], "[]", false) is :unreadable(_)
+  expect fetch_given([web.reply(404, "", [("Content-Encoding", "gzip")])]) is :missing
+  expect is_down_after(List.filled(4, web.reply(503, "", [("Content-Encoding", "gzip")])))
+}
