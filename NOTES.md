@@ -105,6 +105,9 @@
 - A reply of status 200 is an outage, with no second attempt, if it begins with `<`. One UTF-8 byte
   order mark may come first, and then any spaces, tabs, line feeds, vertical tabs, form feeds and
   carriage returns.
+- So is a whole reply of status 200 that isn't a readable act as it stands, if any `Content-Encoding`
+  header names something other than `identity`, in any case. The message gives the encoding, even
+  for a page. An empty header names nothing.
 - A timeout, a lost connection, or a status of 408, 429, 500, 502, 503 or 504 gets up to four
   attempts. Redirects aren't followed. A reply of 1 GiB or more is an outage.
 - Without `--mirror`, an act may get fewer attempts once many requests have been failing for 10 to
@@ -118,7 +121,8 @@
   that stalls or breaks off counts as a timeout or a lost connection, and so do headers that are
   incomplete or malformed. With any other status, the status decides.
 - It isn't down if its certificate or its TLS is refused, or if a reply of status 200 is a page, is
-  too large, has malformed chunks, or gave no length and isn't JSON. Those end the run.
+  encoded and unreadable, is too large, has malformed chunks, or gave no length and isn't JSON.
+  Those end the run.
 - The mirror's replies are read by the same rules, except that it can't make an act missing. If it
   doesn't give the act, for any reason, the run exits with 3 and gives both reasons.
 - An act's `came from the mirror` line is printed as it arrives, even if it's unreadable or the run

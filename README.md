@@ -23,8 +23,10 @@ once (8), and `--timeout` how long each reply may take (60s). The folder must be
 
 It exits with 0 if every law was delivered, 1 if some were withheld, 2 for a bad option or license,
 and 3 if the repository or the disk failed. A reply of status 200 that begins with `<`, as a
-maintenance page does, is such a failure. After a 3, run it again. If the summary can't be printed,
-it exits with 101, or 141 for a closed pipe, though the delivery has been saved.
+maintenance page does, is such a failure. So is one that has a `Content-Encoding` other than
+`identity`, and isn't a readable act as it stands, since nothing is decompressed. After a 3, run it
+again. If the summary can't be printed, it exits with 101, or 141 for a closed pipe, though the
+delivery has been saved.
 
 ### A mirror
 With `--mirror URL`, a run carries on while the repository is down. The mirror serves up-to-date
@@ -236,6 +238,7 @@ never fetched.
 - That the tasks fetch independent laws together, and lose no work in any order.
 - Reading acts, finding cycles, and where a word ends at punctuation or outside ASCII. Each of
   Unicode's punctuation marks, symbols and spaces is tried against the list of those that join.
+- That a reply in another encoding ends the run, unless it's a readable act as it stands.
 - That an outage, a crash or a failing disk leaves a whole delivery or none, and the exit codes.
 - That the files are the model's whichever acts come from the mirror, the number of attempts at each
   server, even in a long outage, and the lines on standard error.

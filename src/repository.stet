@@ -2,6 +2,7 @@
 import json
 import web
 import ./acts { ActId, Source }
+import ./lines
 
 pub type Repository { api: web.Client }
 
@@ -58,11 +59,18 @@ pub fn Repository.fetch(self, id: ActId) -> Source {
     fail Outage { id, reason: "the status was {response.status}", is_down }
   }
 
+  source = acts.parse(id, response.body)
+  if source is :unreadable(_) and encoding_of(response) is some(encoding) {
+    fail Outage {
+      id,
+      reason: "the reply had the encoding {lines.quote(encoding)}, and wasn't a readable act",
+    }
+  }
+
   if is_page(response.body) {
     fail Outage { id, reason: "the reply was a web page, and not an act" }
   }
 
-  source = acts.parse(id, response.body)
   if source is :unreadable(problem) and response.maybe_truncated and not is_json(response.body) {
     fail Outage { id, reason: "the reply gave no length, and may have been cut short: {problem}" }
   }
@@ -86,6 +94,15 @@ fn shows_down(sent: web.SendResult) -> Bool {
     :response(response) => down_statuses.has(response.status)
     :invalid(_) | :canceled(_) => false
   }
+}
+
+// The request asks for no encoding, but a store of compressed files may send one anyway.
+fn encoding_of(response: web.Response) -> Text? {
+  names = response.headers.list()
+    .filter(((header, _)) => header.equals_no_case_ascii("content-encoding"))
+    .flat_map(((_, value)) => value.split(',').map(name => copy name.trim()))
+    .filter(name => not name.is_empty() and not name.equals_no_case_ascii("identity"))
+  if names.is_empty() { none } else { names.join(", ") }
 }
 
 const white_space = ascii_set(" \t\n\u{b}\u{c}\r")
