@@ -3,6 +3,9 @@
 import http.server
 import json
 import os
+import resource
+import socket
+import socketserver
 import subprocess
 import sys
 import threading
@@ -32,6 +35,13 @@ NOT_DOWN = {
     "bad-chunk": CHUNKED + b"Sign in\r\n",
     "huge": OK + b"Content-Length: 900000000000000\r\n\r\n{",
 }
+# What a server sends when it's asked for a TLS handshake, before it hangs up.
+REFUSALS = {
+    "access-denied": b"\x15\x03\x03\x00\x02\x02\x31",
+    "no-cipher": b"\x15\x03\x03\x00\x02\x02\x28",
+    "unrecognized-name": b"\x15\x03\x03\x00\x02\x02\x70",
+    "hang-up": b"",
+}
 MANY = [f"law-{i}" for i in range(2000)]
 
 
@@ -43,18 +53,34 @@ class Repository(http.server.BaseHTTPRequestHandler):
             time.sleep(3)
 
 
-def deliver(name, laws, *options):
+def start(handler):
+    server = serve.Server(("127.0.0.1", 0), handler)
+    threading.Thread(target=server.serve_forever, daemon=True).start()
+    return server.server_port
+
+
+def answering(reply, delay=0):
+    class Handler(socketserver.BaseRequestHandler):
+        def handle(self):
+            self.request.recv(65536)
+            time.sleep(delay)
+            self.request.sendall(reply)
+
+    return Handler
+
+
+def deliver(name, laws, *options, **how):
     Path(f"{name}.json").write_text(json.dumps({"customer": "Ann", "as_of": "2022-01-01", "laws": laws}))
     command = [os.environ["PROGRAM"], f"{name}.json", "-o", name, *options]
-    return subprocess.run(command, capture_output=True, text=True, timeout=120)
+    return subprocess.run(command, capture_output=True, text=True, timeout=120, **how)
 
 
 def files_in(name):
     return {path.relative_to(name): path.read_bytes() for path in Path(name).rglob("*.txt")}
 
 
-def check_down(name, laws, *options):
-    run = deliver(name, laws, *BOTH, *options)
+def check_down(name, laws, repository, *options):
+    run = deliver(name, laws, "--repository", repository, *MIRROR, *options)
     usual = deliver(f"{name}-usual", laws, "--repository", os.environ["URL"])
     assert (run.returncode, run.stdout) == (0, usual.stdout), run
     lines = [f"statutes: {law} came from the mirror" for law in laws]
@@ -62,23 +88,41 @@ def check_down(name, laws, *options):
     assert files_in(name) == files_in(f"{name}-usual"), name
 
 
-def check_not_down(law):
-    run = deliver(law, [law], *BOTH)
-    assert run.returncode == 3 and run.stderr.startswith(f"statutes: can't fetch {law}: "), run
-    assert "mirror" not in run.stderr and not Path(law).exists(), run
+def check_not_down(law, repository):
+    run = deliver(law, [law], "--repository", repository, *MIRROR)
+    assert run.returncode == 3 and "mirror" not in run.stderr and not Path(law).exists(), run
+
+    # The runtime adds a warning of its own about a failed handshake.
+    lines = [line for line in run.stderr.splitlines() if "Tls.connect was rejected" not in line]
+    assert len(lines) == 1 and lines[0].startswith(f"statutes: can't fetch {law}: "), run
+
+
+def check_out_of_files():
+    slow = f"http://localhost:{start(answering(b'', delay=30))}"
+    options = ["--repository", slow, *MIRROR, "--jobs", "300"]
+    run = deliver("few-files", MANY[:300], *options,
+                  preexec_fn=lambda: resource.setrlimit(resource.RLIMIT_NOFILE, (256, 256)))
+    assert run.returncode == 3 and "mirror" not in run.stderr, run
 
 
 Path("acts").mkdir()
-for law in [*DOWN, *NOT_DOWN, *MANY]:
+for law in [*DOWN, *NOT_DOWN, *REFUSALS, "harbor", *MANY]:
     act = {"id": law, "title": law, "effective": "2010-01-01", "sections": {"1": {"text": "Pay 10."}}}
     Path(f"acts/{law}.json").write_text(json.dumps(act))
 
 serve.start(".", int(os.environ["PORT"]), max_delay=0)
-repository = serve.Server(("127.0.0.1", 0), Repository)
-threading.Thread(target=repository.serve_forever, daemon=True).start()
-BOTH = ["--repository", f"http://127.0.0.1:{repository.server_port}", "--mirror", os.environ["URL"]]
+MIRROR = ["--mirror", os.environ["URL"]]
+failing = f"http://127.0.0.1:{start(Repository)}"
 
-check_down("down", list(DOWN), "--timeout", "2s")
+check_down("down", list(DOWN), failing, "--timeout", "2s")
 for law in NOT_DOWN:
-    check_not_down(law)
-check_down("many", MANY, "--jobs", "400")
+    check_not_down(law, failing)
+check_down("many", MANY, failing, "--jobs", "400")
+
+check_not_down("harbor", os.environ["URL"].replace("http:", "https:"))
+for law, refusal in REFUSALS.items():
+    check_not_down(law, f"HTTPS://127.0.0.1:{start(answering(refusal))}")
+with socket.socket() as not_listening:
+    not_listening.bind(("127.0.0.1", 0))
+    check_down("absent", MANY[:3], f"https://127.0.0.1:{not_listening.getsockname()[1]}")
+check_out_of_files()
