@@ -4,7 +4,7 @@ import web
 import ./acts { ActId, Source }
 import ./lines
 
-pub type Repository { api: web.Client }
+pub type Repository { api: web.Client, uses_tls: Bool }
 
 // The repository neither sent an act nor said that it's missing. No law is withheld for this, since
 // that would make the delivery depend on luck. If the repository isn't simply down, the cause may
@@ -16,7 +16,8 @@ const down_statuses: List<u16> = [408, 429, 500, 502, 503, 504]
 // With `budget`, a server that has kept failing for 10 to 20 seconds gets fewer attempts.
 pub fn at(url: Url, timeout: Duration, budget: Bool = true) -> Repository {
   retry = web.Retry { max_attempts: 4, first_delay: 500ms, statuses: down_statuses, budget }
-  Repository { api: web.Client { site: web.site(url), timeout, retry } }
+  uses_tls = url.lower_ascii().starts_with("https:")
+  Repository { api: web.Client { site: web.site(url), timeout, retry }, uses_tls }
 }
 
 pub fn Repository.fetch(self, id: ActId) -> Source {
@@ -44,6 +45,13 @@ pub fn Repository.fetch(self, id: ActId) -> Source {
   claim if fails Outage(outage) and outage.is_down {
     every web.Client.send(_, _, _) returned answer {
       answer is not :response(reply) or is_down_status(reply.status)
+    }
+  }
+
+  // Nor is a request that wasn't sent, unless the server was out of reach.
+  claim if fails Outage(outage) and outage.is_down {
+    every web.Client.send(_, _, _) returned answer {
+      answer is not :not_sent(cause) or @was_out_of_reach(cause)
     }
   }
 
@@ -131,3 +139,8 @@ spec fn begins_with_tag(body: [u8]) -> Bool {
 }
 
 spec fn is_down_status(status: u16) -> Bool { status is 408 | 429 | 500 | 502 | 503 | 504 }
+
+// Whether the connection couldn't be made, or was lost where there's no handshake to refuse.
+spec fn Repository.was_out_of_reach(self, cause: web.NotSent) -> Bool {
+  cause is :refused(_) | :timed_out or (cause is :peer_closed and not @uses_tls)
+}
