@@ -120,6 +120,9 @@
 - A host name that can't be found counts as a connection that can't be made. A reply of status 200
   that stalls or breaks off counts as a timeout or a lost connection, and so do headers that are
   incomplete or malformed. With any other status, the status decides.
+- A TLS handshake that's refused or broken off is tried again like a lost connection, and so is a
+  request that this program has no file or port left for. But neither shows that the repository is
+  down, so if the fourth attempt ends in that way, so does the run.
 - It isn't down if its certificate or its TLS is refused, or if a reply of status 200 is a page, is
   encoded and unreadable, is too large, has malformed chunks, or gave no length and isn't JSON.
   Those end the run.

@@ -37,9 +37,9 @@ timeout, a connection that can't be made or is lost, or a status of 408, 429, 50
 The mirror is then asked, with the same timeout and attempts. Its act is used like any other, and
 standard error gets a line such as `statutes: fees came from the mirror`.
 
-Any other failure of the repository, such as a 403, a web page or an untrusted certificate, ends the
-run with 3. So does a mirror that's down too, or doesn't have the act, and the message then gives
-both reasons:
+Any other failure of the repository, such as a 403, a web page, an untrusted certificate or a refused
+TLS handshake, ends the run with 3. So does a mirror that's down too, or doesn't have the act, and
+the message then gives both reasons:
 
     statutes: can't fetch fees: the status was 503; from the mirror: it has no copy
 
@@ -145,6 +145,10 @@ The Harbor Act still has its section 3, and its history ends:
   ordinary space or a line break, even in "10 000". In a script without spaces, words inside a
   sentence don't match.
 - A maintenance page that doesn't begin with `<` may pass for an unreadable act.
+- A connection that's lost during the TLS handshake, or just after it, can't be told from a refusal.
+  So both get four attempts, and then end the run with no request to the mirror.
+- A wrong address passes for a repository that's down if nothing is listening there, if what's there
+  stays silent, or if the address begins `http://` and names a TLS server.
 - The mirror is trusted to be up to date. While the repository is down, each act still waits out its
   attempts there, for about 3 seconds or four timeouts, so a higher `--jobs` helps.
 
@@ -193,9 +197,12 @@ sooner. When the schedule is done, no act that's ready is left unfinished.
   it. An act from either server is handed on just as it was read.
 - The repository counts as down if the connection is refused, or if a request times out or is lost
   with no status. After a whole reply, it does just if the status is 408, 429, 500, 502, 503 or 504.
+- A request that wasn't sent counts as down only if the connection was refused or timed out, or was
+  closed where there's no TLS. So a refused handshake or certificate never does, and nor does this
+  program's running out of files.
 
-It isn't proved that nothing else counts as down, such as a TLS failure or a broken reply of status
-200. So the proofs don't show that a wrong address always ends the run.
+Which broken replies of status 200 count as down is only tested, and so is telling an `https://`
+address from an `http://` one.
 
 **Verdicts.** Each licensed law gets one, and no other law gets any.
 - A law is withheld if any chain of amendments in force leads from it to an act that was found to

@@ -38,7 +38,7 @@ pub fn Repository.fetch(self, id: ActId) -> Source {
   // It's down just when its attempts ended in one of the ways that count.
   claim if fails Outage(outage) {
     outage.id == id
-      and any web.Client.send(_, _, _) returned answer { outage.is_down == shows_down(answer) }
+      and any web.Client.send(_, _, _) returned answer { outage.is_down == @shows_down(answer) }
   }
 
   // A refusal or a page is never passed off as the repository being down.
@@ -56,11 +56,11 @@ pub fn Repository.fetch(self, id: ActId) -> Source {
   }
 
   claim if succeeds {
-    every web.Client.send(_, _, _) returned answer { not shows_down(answer) }
+    every web.Client.send(_, _, _) returned answer { not @shows_down(answer) }
   }
 
   sent = @api.send("/acts/{id}.json", web.Request { max_body: json.max_size })
-  is_down = shows_down(sent)
+  is_down = @shows_down(sent)
   :response(response) = sent else fail Outage { id, reason: sent.describe(), is_down }
   if response.status is 404 | 410 { return :missing }
   if response.status != 200 {
@@ -88,14 +88,16 @@ pub fn Repository.fetch(self, id: ActId) -> Source {
 
 // Whether the attempts ended in a timeout, a connection that couldn't be made or was lost, or one
 // of the statuses that a server gives when it's down.
-fn shows_down(sent: web.SendResult) -> Bool {
+fn Repository.shows_down(self, sent: web.SendResult) -> Bool {
   claim if sent is :timed_out | :lost(_) | :not_sent(:refused(_) | :timed_out) { result }
   claim if sent is :response(reply) { result == is_down_status(reply.status) }
   claim if sent is :truncated(status, _) and status != 200 { result == is_down_status(status) }
 
   match sent {
     :timed_out | :lost(_) => true
-    :not_sent(cause) => cause is :refused(_) | :timed_out | :peer_closed | :too_many
+    // A refused TLS handshake looks just like a connection that was lost during it.
+    :not_sent(:peer_closed) => not @uses_tls
+    :not_sent(cause) => cause is :refused(_) | :timed_out
     :truncated(200, :ended_early | :stream_reset(_) | :unmarked_end) => true
     :truncated(200, :timed_out | :stalled | :out_of_time) => true
     :truncated(status, _) | :too_large(status, _) => down_statuses.has(status)

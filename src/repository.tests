@@ -1,11 +1,11 @@
 const bees = `{"id": "bees", "title": "Bees Act", "effective": "2010-01-01", "sections": {}}`
 
-fn fetch_given(replies: List<web.SendResult>) -> Source {
-  with Http = web.FakeHttp { replies } { at("https://laws.example", 30s).fetch("bees") }
+fn fetch_given(replies: List<web.SendResult>, url: Url = "https://laws.example") -> Source {
+  with Http = web.FakeHttp { replies } { at(url, 30s).fetch("bees") }
 }
 
-fn is_down_after(replies: List<web.SendResult>) -> Bool {
-  _ = fetch_given(replies) catch Outage(outage) { return outage.is_down }
+fn is_down_after(replies: List<web.SendResult>, url: Url = "https://laws.example") -> Bool {
+  _ = fetch_given(replies, url) catch Outage(outage) { return outage.is_down }
   panic("the test's replies are an outage")
 }
 
@@ -42,8 +42,6 @@ test "it's down after a timeout, or a connection that can't be made or is lost" 
     :not_sent(:timed_out),
     :not_sent(:refused(:not_listening)),
     :not_sent(:refused(:no_such_host)),
-    :not_sent(:peer_closed),
-    :not_sent(:too_many),
     :lost(:no_response),
     :lost(:bad_headers),
     :truncated(200, :ended_early),
@@ -72,6 +70,18 @@ test "it isn't down if a setting or a certificate stands in the way" {
   cause: web.NotSent =
     each(:denied, :untrusted(:wrong_host), :tls_mismatch, :needs_client_certificate)
   expect not is_down_after([:not_sent(cause)])
+}
+
+test "a connection that's closed before the request is lost, unless that may be TLS's refusal" {
+  closed = List.filled(4, web.SendResult.not_sent(:peer_closed))
+  expect is_down_after(closed, "http://laws.example") and not is_down_after(closed)
+  expect fetch_given(closed[..3] + [web.reply(200, bees)]) is :found(_)
+}
+
+test "it isn't down because this program has run out of files" {
+  unsent = List.filled(4, web.SendResult.not_sent(:too_many))
+  expect not is_down_after(unsent)
+  expect fetch_given(unsent[..3] + [web.reply(200, bees)]) is :found(_)
 }
 
 test "a reply that may have been cut short is an outage, and not an unreadable act" {

@@ -10,6 +10,7 @@ import subprocess
 import sys
 import threading
 import time
+from concurrent.futures import ThreadPoolExecutor
 from pathlib import Path
 
 sys.dont_write_bytecode = True
@@ -120,8 +121,9 @@ for law in NOT_DOWN:
 check_down("many", MANY, failing, "--jobs", "400")
 
 check_not_down("harbor", os.environ["URL"].replace("http:", "https:"))
-for law, refusal in REFUSALS.items():
-    check_not_down(law, f"HTTPS://127.0.0.1:{start(answering(refusal))}")
+refusing = [f"HTTPS://127.0.0.1:{start(answering(refusal))}" for refusal in REFUSALS.values()]
+with ThreadPoolExecutor() as pool:
+    list(pool.map(check_not_down, REFUSALS, refusing))
 with socket.socket() as not_listening:
     not_listening.bind(("127.0.0.1", 0))
     check_down("absent", MANY[:3], f"https://127.0.0.1:{not_listening.getsockname()[1]}")
