@@ -560,3 +560,55 @@ test "an act that's readable as it stands is used, whatever encoding it's said t
     expect_harbor_delivered()
   })
 }
+
+// ## Attempts and waits
+
+fn unavailable(retry_after: Text) -> FakeResponse {
+  FakeResponse { status: 503, headers: [("Retry-After", retry_after)] }
+}
+
+// The whole seconds between the peer's requests for fees.
+fn waits(since: Checkpoint, peer: Str) -> List<Int> {
+  calls = since.outgoing_calls("GET /acts/fees.json").filter(call => call.peer == peer)
+  List.filled_by(calls.size - 1, i => (calls[i + 1].at - calls[i].at) / 1000)
+}
+
+test "Retry-After holds an act for just 2 seconds at a time, if there's still a mirror to ask" {
+  Peers.replies["repository fees"] = List.filled(4, unavailable("60"))
+  with_mirror(command => {
+    (since, start) = (checkpoint(), Clock.monotonic())
+    expect run_command(command) == CommandResult { stdout: summary, stderr: fees_line }
+    expect waits(since, "repository") == [2, 2, 2] and (Clock.monotonic() - start).seconds() == 6
+    expect_harbor_delivered()
+  })
+}
+
+test "a long Retry-After takes no attempt away" {
+  Peers.replies["repository fees"] = [unavailable("300")]
+  with_mirror(command => {
+    since = checkpoint()
+    expect run_command(command) == CommandResult { stdout: summary }
+    expect waits(since, "repository") == [2] and requests(since, "mirror") == [0, 0, 0]
+  })
+}
+
+test "with no mirror, Retry-After is obeyed for up to 60 seconds" {
+  (asked, wait) = each(("4", 4), ("300", 60))
+  Peers.replies["repository fees"] = [unavailable(asked)]
+  with_mirror(command => {
+    since = checkpoint()
+    expect run_command(without_mirror(command)) == CommandResult { stdout: summary }
+    expect waits(since, "repository") == [wait]
+  })
+}
+
+test "so is the mirror's own" {
+  (asked, wait) = each(("4", 4), ("300", 60))
+  Peers.replies["mirror fees"] = [unavailable(asked)]
+  with_mirror(command => {
+    answer_fees("repository", Behavior { response: :status(503) })
+    since = checkpoint()
+    expect run_command(command) == CommandResult { stdout: summary, stderr: fees_line }
+    expect waits(since, "mirror") == [wait]
+  })
+}

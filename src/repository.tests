@@ -84,6 +84,15 @@ test "it isn't down because this program has run out of files" {
   expect fetch_given(unsent[..3] + [web.reply(200, bees)]) is :found(_)
 }
 
+test "a header that says not to try again takes no attempt away" {
+  refusal = web.reply(503, "", [("x-should-retry", "false")])
+  expect fetch_given([refusal, web.reply(200, bees)]) is :found(_)
+}
+
+test "it isn't down if the last attempt met a bad certificate, whatever came before" {
+  expect not is_down_after([web.reply(503), :not_sent(:untrusted(:chain))])
+}
+
 test "a reply that may have been cut short is an outage, and not an unreadable act" {
   reply = web.Response { status: 200, body: copy bees.bytes[..20], maybe_truncated: true }
   expect fetch_given([:response(reply)]) fails Outage { id: "bees", .. }
