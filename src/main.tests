@@ -612,3 +612,68 @@ test "so is the mirror's own" {
     expect waits(since, "mirror") == [wait]
   })
 }
+
+// A status of 0 is a lost connection.
+table Trouble | status: Int {
+  lost        | 0
+  late        | 408
+  busy        | 429
+  broken      | 500
+  bad_gateway | 502
+  down        | 503
+  no_gateway  | 504
+}
+
+// A header, and the seconds that it asks the program to wait.
+table Advice | header: Str      | value: Str                      | seconds: Int {
+  unrelated  | "Server"         | "laws"                          | 0
+  give_up    | "x-should-retry" | "false"                         | 0
+  unreadable | "Retry-After"    | "soon"                          | 0
+  at_once    | "Retry-After"    | "0"                             | 0
+  short      | "Retry-After"    | "3"                             | 3
+  long       | "Retry-After"    | "59"                            | 59
+  too_long   | "Retry-After"    | "61"                            | 61
+  endless    | "Retry-After"    | "99999999999999999999"          | 1_000_000
+  by_date    | "Retry-After"    | "Fri, 31 Dec 2100 23:59:59 GMT" | 1_000_000
+}
+
+type Troubles = List<(Trouble, Advice)> where it.size <= 5
+
+fn replies_for(troubles: Troubles) -> List<FakeResponse> {
+  troubles.map(((trouble, advice)) => FakeResponse {
+    status: trouble.status,
+    headers: [(advice.header, advice.value)],
+  })
+}
+
+fn expect_attempts(since: Checkpoint, peer: Str, troubles: Troubles, longest_wait: Int) {
+  expect requests(since, peer)[1] == min(troubles.size + 1, 4)
+  for index, wait in waits(since, peer) {
+    (trouble, advice) = troubles[index]
+    asked = if trouble is :lost { 0 } else { min(advice.seconds, longest_wait) }
+
+    // The program's own waits are of up to 2 seconds.
+    expect asked <= wait <= max(asked, 2)
+  }
+}
+
+test "whatever the failures and their headers, each server gets its attempts and no longer waits" (
+  at_repository: Troubles,
+  at_mirror: Troubles,
+  has_mirror: Bool,
+) {
+  Peers.replies["repository fees"] = replies_for(at_repository)
+  Peers.replies["mirror fees"] = replies_for(at_mirror)
+  with_mirror(command => {
+    since = checkpoint()
+    run = run_command(if has_mirror { command } else { without_mirror(command) })
+    expect_attempts(since, "repository", at_repository, if has_mirror { 2 } else { 60 })
+    if has_mirror and at_repository.size >= 4 {
+      expect_attempts(since, "mirror", at_mirror, 60)
+      expect run.exit_code == if at_mirror.size >= 4 { 3 } else { 0 }
+    } else {
+      expect requests(since, "mirror") == [0, 0, 0]
+      expect run.exit_code == if at_repository.size >= 4 { 3 } else { 0 }
+    }
+  })
+}

@@ -59,6 +59,10 @@ pub fn Repository.fetch(self, id: ActId) -> Source {
     every web.Client.send(_, _, _) returned answer { not @shows_down(answer) }
   }
 
+  // It's never down before its fourth attempt, and never gets a fifth.
+  claim if fails Outage(outage) and outage.is_down { web.Http.send.calls.size == 4 }
+  claim web.Http.send.calls.size <= 4
+
   sent = @api.send("/acts/{id}.json", web.Request { max_body: json.max_size })
   is_down = @shows_down(sent)
   :response(response) = sent else fail Outage { id, reason: sent.describe(), is_down }
