@@ -25,9 +25,12 @@
     one before that day.
 12. Sources with no order and no section's `effective`, if they can be read, give the same delivery
     as before sections had days.
-13. The mirror is asked for an act only if the repository is down for that act.
+13. The mirror is asked for an act only if the repository's own last attempt showed it to be down
+    for that act.
 14. An act from the mirror gives exactly the same delivery as the same act from the repository.
 15. Target words never match beside a mark that joins them to more of a word or a number.
+16. No run ends, and no mirror is asked, over a failure that's tried again, until that server has had
+    four attempts at the act.
 
 ## Other rules
 ### Sections' days and orders
@@ -109,12 +112,13 @@
   header names something other than `identity`, in any case. The message gives the encoding, even
   for a page. An empty header names nothing.
 - A timeout, a lost connection, or a status of 408, 429, 500, 502, 503 or 504 gets up to four
-  attempts. Redirects aren't followed. A reply of 1 GiB or more is an outage.
-- Without `--mirror`, an act may get fewer attempts once many requests have been failing for 10 to
-  20 seconds. With it, the length of an outage takes no attempt from either server.
+  attempts. So does a 2xx or a redirect whose body is broken, and a 507 that asks for a wait.
+- The waits between attempts are 0.5, 1 and 2 seconds, each less a random part of up to half. A
+  `Retry-After`, in seconds or as a date, only ever lengthens one. No wait follows the last attempt.
+- Redirects aren't followed. A reply of 1 GiB or more is an outage.
 
 ### The mirror
-- The repository is *down* for an act if its attempts end in a timeout, a connection that can't be
+- The repository is *down* for an act if its last attempt ends in a timeout, a connection that can't be
   made or is lost, or one of those six statuses. Each act is asked of it first, however many it has
   been down for.
 - A host name that can't be found counts as a connection that can't be made. A reply of status 200

@@ -28,14 +28,18 @@ maintenance page does, is such a failure. So is one that has a `Content-Encoding
 again. If the summary can't be printed, it exits with 101, or 141 for a closed pipe, though the
 delivery has been saved.
 
+A timeout, a connection that can't be made or is lost, or a status of 408, 429, 500, 502, 503 or 504
+gets up to four attempts at each server, whatever the headers say and however long the run has been
+meeting failures. A wait that `Retry-After` asks for is cut to 2 seconds if there's still a mirror to
+ask, and otherwise to 60 seconds.
+
 ### A mirror
 With `--mirror URL`, a run carries on while the repository is down. The mirror serves up-to-date
 copies at `acts/ID.json`, and needn't have every act.
 
-Every act is asked of the repository first. It's *down* for that act if its four attempts end in a
-timeout, a connection that can't be made or is lost, or a status of 408, 429, 500, 502, 503 or 504.
-The mirror is then asked, with the same timeout and attempts. Its act is used like any other, and
-standard error gets a line such as `statutes: fees came from the mirror`.
+Every act is asked of the repository first. It's *down* for that act if the last of its four attempts
+ends in one of those ways. The mirror is then asked, with the same timeout. Its act is used like any
+other, and standard error gets a line such as `statutes: fees came from the mirror`.
 
 Any other failure of the repository, such as a 403, a web page, an untrusted certificate or a refused
 TLS handshake, ends the run with 3. So does a mirror that's down too, or doesn't have the act, and
@@ -150,7 +154,7 @@ The Harbor Act still has its section 3, and its history ends:
 - A wrong address passes for a repository that's down if nothing is listening there, if what's there
   stays silent, or if the address begins `http://` and names a TLS server.
 - The mirror is trusted to be up to date. While the repository is down, each act still waits out its
-  attempts there, for about 3 seconds or four timeouts, so a higher `--jobs` helps.
+  attempts there, for 3 to 6 seconds and any timeouts, so a higher `--jobs` helps.
 
 ## What's proved
 Each proof is about calls that return. None rules out a panic or a run that never ends.
@@ -193,6 +197,9 @@ sooner. When the schedule is done, no act that's ready is left unfinished.
 - It's reported missing only after a 404 or a 410, and never on the mirror's word.
 - The fetch fails if the reply has status 200 and begins with `<`, after any byte order mark and
   ASCII white space. That the run then ends with no delivery is only tested.
+- A server gets at most four attempts, and only the last is judged. Unless the run is ending, it gets
+  all four before it's counted as down, or given up on after any other failure that's tried again.
+  Which of those other failures are tried again is only tested.
 - The mirror is asked only for that act, and only once the repository has been counted as down for
   it. An act from either server is handed on just as it was read.
 - The repository counts as down if the connection is refused, or if a request times out or is lost
@@ -247,7 +254,9 @@ never fetched.
   Unicode's punctuation marks, symbols and spaces is tried against the list of those that join.
 - That a reply in another encoding ends the run, unless it's a readable act as it stands.
 - That an outage, a crash or a failing disk leaves a whole delivery or none, and the exit codes.
-- That the files are the model's whichever acts come from the mirror, the number of attempts at each
-  server, even in a long outage, and the lines on standard error.
+- That the files are the model's whichever acts come from the mirror, and the lines on standard
+  error.
+- The waits between attempts, and that each attempt reaches the server just once, even in a long
+  outage or after many stalled handshakes.
 - Size: 2,000 acts from the mirror, 2,000 laws, amendments to one section or links in a chain, and
   20,000 sections in one law, or spent instructions, staged instructions or orders in one amendment.

@@ -49,12 +49,11 @@ fn read_license(path: Path) -> License {
   }
 }
 
-fn server_at(option: Str, address: cli.Setting, options: Options) -> Repository {
+fn server_at(option: Str, address: cli.Setting, timeout: Duration, has_mirror: Bool) -> Repository {
   url = settings.parse_url(address.setting())
     else fail Failure.bad_request("{option} must be an http or https address")
 
-  // A run with a mirror outlasts a long outage, and each act is still owed all of its attempts.
-  repository.at(url, options.timeout, budget: options.mirror is none) catch e {
+  repository.at(url, timeout, has_mirror) catch e {
     fail Failure.bad_request("can't use {option}: {e.operator_message()}")
   }
 }
@@ -82,10 +81,18 @@ fn deliver(options: Options) -> Snapshot {
     fail file_failure(system.fs_error_of(e), "can't use --out: {e.operator_message()}")
   }
 
-  primary = server_at("--repository", options.repository, options)
-  fallback = options.mirror.map(address => server_at("--mirror", address, options))
+  primary = server_at(
+    "--repository",
+    options.repository,
+    options.timeout,
+    has_mirror: options.mirror is not none,
+  )
+  fallback = options.mirror.map(
+    address => server_at("--mirror", address, options.timeout, has_mirror: false)
+  )
 
-  findings = with Http = client.new_pool(quiet: true) {
+  // Each act is owed all its attempts, however many other acts' handshakes have stalled.
+  findings = with Http = client.new_pool(handshake_limit: false, quiet: true) {
     workers.gather(
       license.laws.keys(),
       license.as_of,

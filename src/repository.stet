@@ -1,10 +1,12 @@
 // Fetches acts from the repository, which serves each one at acts/ID.json.
+import backoff
 import json
+import tasks
 import web
 import ./acts { ActId, Source }
 import ./lines
 
-pub type Repository { api: web.Client, uses_tls: Bool }
+pub type Repository { site: web.Site, uses_tls: Bool, timeout: Duration, longest_wait: Duration }
 
 // The repository neither sent an act nor said that it's missing. No law is withheld for this, since
 // that would make the delivery depend on luck. If the repository isn't simply down, the cause may
@@ -12,25 +14,29 @@ pub type Repository { api: web.Client, uses_tls: Bool }
 pub data Outage { id: ActId, reason: Text, is_down: Bool = false }
 
 const down_statuses: List<u16> = [408, 429, 500, 502, 503, 504]
+const max_attempts = 4
 
-// With `budget`, a server that has kept failing for 10 to 20 seconds gets fewer attempts.
-pub fn at(url: Url, timeout: Duration, budget: Bool = true) -> Repository {
-  retry = web.Retry { max_attempts: 4, first_delay: 500ms, statuses: down_statuses, budget }
-  uses_tls = url.lower_ascii().starts_with("https:")
-  Repository { api: web.Client { site: web.site(url), timeout, retry }, uses_tls }
+// A server that asks for a long wait gets less of it if there's still a mirror to ask.
+pub fn at(url: Url, timeout: Duration, has_mirror: Bool = false) -> Repository {
+  Repository {
+    site: web.site(url),
+    uses_tls: url.lower_ascii().starts_with("https:"),
+    timeout,
+    longest_wait: if has_mirror { 2s } else { 60s },
+  }
 }
 
 pub fn Repository.fetch(self, id: ActId) -> Source {
   // Only the repository's own word makes an act missing.
   claim if succeeds and result is :missing {
-    any web.Client.send(_, _, _) returned answer {
+    any Repository.ask(_, _) returned answer {
       answer is :response(reply) and (reply.status == 404 or reply.status == 410)
     }
   }
 
   // A page is never taken for an act, whether sound or unreadable.
   claim if succeeds {
-    every web.Client.send(_, _, _) returned answer {
+    every Repository.ask(_, _) returned answer {
       answer is not :response(reply) or reply.status != 200 or not begins_with_tag(reply.body)
     }
   }
@@ -38,34 +44,38 @@ pub fn Repository.fetch(self, id: ActId) -> Source {
   // It's down just when its attempts ended in one of the ways that count.
   claim if fails Outage(outage) {
     outage.id == id
-      and any web.Client.send(_, _, _) returned answer { outage.is_down == @shows_down(answer) }
+      and any Repository.ask(_, _) returned answer { outage.is_down == @shows_down(answer) }
   }
 
   // A refusal or a page is never passed off as the repository being down.
   claim if fails Outage(outage) and outage.is_down {
-    every web.Client.send(_, _, _) returned answer {
+    every Repository.ask(_, _) returned answer {
       answer is not :response(reply) or is_down_status(reply.status)
     }
   }
 
   // Nor is a request that wasn't sent, unless the server was out of reach.
   claim if fails Outage(outage) and outage.is_down {
-    every web.Client.send(_, _, _) returned answer {
+    every Repository.ask(_, _) returned answer {
       answer is not :not_sent(cause) or @was_out_of_reach(cause)
     }
   }
 
   claim if succeeds {
-    every web.Client.send(_, _, _) returned answer { not @shows_down(answer) }
+    every Repository.ask(_, _) returned answer { not @shows_down(answer) }
   }
 
   // It's never down before its fourth attempt, and never gets a fifth.
   claim if fails Outage(outage) and outage.is_down { web.Http.send.calls.size == 4 }
   claim web.Http.send.calls.size <= 4
 
-  sent = @api.send("/acts/{id}.json", web.Request { max_body: json.max_size })
+  sent = @ask(id)
   is_down = @shows_down(sent)
   :response(response) = sent else fail Outage { id, reason: sent.describe(), is_down }
+  if response.lacks_body() {
+    fail Outage { id, reason: response.status_alone().describe(), is_down }
+  }
+
   if response.status is 404 | 410 { return :missing }
   if response.status != 200 {
     fail Outage { id, reason: "the status was {response.status}", is_down }
@@ -88,6 +98,61 @@ pub fn Repository.fetch(self, id: ActId) -> Source {
   }
 
   source
+}
+
+// Returns how the last attempt ended. A `web.Retry` won't do for this, since it lets headers and
+// other acts' failures take attempts away, and may report an earlier attempt than the last.
+fn Repository.ask(self, id: ActId) -> web.SendResult {
+  claim (last Repository.attempt returned sent and identical(sent, result))
+    or (result is :canceled(_) and wait_out returned false)
+
+  // It never gives up early on a failure that's tried again, as each way of being down is.
+  claim if is_tried_again(result) or @shows_down(result) { web.Http.send.calls.size == 4 }
+  claim web.Http.send.calls.size <= 4
+
+  var delays = backoff.Backoff.new(first_delay: 500ms, max_delay: 2s)
+  for _ in 1..max_attempts {
+    sent = @attempt(id)
+    if not is_tried_again(sent) { return sent }
+
+    asked = min(web.retry_wait(sent), @longest_wait)
+    if not wait_out(max(delays.next_delay(), asked)) { return :canceled(none) }
+  }
+
+  @attempt(id)
+}
+
+// Returns false if the run is ending.
+fn wait_out(delay: Duration) -> Bool { tasks.sleep(delay) is :woke }
+
+// Sends one request. Without `is_retried`, which a `web.Client` only sets for its own retries, one
+// that's lost on a reused connection would be sent twice, and an error whose body broke off would
+// lose its Retry-After.
+fn Repository.attempt(self, id: ActId) -> web.SendResult {
+  claim result is :invalid(_)
+    or (last web.Http.send returned answer and match answer {
+      :ok(sent) => identical(sent, result)
+      else => result is :canceled(_) | :timed_out
+    })
+
+  url = @site.address_for("/acts/{id}.json") catch e { return :invalid("{e}") }
+  route = web.Route { ..@site.route(), is_retried: true }
+  match web.Http.send(url, route, web.Request { timeout: @timeout, max_body: json.max_size }) {
+    :ok(sent) => sent
+    :canceled => :canceled(none)
+    else => :timed_out
+  }
+}
+
+fn is_tried_again(sent: web.SendResult) -> Bool {
+  match sent {
+    :timed_out | :lost(_) | :truncated(200..=399, _) => true
+    :not_sent(cause) => not cause.is_lasting()
+    :truncated(status, _) | :too_large(status, _) => down_statuses.has(status)
+    :response(response) =>
+      down_statuses.has(response.status) or (response.status == 507 and web.retry_wait(sent) > 0s)
+    :invalid(_) | :canceled(_) => false
+  }
 }
 
 // Whether the attempts ended in a timeout, a connection that couldn't be made or was lost, or one

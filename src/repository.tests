@@ -84,6 +84,21 @@ test "it isn't down because this program has run out of files" {
   expect fetch_given(unsent[..3] + [web.reply(200, bees)]) is :found(_)
 }
 
+test "some failures that don't show it to be down are tried again too, and the rest aren't" {
+  (reply, is_retried): (web.SendResult, Bool) = each(
+    (:truncated(200, :bad_framing), true),
+    (:truncated(302, :ended_early), true),
+    (web.reply(507, "", [("Retry-After", "1")]), true),
+    (web.reply(507), false),
+    (web.reply(403, "", [("Retry-After", "1")]), false),
+    (:truncated(404, :ended_early), false),
+    (:too_large(200, :body), false),
+    (:not_sent(:untrusted(:chain)), false),
+  )
+  source = fetch_given([reply, web.reply(200, bees)]) catch _ { Source.missing }
+  expect (source is :found(_)) == is_retried
+}
+
 test "a header that says not to try again takes no attempt away" {
   refusal = web.reply(503, "", [("x-should-retry", "false")])
   expect fetch_given([refusal, web.reply(200, bees)]) is :found(_)

@@ -31,6 +31,7 @@ DOWN = {
 }
 NOT_DOWN = {
     "cut-403": b"HTTP/1.1 403 Forbidden\r\nContent-Length: 99\r\n\r\n<",
+    "cut-404": b"HTTP/1.1 404 Not Found\r\nContent-Length: 99\r\n\r\n<",
     "redirect": b"HTTP/1.1 302 Found\r\nLocation: /sign-in\r\nContent-Length: 0\r\n\r\n",
     "no-length": OK + b"\r\nSign in",
     "bad-chunk": CHUNKED + b"Sign in\r\n",
