@@ -26,7 +26,7 @@ class Repository(socketserver.StreamRequestHandler):
             self.wfile.write(f"HTTP/1.1 {status}\r\nContent-Length: {len(body)}\r\n\r\n{body}".encode())
 
 
-def publish_book(size, missing=()):
+def publish_book(size, missing=(), with_lost_amendments=False):
     """Each act replaces section 1 of the ten acts before it."""
     served.clear()
     for k in set(range(size)) - set(missing):
@@ -38,7 +38,7 @@ def publish_book(size, missing=()):
             "title": f"Act {k}",
             "effective": "2010-01-01",
             "amends": targets,
-            "amended_by": ids(range(k + 1, min(k + 11, size))),
+            "amended_by": ids(range(k + 1, min(k + 11, size))) + [f"lost-{k}"] * with_lost_amendments,
             "sections": {str(number): content for number, content in enumerate(contents, 1)},
         })
 
@@ -61,6 +61,29 @@ def deliver(name, laws, withheld):
 
 server = serve.Server(("127.0.0.1", int(os.environ["PORT"])), Repository)
 threading.Thread(target=server.serve_forever, daemon=True).start()
+
+# Four times the acts take about four times as long, whichever are licensed and whichever are at fault.
+# For a book of n acts, each shape gives the licensed ones and what's wrong with it.
+SHAPES = {
+    "all": lambda n: (range(n), {}),
+    "first-half": lambda n: (range(n // 2), {}),
+    "all-with-three-faults": lambda n: (range(n), {"missing": [n - 1, n - 2, n // 2]}),
+    "every-other-with-two-faults": lambda n: (range(0, n, 2), {"missing": [n - 1, n - 2]}),
+    "one-with-all-at-fault": lambda n: ([0], {"with_lost_amendments": True}),
+    "all-missing": lambda n: (range(n), {"missing": range(n)}),
+}
+too_slow = []
+for name, shape in SHAPES.items():
+    seconds = []
+    for size in [1500, 6000]:
+        licensed, damage = shape(size)
+        publish_book(size, **damage)
+        seconds.append(deliver(f"{name}-{size}", ids(licensed), withheld=len(licensed) if damage else 0))
+
+    # Time that grew with the square would be 16 times as long. The second allows for noise.
+    if seconds[1] > 8 * seconds[0] + 1:
+        too_slow.append(name)
+assert not too_slow, too_slow
 
 book = ids(range(20_000))
 publish_book(len(book))
