@@ -260,3 +260,4 @@ never fetched.
   outage or after many stalled handshakes.
 - Size: 2,000 acts from the mirror, 2,000 laws, amendments to one section or links in a chain, and
   20,000 sections in one law, or spent instructions, staged instructions or orders in one amendment.
+  A license for 20,000 laws that each amend ten others takes seconds, even if all are withheld.

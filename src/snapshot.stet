@@ -4,6 +4,8 @@ import json { Json }
 import time { Date }
 import ./acts { ActId, Name }
 import ./consolidation { Consolidated }
+import ./culprits
+import ./dependents { Dependents }
 import ./faults { Faults, is_broken, is_misindexed }
 import ./findings { Findings }
 
@@ -72,29 +74,20 @@ pub fn judge(license: License, take findings: Findings) -> Snapshot {
     sound_acts_are_consolidated(ids, license.laws.keys(), findings, ids.size)
   }
 
-  verdicts = license.laws.keys().sorted().map(law => (law, verdict_on(law, findings, at_fault)))
+  laws = license.laws.keys().sorted()
+  spoiled = spoiled_acts(at_fault, findings)
+  blamed = culprits.by_law(laws, spoiled, at_fault, findings)
+  verdicts = laws.map(
+    law => (
+      law,
+      if spoiled.has(law) { Verdict.faulty(blamed[law]) } else { verdict_on_sound(law, findings) },
+    )
+  )
   Snapshot { customer: license.customer, verdicts, faults: at_fault, findings }
 }
 
-fn verdict_on(law: ActId, findings: Findings, at_fault: Faults) -> Verdict {
-  claim every chain: [ActId] {
-    if is_chain(chain, law, findings) and at_fault.has(chain[chain.size - 1]) {
-      result is :faulty(_)
-    }
-  }
-
-  claim if result is :delivered(_) and findings.act(law) is some(act) {
-    act.effective <= findings.day
-  }
-
-  claim result is :faulty(_) or not at_fault.has(law)
-  claim result is :faulty(_) or suits(result, law, findings)
-  claim every ids: [ActId] {
-    not are_clear(ids, at_fault, findings) or not ids.has(law) or result is not :faulty(_)
-  }
-
-  culprits = dependencies(law, findings).filter(id => at_fault.has(id))
-  if not culprits.is_empty() { return :faulty(culprits.sorted()) }
+fn verdict_on_sound(law: ActId, findings: Findings) -> Verdict {
+  claim suits(result, law, findings)
 
   act = findings.act(law) else panic("a law that wasn't found is at fault")
   if not act.is_in_force(findings.day) { return :not_in_force(act.effective) }
@@ -102,38 +95,55 @@ fn verdict_on(law: ActId, findings: Findings, at_fault: Faults) -> Verdict {
   :delivered(findings.consolidated.get(law) else panic("only a fault holds a law back"))
 }
 
-// The law, its amendments, their amendments, and so on.
-fn dependencies(law: ActId, findings: Findings) -> List<ActId> {
-  claim result.has(law)
-  claim every chain: [ActId] {
-    if is_chain(chain, law, findings) { result.has(chain[chain.size - 1]) }
+// The acts at fault, the acts that they amend, the acts that those amend, and so on.
+fn spoiled_acts(at_fault: Faults, findings: Findings) -> Set<ActId> {
+  claim every id, _ in at_fault { result.has(id) }
+  claim every law: ActId {
+    every chain: [ActId] {
+      if is_chain(chain, law, findings) and at_fault.has(chain[chain.size - 1]) { result.has(law) }
+    }
   }
 
   claim every ids: [ActId] {
-    if is_closed(ids, findings) and ids.has(law) {
-      every id in result { ids.has(id) }
+    if are_clear(ids, at_fault, findings) {
+      every id in ids { not result.has(id) }
     }
   }
 
-  reached = graph.reachable([law], id => findings.prerequisites(id))
+  index = Dependents(findings)
+  spoiled = graph.reachable(at_fault.keys(), id => index.on(id))
+
+  prove every amendment in spoiled.keys() {
+    every id in index.on(amendment) { spoiled.has(id) }
+  }
+
+  prove every amendment in spoiled.keys() {
+    every id: ActId { not findings.needs(id, amendment) or spoiled.has(id) }
+  }
+
+  prove every at, id in spoiled.keys() {
+    at_fault.has(id) or any earlier in 0..at { findings.needs(id, spoiled.keys()[earlier]) }
+  }
+
+  prove every law: ActId {
+    every chain: [ActId] {
+      if is_chain(chain, law, findings) and at_fault.has(chain[chain.size - 1]) { spoiled.has(law) }
+    }
+  } by {
+    if is_chain(chain, law, findings) and at_fault.has(chain[chain.size - 1]) {
+      chain_is_spoiled(spoiled, chain, law, findings, 0)
+    }
+  }
 
   prove every ids: [ActId] {
-    if is_closed(ids, findings) and ids.has(law) {
-      every id in reached.keys() { ids.has(id) }
+    if are_clear(ids, at_fault, findings) {
+      every id in spoiled.keys() { not ids.has(id) }
     }
   } by {
-    search_stays_within(reached.keys(), ids, law, findings, reached.size)
+    search_stays_outside(spoiled.keys(), ids, at_fault, findings, spoiled.size)
   }
 
-  prove every chain: [ActId] {
-    if is_chain(chain, law, findings) { reached.has(chain[chain.size - 1]) }
-  } by {
-    if is_chain(chain, law, findings) {
-      chain_stays_within(reached, chain, law, findings, chain.size - 1)
-    }
-  }
-
-  reached.keys()
+  spoiled
 }
 
 // Whether it starts at the law, and each act but the last is in force and is amended by the next.
@@ -193,36 +203,38 @@ proof fn sound_acts_are_consolidated(ids: [ActId], laws: [ActId], findings: Find
   if count > 0 { sound_acts_are_consolidated(ids, laws, findings, count - 1) }
 }
 
-proof fn search_stays_within(
+proof fn search_stays_outside(
   reached: [ActId],
   ids: [ActId],
-  law: ActId,
+  at_fault: Faults,
   findings: Findings,
   count: Int,
 ) {
-  require is_closed(ids, findings), ids.has(law), 0 <= count <= reached.size
+  require are_clear(ids, at_fault, findings), 0 <= count <= reached.size
   require every at, id in reached {
-    id == law or any earlier in 0..at { findings.needs(reached[earlier], id) }
+    at_fault.has(id) or any earlier in 0..at { findings.needs(id, reached[earlier]) }
   }
 
-  claim every at in 0..count { ids.has(reached[at]) }
+  claim every at in 0..count { not ids.has(reached[at]) }
 
-  if count > 0 { search_stays_within(reached, ids, law, findings, count - 1) }
+  if count > 0 {
+    search_stays_outside(reached, ids, at_fault, findings, count - 1)
+  }
 }
 
-proof fn chain_stays_within(
-  reached: Set<ActId>,
+proof fn chain_is_spoiled(
+  spoiled: Set<ActId>,
   chain: [ActId],
   law: ActId,
   findings: Findings,
   at: Int,
 ) {
-  require 0 <= at < chain.size, is_chain(chain, law, findings), reached.has(law)
-  require every id in reached.keys() {
-    every amendment in findings.prerequisites(id) { reached.has(amendment) }
+  require 0 <= at < chain.size, is_chain(chain, law, findings), spoiled.has(chain[chain.size - 1])
+  require every amendment in spoiled.keys() {
+    every id: ActId { not findings.needs(id, amendment) or spoiled.has(id) }
   }
 
-  claim reached.has(chain[at])
+  claim spoiled.has(chain[at])
 
-  if at > 0 { chain_stays_within(reached, chain, law, findings, at - 1) }
+  if at < chain.size - 1 { chain_is_spoiled(spoiled, chain, law, findings, at + 1) }
 }

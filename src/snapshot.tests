@@ -1,3 +1,4 @@
+import random
 import ./acts { Act, Words }
 import ./helpers { amend, date, findings_for, new_act, new_law, words }
 
@@ -77,6 +78,24 @@ test "a law is withheld if it's missing, or not in force yet" {
 
 test "every act at fault is named" {
   expect verdicts([new_law("harbor", ["b", "a"])], ["harbor"]) == "harbor lacks a+b"
+}
+
+test "each law names just the acts at fault behind it, however many there are" (seed: u32) {
+  // Every act lists a few others at random, which makes cycles and wrong indexes. Some are missing.
+  var rng = random.new(seed)
+  ids = List.filled_by(250, i => new_law("act-{i}").id)
+  acts = ids
+    .filter(_ => rng.below(10) > 0)
+    .map(id => new_law(id, List.filled_by(rng.below(4), _ => ids[rng.below(ids.size)])))
+  laws = ids.filter(_ => rng.below(3) == 0)
+  license = License { customer: "Ann", as_of: date("2022-01-01"), laws: Set.of(laws) }
+  snapshot = judge(license, findings_for(acts, laws, license.as_of))
+  expect snapshot.faults.size > 64
+  for (law, verdict) in snapshot.verdicts {
+    behind = graph.reachable([law], id => snapshot.findings.prerequisites(id)).keys()
+    expected = behind.filter(id => snapshot.faults.has(id)).sorted()
+    expect if expected.is_empty() { verdict is :delivered(_) } else { verdict == :faulty(expected) }
+  }
 }
 
 test "a law isn't delivered without a change that both indexes leave out" {
