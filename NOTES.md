@@ -1,11 +1,7 @@
 # Notes
 
 ## Open questions about the spec
-- What if the repository is down for an act, and the mirror answers 404 or 410? The mirror has only
-  the acts that are used most, so that doesn't show that the act is missing, and by rule 7 no law may
-  be withheld for it. For now the run exits with 3, and gives both reasons.
-- What if the mirror's copy is unreadable? It's "used like any other", so for now the laws that
-  depend on it are withheld, though the repository's own copy may be sound.
+None.
 
 ## Rules that must always hold
 1. The same sources give exactly the same delivery, whatever order they arrive in.
@@ -131,6 +127,9 @@
   encoded and unreadable, is too large, has malformed chunks, or gave no length and isn't JSON.
   Those end the run.
 - The mirror's replies are read by the same rules, except that it can't make an act missing. If it
-  doesn't give the act, for any reason, the run exits with 3 and gives both reasons.
+  doesn't give the act, for any reason, even a 404 or a 410, the run exits with 3 and gives both
+  reasons.
+- An unreadable copy on the mirror withholds the laws that depend on it, as it would from the
+  repository.
 - An act's `came from the mirror` line is printed as it arrives, even if it's unreadable or the run
   fails later.

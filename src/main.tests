@@ -400,6 +400,20 @@ test "a mirror that doesn't give the act ends the run, and never makes the act m
   })
 }
 
+test "an unreadable copy on the mirror withholds its law, as it would from the repository" {
+  with_mirror(command => {
+    answer_fees("repository", Behavior { body: "[]" })
+    usual = run_command(command.replace("--out delivery", "--out usual"))
+
+    answer_fees("repository", Behavior { response: :status(503) })
+    answer_fees("mirror", Behavior { body: "[]" })
+    expect run_command(command) == CommandResult { ..usual, exit_code: 1, stderr: fees_line }
+    expect read_file("delivery/withheld.txt") is some(list)
+      and list.contains("\nharbor: because of fees\n")
+      and read_file("usual/withheld.txt") == list
+  })
+}
+
 test "a bad address for the mirror exits with 2 before anything is fetched" {
   address = each("ftp://mirror.example", "mirror.example", "http://ann@mirror.example")
   with_tool(command => {
