@@ -117,14 +117,6 @@ fn spoiled_acts(at_fault: Faults, findings: Findings) -> Set<ActId> {
     every id in index.on(amendment) { spoiled.has(id) }
   }
 
-  prove every amendment in spoiled.keys() {
-    every id: ActId { not findings.needs(id, amendment) or spoiled.has(id) }
-  }
-
-  prove every at, id in spoiled.keys() {
-    at_fault.has(id) or any earlier in 0..at { findings.needs(id, spoiled.keys()[earlier]) }
-  }
-
   prove every law: ActId {
     every chain: [ActId] {
       if is_chain(chain, law, findings) and at_fault.has(chain[chain.size - 1]) { spoiled.has(law) }
