@@ -204,9 +204,9 @@ sooner. When the schedule is done, no act that's ready is left unfinished.
   it. An act from either server is handed on just as it was read.
 - The repository counts as down if the connection is refused, or if a request times out or is lost
   with no status. After a whole reply, it does just if the status is 408, 429, 500, 502, 503 or 504.
-- A request that wasn't sent counts as down only if the connection was refused or timed out, or was
-  closed where there's no TLS. So a refused handshake or certificate never does, and nor does this
-  program's running out of files.
+- A request that wasn't sent counts as down only if the connection couldn't be made, timed out, or
+  was closed where there's no TLS. So a refused handshake or certificate never does, and nor does
+  this program's running out of files.
 
 Which broken replies of status 200 count as down is only tested, and so is telling an `https://`
 address from an `http://` one.

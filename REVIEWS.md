@@ -1,5 +1,8 @@
 # Reviews
 
+Of the bugs below, only the first review's fourth is still open: a stalled reply's message gives a
+timeout that the program doesn't have. The other eight have been fixed, and have tests.
+
 ## 2027-01-08, at 42e129f
 I ran the built program against servers on real sockets, with and without a mirror:
 - some 60 kinds of failing reply, Retry-After headers, TLS refusals, 20 forms of address, a fatal
