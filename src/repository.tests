@@ -162,9 +162,15 @@ fn fetch_encoded(values: [Text], body: [u8], maybe_truncated: Bool) -> Source {
   fetch_given([:response(web.Response { status: 200, headers, body, maybe_truncated })])
 }
 
-// None of these is a readable act.
-fn bad_bodies(noise: [u8]) -> List<List<u8>> {
-  [noise, [], concat(["<", noise]), concat(["[]"]), concat([bees.replace("bees", "wasps")])]
+fn bodies(noise: [u8]) -> List<List<u8>> {
+  [
+    concat([bees]),
+    noise,
+    [],
+    concat(["<", noise]),
+    concat(["[]"]),
+    concat([bees.replace("bees", "wasps")]),
+  ]
 }
 
 test "no act is blamed for a reply in any encoding, and the outage names it" (noise: List<u8>) {
@@ -172,14 +178,14 @@ test "no act is blamed for a reply in any encoding, and the outage names it" (no
     spellings: List<List<Text>> = [[name], ["identity", name], [name, ""], ["identity, {name}"]]
     for values in spellings {
       for has_no_length in [false, true] {
-        expect fetch_encoded(values, bees, has_no_length) is :found(_)
-        for body in bad_bodies(noise) {
-          _ = fetch_encoded(values, body, has_no_length) catch Outage(outage) {
-            expect outage.reason.contains("\"{name}\"") and not outage.is_down
+        for body in bodies(noise) {
+          is_readable = acts.parse("bees", body) is :found(_)
+          source = fetch_encoded(values, body, has_no_length) catch Outage(outage) {
+            expect not is_readable and outage.reason.contains("\"{name}\"") and not outage.is_down
             continue
           }
 
-          panic("an encoded reply was taken for the act")
+          expect is_readable and source is :found(_)
         }
       }
     }
