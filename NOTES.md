@@ -25,8 +25,8 @@ None.
     for that act.
 14. An act from the mirror gives exactly the same delivery as the same act from the repository.
 15. Target words never match beside a mark that joins them to more of a word or a number.
-16. No run ends, and no mirror is asked, over a failure that's tried again, until that server has had
-    four attempts at the act.
+16. No run ends, and no mirror is asked, over a failure that's tried again, until that server has
+    had four attempts at the act.
 
 ## Other rules
 ### Sections' days and orders
@@ -96,7 +96,8 @@ None.
   "twenty-five" that's broken across lines. "5" matches in "-5", and "10" in "10–20". In a script
   without spaces, words inside a sentence don't match.
 - A section's later lines are indented, after any kind of line break. A title can't have one.
-- A repealed section leaves the text, stays in the history as a former section, and frees its number.
+- A repealed section leaves the text, stays in the history as a former section, and frees its
+  number.
 
 ### Fetching
 - An act with an unknown field, a repeated name or another act's id is unreadable. A reply that gave
@@ -104,9 +105,9 @@ None.
 - A reply of status 200 is an outage, with no second attempt, if it begins with `<`. One UTF-8 byte
   order mark may come first, and then any spaces, tabs, line feeds, vertical tabs, form feeds and
   carriage returns.
-- So is a whole reply of status 200 that isn't a readable act as it stands, if any `Content-Encoding`
-  header names something other than `identity`, in any case. The message gives the encoding, even
-  for a page. An empty header names nothing.
+- So is a whole reply of status 200 that isn't a readable act as it stands, if any
+  `Content-Encoding` header names something other than `identity`, in any case. The message gives
+  the encoding, even for a page. An empty header names nothing.
 - A timeout, a lost connection, or a status of 408, 429, 500, 502, 503 or 504 gets up to four
   attempts. So does a 2xx or a redirect whose body is broken, and a 507 that asks for a wait.
 - The waits between attempts are 0.5, 1 and 2 seconds, each less a random part of up to half. A
@@ -114,16 +115,16 @@ None.
 - Redirects aren't followed. A reply of 1 GiB or more is an outage.
 
 ### The mirror
-- The repository is *down* for an act if its last attempt ends in a timeout, a connection that can't be
-  made or is lost, or one of those six statuses. Each act is asked of it first, however many it has
-  been down for.
+- The repository is *down* for an act if its last attempt ends in a timeout, a connection that can't
+  be made or is lost, or one of those six statuses. Each act is asked of it first, however many it
+  has been down for.
 - A host name that can't be found counts as a connection that can't be made. A reply of status 200
   that stalls or breaks off counts as a timeout or a lost connection, and so do headers that are
   incomplete or malformed. With any other status, the status decides.
 - A TLS handshake that's refused or broken off is tried again like a lost connection, and so is a
   request that this program has no file or port left for. But neither shows that the repository is
   down, so if the fourth attempt ends in that way, so does the run.
-- It isn't down if its certificate or its TLS is refused, or if a reply of status 200 is a page, is
+- Nor is it down if its certificate or its TLS is refused, or if a reply of status 200 is a page, is
   encoded and unreadable, is too large, has malformed chunks, or gave no length and isn't JSON.
   Those end the run.
 - The mirror's replies are read by the same rules, except that it can't make an act missing. If it

@@ -30,20 +30,20 @@ delivery has been saved.
 
 A timeout, a connection that can't be made or is lost, or a status of 408, 429, 500, 502, 503 or 504
 gets up to four attempts at each server, whatever the headers say and however long the run has been
-meeting failures. A wait that `Retry-After` asks for is cut to 2 seconds if there's still a mirror to
-ask, and otherwise to 60 seconds.
+meeting failures. A wait that `Retry-After` asks for is cut to 2 seconds if there's still a mirror
+to ask, and otherwise to 60 seconds.
 
 ### A mirror
 With `--mirror URL`, a run carries on while the repository is down. The mirror serves up-to-date
 copies at `acts/ID.json`, and needn't have every act.
 
-Every act is asked of the repository first. It's *down* for that act if the last of its four attempts
-ends in one of those ways. The mirror is then asked, with the same timeout. Its act is used like any
-other, and standard error gets a line such as `statutes: fees came from the mirror`.
+Every act is asked of the repository first. It's *down* for that act if the last of its four
+attempts ends in one of those ways. The mirror is then asked, with the same timeout. Its act is used
+like any other, and standard error gets a line such as `statutes: fees came from the mirror`.
 
-Any other failure of the repository, such as a 403, a web page, an untrusted certificate or a refused
-TLS handshake, ends the run with 3. So does a mirror that's down too, or doesn't have the act, and
-the message then gives both reasons:
+Any other failure of the repository, such as a 403, a web page, an untrusted certificate or a
+refused TLS handshake, ends the run with 3. So does a mirror that's down too, or doesn't have the
+act, and the message then gives both reasons:
 
     statutes: can't fetch fees: the status was 503; from the mirror: it has no copy
 
@@ -149,10 +149,10 @@ The Harbor Act still has its section 3, and its history ends:
   ordinary space or a line break, even in "10 000". In a script without spaces, words inside a
   sentence don't match.
 - A maintenance page that doesn't begin with `<` may pass for an unreadable act.
-- A connection that's lost during the TLS handshake, or just after it, can't be told from a refusal.
-  So both get four attempts, and then end the run with no request to the mirror.
+- Over TLS, a connection that's lost before the request is sent can't be told from a refused
+  handshake. So both get four attempts, and then end the run with no request to the mirror.
 - A wrong address passes for a repository that's down if nothing is listening there, if what's there
-  stays silent, or if the address begins `http://` and names a TLS server.
+  stays silent, or if the address begins `http://` and names a server of TLS or another protocol.
 - The mirror is trusted to be up to date. While the repository is down, each act still waits out its
   attempts there, for 3 to 6 seconds and any timeouts, so a higher `--jobs` helps.
 
@@ -197,9 +197,9 @@ sooner. When the schedule is done, no act that's ready is left unfinished.
 - It's reported missing only after a 404 or a 410, and never on the mirror's word.
 - The fetch fails if the reply has status 200 and begins with `<`, after any byte order mark and
   ASCII white space. That the run then ends with no delivery is only tested.
-- A server gets at most four attempts, and only the last is judged. Unless the run is ending, it gets
-  all four before it's counted as down, or given up on after any other failure that's tried again.
-  Which of those other failures are tried again is only tested.
+- A server gets at most four attempts, and only the last is judged. Unless the run is ending, it
+  gets all four before it's counted as down, or given up on after any other failure that's tried
+  again. Which of those other failures are tried again is only tested.
 - The mirror is asked only for that act, and only once the repository has been counted as down for
   it. An act from either server is handed on just as it was read.
 - The repository counts as down if the connection is refused, or if a request times out or is lost
