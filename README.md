@@ -144,11 +144,19 @@ The Harbor Act still has its section 3, and its history ends:
 ## Limits
 - Target words go unchecked in a law outside the license, or in a text that can't be worked out. So
   a law may be withheld under one license and delivered under another.
-- An amendment that `amended_by` leaves out may go unnoticed.
+- An act's `amended_by` is trusted. If it leaves out an amendment that nothing else in the license
+  needs, the law is delivered without it.
+- A staged instruction follows a section's number, even if another section has been given that
+  number since.
+- A section that's inserted with no `effective` takes the date of the act in which it stands, so no
+  order after that date can put it off.
+- A section's control characters reach the law's file as they are.
 - Any mark that "Whole words" doesn't list ends a word, so "5" matches in "5(2)". So does an
   ordinary space or a line break, even in "10 000". In a script without spaces, words inside a
   sentence don't match.
 - A maintenance page that doesn't begin with `<` may pass for an unreadable act.
+- The message for a reply that stalls in its body says "10 s by default", though the timeout is the
+  one that `--timeout` sets, and its default is 60 seconds.
 - Over TLS, a connection that's lost before the request is sent can't be told from a refused
   handshake. So both get four attempts, and then end the run with no request to the mirror.
 - A wrong address passes for a repository that's down if nothing is listening there, if what's there
