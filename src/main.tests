@@ -1,9 +1,8 @@
 // These tests run the real main against a fake repository, on a simulated network and disk.
 import gzip
 import server/scenarios {
-  Behavior, Checkpoint, CommandResult, FakeResponse, PeerRequest, Peers, check_all_or_nothing,
-  check_concurrent, checkpoint, peer_address, read_file, run_command, set_peer, set_peer_behavior,
-  write_file,
+  Checkpoint, CommandResult, FakeResponse, PeerRequest, Peers, check_all_or_nothing,
+  check_concurrent, checkpoint, peer_address, read_file, run_command, set_peer, write_file,
 }
 import ./acts
 import ./commencement
@@ -13,36 +12,55 @@ import ./model { Model }
 
 with scenarios
 
-// The repository and the mirror have the same acts. Under a key such as "mirror fees", `failures`
-// has the statuses with which that server answers its next requests for that act. `replies` is
-// the same, with whole replies.
-shared type FakeRepository {
+// The repository and the mirror have the same acts. `staged` has the replies that are still to be
+// given, by server and by act.
+shared type FakeServers {
   library: List<acts.Act>,
-  failures: Map<Text, List<Int>> = Map(),
-  replies: Map<Text, List<FakeResponse>> = Map(),
+  staged: Map<(Text, Text), List<FakeResponse>> = Map(),
 }
 
-FakeRepository is Peers {
+FakeServers is Peers {
   fn respond(edit self, request: PeerRequest) -> FakeResponse {
-    var act = copy @library.first_where(held => request.route == ["GET", "acts", "{held.id}.json"])
-      else return FakeResponse { status: 404 }
-    if edit @failures.get("{request.peer} {act.id}") is some(statuses) and not statuses.is_empty() {
-      return FakeResponse { status: statuses.remove(0) }
-    }
-
-    if edit @replies.get("{request.peer} {act.id}") is some(replies) and not replies.is_empty() {
+    act = copy @library.first_where(held => request.route == ["GET", "acts", "{held.id}.json"])
+      else return status(404)
+    if edit @staged.get((request.peer, act.id)) is some(replies) and not replies.is_empty() {
       return replies.remove(0)
     }
 
-    if act.title == garbled { act.id = "garbled" }
-    FakeResponse {
-      body: json.encode_deep(act) catch _ { panic("the test's acts are shallow") },
-      delay_ms: 100,
-    }
+    reply_with(act)
   }
 }
 
-with Peers = FakeRepository {
+fn reply_with(take act: acts.Act) -> FakeResponse {
+  if act.title == garbled { act.id = "garbled" }
+  FakeResponse {
+    body: json.encode_deep(act) catch _ { panic("the test's acts are shallow") },
+    delay_ms: 100,
+  }
+}
+
+// The server gives these replies to its next requests for the act, and then serves it as usual.
+fn stage(server: Text, id: Text, replies: List<FakeResponse>) {
+  Peers.staged[(server, id)] = replies
+}
+
+// Whether replies were staged, and the server has given them all.
+fn is_used_up(server: Text, id: Text) -> Bool { Peers.staged.get((server, id)) is some([]) }
+
+// More of the reply than any test asks for.
+fn lasting(reply: FakeResponse) -> List<FakeResponse> { List.filled(100, reply) }
+
+fn status(code: Int) -> FakeResponse { FakeResponse { status: code } }
+
+fn usual_reply(id: Str) -> FakeResponse {
+  reply_with(Peers.library.first_where(act => act.id == id) else panic("the library has the act"))
+}
+
+fn delayed(id: Str, delay: Duration) -> FakeResponse {
+  FakeResponse { ..usual_reply(id), delay_ms: delay.ms() }
+}
+
+with Peers = FakeServers {
   library: [
     new_law("bees"),
     new_law("harbor", ["fees"]),
@@ -147,11 +165,7 @@ test "whichever call to the disk fails, the request isn't blamed" {
 
 test "an outage exits with 3, and delivers nothing" {
   with_tool(command => {
-    set_peer_behavior("repository", Behavior {
-      path: "/acts/correction.json",
-      response: :status(503),
-    })
-
+    stage("repository", "correction", lasting(status(503)))
     expect run_command(command) == CommandResult {
       exit_code: 3,
       stderr: "statutes: can't fetch correction: the status was 503\n",
@@ -164,7 +178,7 @@ test "an outage exits with 3, and delivers nothing" {
 test "a maintenance page is an outage, and isn't blamed on the act" {
   body = each("<html>Down for maintenance</html>", "\u{feff}\n <!DOCTYPE html>")
   with_tool(command => {
-    set_peer_behavior("repository", Behavior { path: "/acts/fees.json", body })
+    stage("repository", "fees", lasting(FakeResponse { body }))
     since = checkpoint()
     expect run_command(command) == CommandResult {
       exit_code: 3,
@@ -174,7 +188,7 @@ test "a maintenance page is an outage, and isn't blamed on the act" {
     expect since.outgoing_calls("GET").count(call => call.contains("/acts/fees.json")) == 1
 
     // The folder has to be new, so this shows that none was left.
-    set_peer_behavior("repository", Behavior {})
+    stage("repository", "fees", [])
     expect run_command(command).exit_code == 0
   })
 }
@@ -182,7 +196,7 @@ test "a maintenance page is an outage, and isn't blamed on the act" {
 test "an amendment that's damaged or empty is unreadable, and isn't an outage" {
   body = each(`{"id": "fees",`, "")
   with_tool(command => {
-    set_peer_behavior("repository", Behavior { path: "/acts/fees.json", body })
+    stage("repository", "fees", lasting(FakeResponse { body }))
     expect run_command(command)
       == CommandResult { exit_code: 1, stdout: "As of 2022-01-01: 1 delivered, 1 withheld.\n" }
     expect read_file("delivery/withheld.txt") is some(list)
@@ -200,12 +214,8 @@ test "an amendment is unreadable if one of its days is malformed or misplaced" {
     (first_change, `{"commence": "soon"}`),
   )
   with_tool(command => {
-    body = commencement.fees_json
-    set_peer_behavior("repository", Behavior {
-      path: "/acts/fees.json",
-      body: body.replace(good, bad),
-    })
-
+    body = commencement.fees_json.replace(good, bad)
+    stage("repository", "fees", lasting(FakeResponse { body }))
     expect run_command(command).exit_code == 1
     expect read_file("delivery/withheld.txt") is some(list)
       and list.contains("\nharbor: because of fees\n\nActs at fault\n  fees is unreadable: ")
@@ -214,7 +224,7 @@ test "an amendment is unreadable if one of its days is malformed or misplaced" {
 
 test "a slow amendment is waited for, up to the timeout" {
   with_tool(command => {
-    set_peer_behavior("repository", Behavior { path: "/acts/correction.json", delay: 50s })
+    stage("repository", "correction", lasting(delayed("correction", 50s)))
     expect run_command("{command} --timeout 5s").exit_code == 3
     expect run_command(command).exit_code == 0
     expect read_file("delivery/laws/harbor.txt") == harbor_text
@@ -266,10 +276,6 @@ fn with_mirror(scene: fn(Str)) {
 
 fn without_mirror(command: Str) -> Str { command.cut_text(" --mirror").0 }
 
-fn answer_fees(peer: Str, behavior: Behavior) {
-  set_peer_behavior(peer, Behavior { ..behavior, path: "/acts/fees.json" })
-}
-
 // How many requests the peer has had for harbor, for fees and for fix.
 fn requests(since: Checkpoint, peer: Str) -> List<Int> {
   ["harbor", "fees", "fix"].map(
@@ -287,13 +293,13 @@ fn expect_harbor_delivered() {
 
 // The folder has to be new, so a run that succeeds shows that none was left.
 fn expect_no_folder(command: Str) {
-  set_peer("repository", :ok)
+  Peers.staged = Map()
   expect run_command(command) == CommandResult { stdout: summary }
 }
 
 test "the mirror isn't asked while the repository gives each act in its usual attempts" {
   (failures, is_listening) = each((0, true), (2, true), (3, true), (0, false))
-  Peers.failures["repository fees"] = List.filled(failures, 503)
+  stage("repository", "fees", List.filled(failures, status(503)))
   with_mirror(command => {
     if not is_listening { set_peer("mirror", :down, optional: true) }
     since = checkpoint()
@@ -305,9 +311,9 @@ test "the mirror isn't asked while the repository gives each act in its usual at
 }
 
 test "an act that the repository is down for comes from the mirror, and no other does" {
-  response: scenarios.PeerResponse = each(:status(503), :stall)
+  reply = each(status(503), delayed("fees", 1h))
   with_mirror(command => {
-    answer_fees("repository", Behavior { response })
+    stage("repository", "fees", lasting(reply))
     expect run_command("{without_mirror(command)} --timeout 1s").exit_code == 3
 
     since = checkpoint()
@@ -331,13 +337,11 @@ test "every act comes from the mirror if the repository can't be reached, or han
 }
 
 test "if the mirror is down too, it exits with 3 and gives both reasons" {
-  (response, reason) = each(
-    (scenarios.PeerResponse.status(502), "the status was 502"),
-    (scenarios.PeerResponse.slow(2s), "no response in time"),
-  )
+  (reply, reason) =
+    each((status(502), "the status was 502"), (delayed("fees", 2s), "no response in time"))
   with_mirror(command => {
-    answer_fees("repository", Behavior { response: :status(503) })
-    answer_fees("mirror", Behavior { response })
+    stage("repository", "fees", lasting(status(503)))
+    stage("mirror", "fees", lasting(reply))
     since = checkpoint()
     expect run_command("{command} --timeout 1s") == CommandResult {
       exit_code: 3,
@@ -350,18 +354,18 @@ test "if the mirror is down too, it exits with 3 and gives both reasons" {
 }
 
 test "the mirror is tried again after a passing failure" {
-  Peers.failures["mirror fees"] = [502]
+  stage("mirror", "fees", [status(502)])
   with_mirror(command => {
-    answer_fees("repository", Behavior { response: :status(503) })
+    stage("repository", "fees", lasting(status(503)))
     expect run_command(command) == CommandResult { stdout: summary, stderr: fees_line }
     expect_harbor_delivered()
   })
 }
 
 test "any other failure of the repository ends the run, just as it does with no mirror" {
-  behavior = each(Behavior { response: :status(403) }, Behavior { body: "<html>Sign in</html>" })
+  reply = each(status(403), FakeResponse { body: "<html>Sign in</html>" })
   with_mirror(command => {
-    answer_fees("repository", behavior)
+    stage("repository", "fees", lasting(reply))
     since = checkpoint()
     run = run_command(command)
     expect run.exit_code == 3 and run == run_command(without_mirror(command))
@@ -371,9 +375,9 @@ test "any other failure of the repository ends the run, just as it does with no 
 }
 
 test "the mirror isn't asked for an act that the repository lacks, or that's unreadable there" {
-  behavior = each(Behavior { response: :status(404) }, Behavior { body: "[]" })
+  reply = each(status(404), FakeResponse { body: "[]" })
   with_mirror(command => {
-    answer_fees("repository", behavior)
+    stage("repository", "fees", lasting(reply))
     since = checkpoint()
     expect run_command(command)
       == CommandResult { exit_code: 1, stdout: "As of 2022-01-01: 0 delivered, 1 withheld.\n" }
@@ -382,15 +386,15 @@ test "the mirror isn't asked for an act that the repository lacks, or that's unr
 }
 
 test "a mirror that doesn't give the act ends the run, and never makes the act missing" {
-  (behavior, reason) = each(
-    (Behavior { response: :status(404) }, "it has no copy"),
-    (Behavior { response: :status(410) }, "it has no copy"),
-    (Behavior { response: :status(403) }, "the status was 403"),
-    (Behavior { body: "<html>Sign in</html>" }, "the reply was a web page, and not an act"),
+  (reply, reason) = each(
+    (status(404), "it has no copy"),
+    (status(410), "it has no copy"),
+    (status(403), "the status was 403"),
+    (FakeResponse { body: "<html>Sign in</html>" }, "the reply was a web page, and not an act"),
   )
   with_mirror(command => {
-    answer_fees("repository", Behavior { response: :status(503) })
-    answer_fees("mirror", behavior)
+    stage("repository", "fees", lasting(status(503)))
+    stage("mirror", "fees", lasting(reply))
     expect run_command(command) == CommandResult {
       exit_code: 3,
       stderr: "statutes: can't fetch fees: the status was 503; from the mirror: {reason}\n",
@@ -402,11 +406,11 @@ test "a mirror that doesn't give the act ends the run, and never makes the act m
 
 test "an unreadable copy on the mirror withholds its law, as it would from the repository" {
   with_mirror(command => {
-    answer_fees("repository", Behavior { body: "[]" })
+    stage("repository", "fees", lasting(FakeResponse { body: "[]" }))
     usual = run_command(command.replace("--out delivery", "--out usual"))
 
-    answer_fees("repository", Behavior { response: :status(503) })
-    answer_fees("mirror", Behavior { body: "[]" })
+    stage("repository", "fees", lasting(status(503)))
+    stage("mirror", "fees", lasting(FakeResponse { body: "[]" }))
     expect run_command(command) == CommandResult { ..usual, exit_code: 1, stderr: fees_line }
     expect read_file("delivery/withheld.txt") is some(list)
       and list.contains("\nharbor: because of fees\n")
@@ -428,7 +432,7 @@ test "however long an outage lasts, each act gets all its attempts at both serve
   laws = List.filled_by(80, i => new_law("law-{i}"))
   with_mirror(command => {
     Peers.library = laws
-    for law in laws { Peers.failures["mirror {law.id}"] = [502, 502, 502] }
+    for law in laws { stage("mirror", law.id, List.filled(3, status(502))) }
     write_file(
       "license.json",
       license_json.replace(`["harbor", "bees"]`, json.encode(laws.map(law => law.id))),
@@ -456,7 +460,9 @@ test "whichever acts come from the mirror, the delivery is the model's" (
     usual = run_command(without_mirror(command).replace("--out delivery", "--out usual"))
 
     for index, act in case.library {
-      if down[index % 8] { Peers.failures["repository {act.id}"] = [500, 502, 503, 504] }
+      if down[index % 8] {
+        stage("repository", act.id, [500, 502, 503, 504].map(status))
+      }
     }
 
     since = checkpoint()
@@ -468,7 +474,7 @@ test "whichever acts come from the mirror, the delivery is the model's" (
     }
 
     // The mirror had one request for each act whose failures were all used, and no other.
-    mirrored = case.library.filter(act => Peers.failures.get("repository {act.id}") is some([]))
+    mirrored = case.library.filter(act => is_used_up("repository", act.id))
     expect since.outgoing_calls("GET").count(call => call.peer == "mirror") == mirrored.size
     expect run.stderr.lines().map(line => copy line).sorted()
       == mirrored.map(act => "statutes: {act.id} came from the mirror").sorted()
@@ -478,7 +484,7 @@ test "whichever acts come from the mirror, the delivery is the model's" (
 test "whatever fails at either server, a delivery that appears is the right one" {
   set_time_limit(120s)
   with_mirror(command => {
-    Peers.failures["repository fees"] = List.filled(4, 503)
+    stage("repository", "fees", List.filled(4, status(503)))
     run = simulate(() => run_command(command))
     if run.exit_code == 0 or read_file("delivery/withheld.txt") is not none {
       expect_harbor_delivered()
@@ -537,14 +543,14 @@ test "target words are replaced beside a mark that joins them to nothing" {
 const gzip_reason = "the reply had the encoding \"gzip\", and wasn't a readable act"
 
 fn in_gzip(is_page: Bool) -> FakeResponse {
-  body = if is_page { "<html>Sign in</html>" } else { json.encode_deep(Peers.library[1]) }
+  body = if is_page { "<html>Sign in</html>" } else { usual_reply("fees").body }
   FakeResponse { headers: [("Content-Encoding", "gzip")], binary_body: gzip.compress(body) }
 }
 
 test "a compressed act or page ends the run, and isn't blamed on the act" {
   is_page = each(false, true)
   with_mirror(command => {
-    Peers.replies["repository fees"] = [in_gzip(is_page)]
+    stage("repository", "fees", [in_gzip(is_page)])
     since = checkpoint()
     expect run_command(command)
       == CommandResult { exit_code: 3, stderr: "statutes: can't fetch fees: {gzip_reason}\n" }
@@ -556,8 +562,8 @@ test "a compressed act or page ends the run, and isn't blamed on the act" {
 test "so does one from the mirror" {
   is_page = each(false, true)
   with_mirror(command => {
-    answer_fees("repository", Behavior { response: :status(503) })
-    Peers.replies["mirror fees"] = [in_gzip(is_page)]
+    stage("repository", "fees", lasting(status(503)))
+    stage("mirror", "fees", [in_gzip(is_page)])
     expect run_command(command) == CommandResult {
       exit_code: 3,
       stderr: "statutes: can't fetch fees: the status was 503; from the mirror: {gzip_reason}\n",
@@ -569,8 +575,11 @@ test "so does one from the mirror" {
 
 test "an act that's readable as it stands is used, whatever encoding it's said to have" {
   with_mirror(command => {
-    answer_fees("repository", Behavior { headers: [("Content-Encoding", "utf-8")] })
+    labeled = FakeResponse { ..usual_reply("fees"), headers: [("Content-Encoding", "utf-8")] }
+    stage("repository", "fees", [labeled])
+    since = checkpoint()
     expect run_command(command) == CommandResult { stdout: summary }
+    expect is_used_up("repository", "fees") and requests(since, "repository") == [1, 1, 1]
     expect_harbor_delivered()
   })
 }
@@ -588,7 +597,7 @@ fn waits(since: Checkpoint, peer: Str) -> List<Int> {
 }
 
 test "Retry-After holds an act for just 2 seconds at a time, if there's still a mirror to ask" {
-  Peers.replies["repository fees"] = List.filled(4, unavailable("60"))
+  stage("repository", "fees", List.filled(4, unavailable("60")))
   with_mirror(command => {
     (since, start) = (checkpoint(), Clock.monotonic())
     expect run_command(command) == CommandResult { stdout: summary, stderr: fees_line }
@@ -598,7 +607,7 @@ test "Retry-After holds an act for just 2 seconds at a time, if there's still a 
 }
 
 test "a long Retry-After takes no attempt away" {
-  Peers.replies["repository fees"] = [unavailable("300")]
+  stage("repository", "fees", [unavailable("300")])
   with_mirror(command => {
     since = checkpoint()
     expect run_command(command) == CommandResult { stdout: summary }
@@ -608,7 +617,7 @@ test "a long Retry-After takes no attempt away" {
 
 test "with no mirror, Retry-After is obeyed for up to 60 seconds" {
   (asked, wait) = each(("4", 4), ("300", 60))
-  Peers.replies["repository fees"] = [unavailable(asked)]
+  stage("repository", "fees", [unavailable(asked)])
   with_mirror(command => {
     since = checkpoint()
     expect run_command(without_mirror(command)) == CommandResult { stdout: summary }
@@ -618,9 +627,9 @@ test "with no mirror, Retry-After is obeyed for up to 60 seconds" {
 
 test "so is the mirror's own" {
   (asked, wait) = each(("4", 4), ("300", 60))
-  Peers.replies["mirror fees"] = [unavailable(asked)]
+  stage("mirror", "fees", [unavailable(asked)])
   with_mirror(command => {
-    answer_fees("repository", Behavior { response: :status(503) })
+    stage("repository", "fees", lasting(status(503)))
     since = checkpoint()
     expect run_command(command) == CommandResult { stdout: summary, stderr: fees_line }
     expect waits(since, "mirror") == [wait]
@@ -676,8 +685,8 @@ test "whatever the failures and their headers, each server gets its attempts and
   at_mirror: Troubles,
   has_mirror: Bool,
 ) {
-  Peers.replies["repository fees"] = replies_for(at_repository)
-  Peers.replies["mirror fees"] = replies_for(at_mirror)
+  stage("repository", "fees", replies_for(at_repository))
+  stage("mirror", "fees", replies_for(at_mirror))
   with_mirror(command => {
     since = checkpoint()
     run = run_command(if has_mirror { command } else { without_mirror(command) })
