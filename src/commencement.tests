@@ -1,9 +1,7 @@
 // Staged acts, from the JSON that the repository holds to the files that the customer gets.
 import ./acts { Act, ActId }
-import ./delivery
-import ./helpers { amend, date, day, findings_for, insert, new_act, words }
+import ./helpers { amend, below_heading, day, delivery_of, insert, new_act, words }
 import ./invented
-import ./snapshot { License }
 
 const harbor_json = `
   {"id": "harbor", "title": "Harbor Act", "effective": "2010-01-01", "amended_by": ["fees"],
@@ -33,9 +31,7 @@ fn library_with(later: [Act]) -> List<Act> {
 
 // What each file has below its heading.
 fn files_from(library: [Act], as_of: Str, laws: [ActId] = ["harbor"]) -> Map<Text, Text> {
-  license = License { customer: "Ann", as_of: date(as_of), laws: Set.of(laws) }
-  files = delivery.files_of(snapshot.judge(license, findings_for(library, laws, license.as_of)))
-  Map.of(files, file => (file.name, "{(file.text.cut_text("\n\n").1 else "").trim()}"))
+  Map.of(delivery_of(library, laws, as_of), file => (file.name, copy below_heading(file.text)))
 }
 
 fn text(as_of: Str, later: [Act] = []) -> Text {

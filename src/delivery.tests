@@ -1,13 +1,11 @@
 import random
 import ./acts { Act, ActId }
-import ./helpers { amend, date, findings_for, garbled, new_act, new_law, insert, words }
+import ./helpers {
+  amend, below_heading, date, delivery_of, findings_for, garbled, insert, new_act, new_law,
+  snapshot_for, words,
+}
 import ./invented { Case }
 import ./model { Model }
-
-fn delivery_of(library: [Act], laws: [ActId], choices: [u8] = []) -> List<File> {
-  license = snapshot.License { customer: "Ann", as_of: date("2022-01-01"), laws: Set.of(laws) }
-  delivery_for(Case { library, license }, choices)
-}
 
 test "a delivery has each law's text and history, and both lists" {
   notice = "As of 2022-01-01. Licensed to Ann.\n\n"
@@ -33,7 +31,7 @@ test "withheld laws get no files, and their reasons keep one order" (choices: Li
       amend("harbor", "1", words("11", "20")),
     ]),
   ]
-  files = delivery_of(library, ["roads", "mills", "harbor", "airships"], choices)
+  files = delivery_of(library, ["roads", "mills", "harbor", "airships"], choices: choices)
   expect files.map(file => file.name) == ["contents.txt", "withheld.txt"]
   expect files[1].text.trim() == `
     Laws withheld
@@ -120,14 +118,12 @@ fn revision(effective: Str = "2020-01-01", more: [acts.Content] = []) -> Act {
   new_act("revision", effective, [amend("fees", "1", :repeal), amend("fees", "2", :repeal)] + more)
 }
 
-fn below_heading(file: File) -> Str { (file.text.cut_text("\n\n").1 else "").trim() }
-
 const harbor_as_enacted = "1. A ship pays ten crowns.\n\n2. No ship sails at night."
 
 test "a spent amendment's changes stand, and the history has its repeal" {
   files = delivery_after([revision()])
-  expect below_heading(files[0]) == "1. A ship pays twenty crowns."
-  expect below_heading(files[1]) == `
+  expect below_heading(files[0].text) == "1. A ship pays twenty crowns."
+  expect below_heading(files[1].text) == `
     Section 1
       2010-01-01 enacted as section 1: "A ship pays ten crowns."
       2015-01-01 fees s. 1: replace "ten" with "twenty" in section 1
@@ -142,14 +138,15 @@ test "a spent amendment's changes stand, and the history has its repeal" {
 
 test "a repeal cancels an instruction up to its own day, and no later" {
   files = delivery_after([revision("2015-01-01")])
-  expect below_heading(files[0]) == harbor_as_enacted and not files[1].text.contains("fees")
-  expect below_heading(delivery_after([revision("2015-01-02")])[0])
+  expect below_heading(files[0].text) == harbor_as_enacted and not files[1].text.contains("fees")
+  expect below_heading(delivery_after([revision("2015-01-02")])[0].text)
     == "1. A ship pays twenty crowns."
 }
 
 test "a spent repeal stands too" {
   restore = new_act("restore", "2021-01-01", [amend("revision", "1", :repeal)])
-  expect below_heading(delivery_after([revision("2014-01-01"), restore])[0]) == harbor_as_enacted
+  expect below_heading(delivery_after([revision("2014-01-01"), restore])[0].text)
+    == harbor_as_enacted
   expect delivery_after([revision(), restore])[1].text.contains(
     "    not undone 2020-01-01 by revision s. 1: in fees, repeal section 1\n"
       + "    not undone 2021-01-01 by restore s. 1: in revision, repeal section 1\n"
@@ -159,8 +156,8 @@ test "a spent repeal stands too" {
 test "a spent instruction goes before one that took its number, and each has its own alterations" {
   insertion = amend("fees", "1", insert(amend("harbor", "1", words("twenty", "thirty"))))
   files = delivery_after([revision(more: [insertion])])
-  expect below_heading(files[0]) == "1. A ship pays thirty crowns."
-  expect below_heading(files[1]).cut_text("\n\n").0 == `
+  expect below_heading(files[0].text) == "1. A ship pays thirty crowns."
+  expect below_heading(files[1].text).cut_text("\n\n").0 == `
     Section 1
       2010-01-01 enacted as section 1: "A ship pays ten crowns."
       2015-01-01 fees s. 1: replace "ten" with "twenty" in section 1
@@ -172,7 +169,7 @@ test "a spent instruction goes before one that took its number, and each has its
 
 test "a spent instruction that doesn't fit withholds its law" {
   files = delivery_after([revision()], fee: "nine")
-  expect files.size == 2 and below_heading(files[1]) == `
+  expect files.size == 2 and below_heading(files[1].text) == `
     harbor: because of fees
 
     Acts at fault
@@ -182,14 +179,13 @@ test "a spent instruction that doesn't fit withholds its law" {
 
 test "replacing an instruction undoes its change" {
   undo = new_act("undo", "2020-01-01", [amend("fees", "1", :replace(:text("Withdrawn.")))])
-  expect below_heading(delivery_after([undo])[0]) == "1. A ship pays ten crowns."
+  expect below_heading(delivery_after([undo])[0].text) == "1. A ship pays ten crowns."
 }
 
 // ## Invented repositories
 
 fn delivery_for(case: Case, choices: [u8] = []) -> List<File> {
-  findings = findings_for(case.library, case.license.laws.keys(), case.license.as_of, choices)
-  files_of(snapshot.judge(case.license, findings))
+  files_of(snapshot_for(case.library, case.license, choices))
 }
 
 // Checks every file against the model, and returns the delivery.

@@ -1,12 +1,14 @@
-// Short ways to write the acts that tests need.
+// Short ways to write the acts and licenses that tests need, and to run them without a server.
 import time { Date }
 import ./acts {
   Act, ActId, Change, Content, Instruction, Provision, Replacement, SectionNumber, Words,
 }
 import ./days { Day }
+import ./delivery { File }
 import ./findings { Findings }
 import ./ledger { Job }
 import ./schedule { Schedule }
+import ./snapshot { License, Snapshot }
 
 pub fn date(text: Str) -> Date { Date.read(text) else panic("a test's date is valid") }
 
@@ -78,3 +80,23 @@ pub fn findings_for(library: [Act], laws: [ActId], as_of: Date, choices: [u8] = 
 
   plan.findings()
 }
+
+pub fn anns_license(laws: [ActId], as_of: Str = "2022-01-01") -> License {
+  License { customer: "Ann", as_of: date(as_of), laws: Set.of(laws) }
+}
+
+pub fn snapshot_for(library: [Act], license: License, choices: [u8] = []) -> Snapshot {
+  snapshot.judge(license, findings_for(library, license.laws.keys(), license.as_of, choices))
+}
+
+// The files that Ann gets for these laws.
+pub fn delivery_of(
+  library: [Act],
+  laws: [ActId],
+  as_of: Str = "2022-01-01",
+  choices: [u8] = [],
+) -> List<File> {
+  delivery.files_of(snapshot_for(library, anns_license(laws, as_of), choices))
+}
+
+pub fn below_heading(text: Str) -> Str { (text.cut_text("\n\n").1 else "").trim() }

@@ -1,10 +1,9 @@
 import random
 import ./acts { Act, Words }
-import ./helpers { amend, date, findings_for, new_act, new_law, words }
+import ./helpers { amend, anns_license, new_act, new_law, snapshot_for, words }
 
 fn verdicts(library: [Act], laws: [ActId], day: Str = "2022-01-01") -> Text {
-  license = License { customer: "Ann", as_of: date(day), laws: Set.of(laws) }
-  snapshot = judge(license, findings_for(library, laws, license.as_of))
+  snapshot = snapshot_for(library, anns_license(laws, day))
   lines = snapshot.verdicts.map(((law, verdict)) => match verdict {
     :delivered(_) => "{law} delivered"
     :not_in_force(from) => "{law} from {from}"
@@ -88,8 +87,7 @@ test "each law names just the acts at fault behind it, however many there are" (
     .filter(_ => rng.below(10) > 0)
     .map(id => new_law(id, List.filled_by(rng.below(4), _ => ids[rng.below(ids.size)])))
   laws = ids.filter(_ => rng.below(3) == 0)
-  license = License { customer: "Ann", as_of: date("2022-01-01"), laws: Set.of(laws) }
-  snapshot = judge(license, findings_for(acts, laws, license.as_of))
+  snapshot = snapshot_for(acts, anns_license(laws))
   expect snapshot.faults.size > 64
   for (law, verdict) in snapshot.verdicts {
     behind = graph.reachable([law], id => snapshot.findings.prerequisites(id)).keys()
