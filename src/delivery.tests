@@ -191,8 +191,7 @@ fn delivery_for(case: Case, choices: [u8] = []) -> List<File> {
 // Checks every file against the model, and returns the delivery.
 fn check_against_model(case: Case) -> List<File> {
   files = delivery_for(case)
-  model = Model { library: case.library, laws: case.license.laws.keys(), day: case.license.as_of }
-  expect files.map(file => (file.name, file.text)) == model.delivery()
+  expect files.map(file => (file.name, file.text)) == Model(case.library, case.license).delivery()
   files
 }
 

@@ -6,7 +6,7 @@ import server/scenarios {
 }
 import ./acts
 import ./commencement
-import ./helpers { amend, garbled, new_act, new_law, words }
+import ./helpers { amend, anns_license, garbled, new_act, new_law, words }
 import ./invented
 import ./model { Model }
 
@@ -60,32 +60,44 @@ fn delayed(id: Str, delay: Duration) -> FakeResponse {
   FakeResponse { ..usual_reply(id), delay_ms: delay.ms() }
 }
 
+// Harbor needs fees and fix, and roads needs an amendment that's missing.
 with Peers = FakeServers {
   library: [
+    new_act("harbor", "2010-01-01", [:text("A ship pays ten crowns.")], ["fees"]),
+    new_act("fees", "2015-01-01", [amend("harbor", "1", words("ten", "twenty"))], ["fix"]),
+    new_act("fix", "2016-01-01", [amend("fees", "1", words("twenty", "thirty"))]),
     new_law("bees"),
-    new_law("harbor", ["fees"]),
     new_law("roads", ["tolls"]),
-    new_act("fees", "2020-01-01", [amend("harbor", "1", words("10", "20"))], ["correction"]),
-    new_act("correction", "2021-01-01", [amend("fees", "1", words("20", "12"))]),
   ],
 }
 
-const license_json = `{"customer": "Ann", "as_of": "2022-01-01", "laws": ["harbor", "bees"]}`
-const harbor_text = "The harbor act\nAs of 2022-01-01. Licensed to Ann.\n\n1. Pay 12.\n"
+const harbor_text =
+  "The harbor act\nAs of 2022-01-01. Licensed to Ann.\n\n1. A ship pays thirty crowns.\n"
 
-// The scene is given the usual command line.
-fn with_tool(scene: fn(Str)) {
+// The scene is given a command line that delivers the license from the repository.
+fn with_tool(license: License = anns_license(["harbor"]), scene: fn(Str)) {
   command = "license.json --repository {peer_address("repository")} --out delivery"
   scenarios.run(
     main,
     autostart: false,
-    files: [("license.json", license_json)],
+    files: [("license.json", json.encode(license))],
     () => scene(command),
   )
 }
 
+fn with_two_laws(scene: fn(Str)) { with_tool(anns_license(["harbor", "bees"]), scene) }
+
+fn mirrored(command: Str) -> Text { "{command} --mirror {peer_address("mirror")}" }
+
+// The folder has each of the model's files, and none for any other act.
+fn expect_folder_of(model: Model) {
+  expected = Map.of_pairs(model.delivery())
+  names = model.library.flat_map(act => ["laws/{act.id}.txt", "histories/{act.id}.txt"])
+  for name in names + expected.keys() { expect read_file("delivery/{name}") == expected.get(name) }
+}
+
 test "it delivers the licensed laws, and no other act" {
-  with_tool(command => {
+  with_two_laws(command => {
     expect run_command(command)
       == CommandResult { stdout: "As of 2022-01-01: 2 delivered, 0 withheld.\n" }
     expect read_file("delivery/laws/harbor.txt") == harbor_text
@@ -94,8 +106,7 @@ test "it delivers the licensed laws, and no other act" {
 }
 
 test "it exits with 1 if a law is withheld, and delivers the others" {
-  with_tool(command => {
-    write_file("license.json", license_json.replace("bees", "roads"))
+  with_tool(anns_license(["harbor", "roads"]), command => {
     expect run_command(command)
       == CommandResult { exit_code: 1, stdout: "As of 2022-01-01: 1 delivered, 1 withheld.\n" }
     expect read_file("delivery/laws/harbor.txt") == harbor_text
@@ -105,35 +116,30 @@ test "it exits with 1 if a law is withheld, and delivers the others" {
 
 test "the folder and the summary are the model's, for an invented repository" (seed: u32) {
   case = invented.case(seed)
-  model = Model { library: case.library, laws: case.license.laws.keys(), day: case.license.as_of }
-  expected = Map.of_pairs(model.delivery())
-  delivered = model.laws.count(law => expected.has("laws/{law}.txt"))
+  model = Model(case.library, case.license)
+  delivered = model.delivery().count(((name, _)) => name.starts_with("laws/"))
   withheld = model.laws.size - delivered
 
   Peers.library = case.library
-  with_tool(command => {
-    write_file("license.json", json.encode(case.license))
+  with_tool(case.license, command => {
     expect run_command(command) == CommandResult {
       exit_code: if withheld == 0 { 0 } else { 1 },
       stdout: "As of {model.day}: {delivered} delivered, {withheld} withheld.\n",
     }
 
-    names = case.library.flat_map(act => ["laws/{act.id}.txt", "histories/{act.id}.txt"])
-    for name in names + expected.keys() {
-      expect read_file("delivery/{name}") == expected.get(name)
-    }
+    expect_folder_of(model)
   })
 }
 
 test "a bad request exits with 2 before anything is fetched" {
-  with_tool(command => {
+  with_two_laws(command => {
     since = checkpoint()
     expect run_command("{command} --jobs 0").exit_code == 2
     expect run_command("{command} --timeout 0s").exit_code == 2
     expect run_command("license.json --repository ftp://laws.example --out delivery").exit_code == 2
     expect run_command(command.replace("license.json", "absent.json")).exit_code == 2
 
-    write_file("bad.json", license_json.replace("01-01", "02-30"))
+    write_file("bad.json", json.encode(anns_license(["harbor"])).replace("01-01", "02-30"))
     expect run_command(command.replace("license.json", "bad.json")).exit_code == 2
 
     write_file("delivery/earlier.txt", "kept")
@@ -143,7 +149,7 @@ test "a bad request exits with 2 before anything is fetched" {
 }
 
 test "a failing disk exits with 3, even from the start" {
-  with_tool(command => {
+  with_two_laws(command => {
     scenarios.main_host().edit_disk((edit disk) => { disk.failing_changes = [0] })
     expect run_command(command) is CommandResult { exit_code: 3, stdout: "", .. }
   })
@@ -152,7 +158,7 @@ test "a failing disk exits with 3, even from the start" {
 test "whichever call to the disk fails, the request isn't blamed" {
   set_time_limit(120s)
   calls_before = each(0..100)
-  with_tool(command => {
+  with_two_laws(command => {
     scenarios.main_host().edit_disk((edit disk) => { disk.failing_calls = [calls_before] })
     run = run_command(command)
     scenarios.main_host().edit_disk((edit disk) => { disk.failing_calls = [] })
@@ -164,12 +170,10 @@ test "whichever call to the disk fails, the request isn't blamed" {
 }
 
 test "an outage exits with 3, and delivers nothing" {
-  with_tool(command => {
-    stage("repository", "correction", lasting(status(503)))
-    expect run_command(command) == CommandResult {
-      exit_code: 3,
-      stderr: "statutes: can't fetch correction: the status was 503\n",
-    }
+  with_two_laws(command => {
+    stage("repository", "fix", lasting(status(503)))
+    expect run_command(command)
+      == CommandResult { exit_code: 3, stderr: "statutes: can't fetch fix: the status was 503\n" }
 
     expect read_file("delivery/laws/bees.txt") is none
   })
@@ -177,7 +181,7 @@ test "an outage exits with 3, and delivers nothing" {
 
 test "a maintenance page is an outage, and isn't blamed on the act" {
   body = each("<html>Down for maintenance</html>", "\u{feff}\n <!DOCTYPE html>")
-  with_tool(command => {
+  with_two_laws(command => {
     stage("repository", "fees", lasting(FakeResponse { body }))
     since = checkpoint()
     expect run_command(command) == CommandResult {
@@ -195,7 +199,7 @@ test "a maintenance page is an outage, and isn't blamed on the act" {
 
 test "an amendment that's damaged or empty is unreadable, and isn't an outage" {
   body = each(`{"id": "fees",`, "")
-  with_tool(command => {
+  with_two_laws(command => {
     stage("repository", "fees", lasting(FakeResponse { body }))
     expect run_command(command)
       == CommandResult { exit_code: 1, stdout: "As of 2022-01-01: 1 delivered, 1 withheld.\n" }
@@ -213,7 +217,7 @@ test "an amendment is unreadable if one of its days is malformed or misplaced" {
     (first_change, `{"replace": {"text": "Free.", "effective": "2016-01-01"}}`),
     (first_change, `{"commence": "soon"}`),
   )
-  with_tool(command => {
+  with_two_laws(command => {
     body = commencement.fees_json.replace(good, bad)
     stage("repository", "fees", lasting(FakeResponse { body }))
     expect run_command(command).exit_code == 1
@@ -223,8 +227,8 @@ test "an amendment is unreadable if one of its days is malformed or misplaced" {
 }
 
 test "a slow amendment is waited for, up to the timeout" {
-  with_tool(command => {
-    stage("repository", "correction", lasting(delayed("correction", 50s)))
+  with_two_laws(command => {
+    stage("repository", "fix", lasting(delayed("fix", 50s)))
     expect run_command("{command} --timeout 5s").exit_code == 3
     expect run_command(command).exit_code == 0
     expect read_file("delivery/laws/harbor.txt") == harbor_text
@@ -233,7 +237,7 @@ test "a slow amendment is waited for, up to the timeout" {
 
 test "whatever fails, a delivery that appears is the right one" {
   set_time_limit(120s)
-  with_tool(command => {
+  with_two_laws(command => {
     run = simulate(() => run_command(command))
     if run.exit_code == 0 or read_file("delivery/withheld.txt") is not none {
       expect read_file("delivery/laws/harbor.txt") == harbor_text
@@ -244,11 +248,11 @@ test "whatever fails, a delivery that appears is the right one" {
 
 test "a crash leaves the whole delivery or none" {
   set_time_limit(120s)
-  with_tool(command => check_all_or_nothing(command))
+  with_two_laws(command => check_all_or_nothing(command))
 }
 
 test "two runs with one folder act as if one ran after the other" {
-  with_tool(command => check_concurrent(command, command, busy: [
+  with_two_laws(command => check_concurrent(command, command, busy: [
     "can't save the delivery",
     "it's busy",
   ]))
@@ -259,23 +263,6 @@ test "two runs with one folder act as if one ran after the other" {
 const summary = "As of 2022-01-01: 1 delivered, 0 withheld.\n"
 const fees_line = "statutes: fees came from the mirror\n"
 
-// The scene is given a command line with a mirror. It delivers harbor, which needs fees and fix.
-fn with_mirror(scene: fn(Str)) {
-  Peers.library = [
-    new_act("harbor", "2010-01-01", [:text("A ship pays ten crowns.")], ["fees"]),
-    new_act("fees", "2015-01-01", [amend("harbor", "1", words("ten", "twenty"))], ["fix"]),
-    new_act("fix", "2016-01-01", [amend("fees", "1", words("twenty", "thirty"))]),
-  ]
-
-  mirror_address = peer_address("mirror")
-  with_tool(command => {
-    write_file("license.json", license_json.replace(`, "bees"`, ""))
-    scene("{command} --mirror {mirror_address}")
-  })
-}
-
-fn without_mirror(command: Str) -> Str { command.cut_text(" --mirror").0 }
-
 // How many requests the peer has had for harbor, for fees and for fix.
 fn requests(since: Checkpoint, peer: Str) -> List<Int> {
   ["harbor", "fees", "fix"].map(
@@ -284,11 +271,8 @@ fn requests(since: Checkpoint, peer: Str) -> List<Int> {
 }
 
 fn expect_harbor_delivered() {
-  expect read_file("delivery/laws/harbor.txt") is some(text)
-    and text.ends_with("\n1. A ship pays thirty crowns.\n")
-
-  model = Model { library: Peers.library, laws: ["harbor"], day: helpers.date("2022-01-01") }
-  for (name, text) in model.delivery() { expect read_file("delivery/{name}") == text }
+  expect read_file("delivery/laws/harbor.txt") == harbor_text
+  expect_folder_of(Model(Peers.library, anns_license(["harbor"])))
 }
 
 // The folder has to be new, so a run that succeeds shows that none was left.
@@ -300,10 +284,11 @@ fn expect_no_folder(command: Str) {
 test "the mirror isn't asked while the repository gives each act in its usual attempts" {
   (failures, is_listening) = each((0, true), (2, true), (3, true), (0, false))
   stage("repository", "fees", List.filled(failures, status(503)))
-  with_mirror(command => {
+  with_tool(command => {
+    with_mirror = mirrored(command)
     if not is_listening { set_peer("mirror", :down, optional: true) }
     since = checkpoint()
-    expect run_command(command) == CommandResult { stdout: summary }
+    expect run_command(with_mirror) == CommandResult { stdout: summary }
     expect requests(since, "repository") == [1, failures + 1, 1]
     expect requests(since, "mirror") == [0, 0, 0]
     expect_harbor_delivered()
@@ -312,12 +297,12 @@ test "the mirror isn't asked while the repository gives each act in its usual at
 
 test "an act that the repository is down for comes from the mirror, and no other does" {
   reply = each(status(503), delayed("fees", 1h))
-  with_mirror(command => {
+  with_tool(command => {
     stage("repository", "fees", lasting(reply))
-    expect run_command("{without_mirror(command)} --timeout 1s").exit_code == 3
+    expect run_command("{command} --timeout 1s").exit_code == 3
 
     since = checkpoint()
-    expect run_command("{command} --timeout 1s")
+    expect run_command("{mirrored(command)} --timeout 1s")
       == CommandResult { stdout: summary, stderr: fees_line }
     expect requests(since, "repository") == [1, 4, 1] and requests(since, "mirror") == [0, 1, 0]
     expect_harbor_delivered()
@@ -326,9 +311,9 @@ test "an act that the repository is down for comes from the mirror, and no other
 
 test "every act comes from the mirror if the repository can't be reached, or hangs up" {
   response: scenarios.PeerResponse = each(:down, :drop)
-  with_mirror(command => {
+  with_tool(command => {
     set_peer("repository", response)
-    run = run_command(command)
+    run = run_command(mirrored(command))
     expect run.exit_code == 0 and run.stdout == summary
     expect run.stderr.lines().map(line => copy line).sorted()
       == ["fees", "fix", "harbor"].map(id => "statutes: {id} came from the mirror")
@@ -339,11 +324,11 @@ test "every act comes from the mirror if the repository can't be reached, or han
 test "if the mirror is down too, it exits with 3 and gives both reasons" {
   (reply, reason) =
     each((status(502), "the status was 502"), (delayed("fees", 2s), "no response in time"))
-  with_mirror(command => {
+  with_tool(command => {
     stage("repository", "fees", lasting(status(503)))
     stage("mirror", "fees", lasting(reply))
     since = checkpoint()
-    expect run_command("{command} --timeout 1s") == CommandResult {
+    expect run_command("{mirrored(command)} --timeout 1s") == CommandResult {
       exit_code: 3,
       stderr: "statutes: can't fetch fees: the status was 503; from the mirror: {reason}\n",
     }
@@ -355,20 +340,20 @@ test "if the mirror is down too, it exits with 3 and gives both reasons" {
 
 test "the mirror is tried again after a passing failure" {
   stage("mirror", "fees", [status(502)])
-  with_mirror(command => {
+  with_tool(command => {
     stage("repository", "fees", lasting(status(503)))
-    expect run_command(command) == CommandResult { stdout: summary, stderr: fees_line }
+    expect run_command(mirrored(command)) == CommandResult { stdout: summary, stderr: fees_line }
     expect_harbor_delivered()
   })
 }
 
 test "any other failure of the repository ends the run, just as it does with no mirror" {
   reply = each(status(403), FakeResponse { body: "<html>Sign in</html>" })
-  with_mirror(command => {
+  with_tool(command => {
     stage("repository", "fees", lasting(reply))
     since = checkpoint()
-    run = run_command(command)
-    expect run.exit_code == 3 and run == run_command(without_mirror(command))
+    run = run_command(mirrored(command))
+    expect run.exit_code == 3 and run == run_command(command)
     expect requests(since, "mirror") == [0, 0, 0]
     expect_no_folder(command)
   })
@@ -376,10 +361,10 @@ test "any other failure of the repository ends the run, just as it does with no 
 
 test "the mirror isn't asked for an act that the repository lacks, or that's unreadable there" {
   reply = each(status(404), FakeResponse { body: "[]" })
-  with_mirror(command => {
+  with_tool(command => {
     stage("repository", "fees", lasting(reply))
     since = checkpoint()
-    expect run_command(command)
+    expect run_command(mirrored(command))
       == CommandResult { exit_code: 1, stdout: "As of 2022-01-01: 0 delivered, 1 withheld.\n" }
     expect requests(since, "mirror") == [0, 0, 0]
   })
@@ -392,10 +377,10 @@ test "a mirror that doesn't give the act ends the run, and never makes the act m
     (status(403), "the status was 403"),
     (FakeResponse { body: "<html>Sign in</html>" }, "the reply was a web page, and not an act"),
   )
-  with_mirror(command => {
+  with_tool(command => {
     stage("repository", "fees", lasting(status(503)))
     stage("mirror", "fees", lasting(reply))
-    expect run_command(command) == CommandResult {
+    expect run_command(mirrored(command)) == CommandResult {
       exit_code: 3,
       stderr: "statutes: can't fetch fees: the status was 503; from the mirror: {reason}\n",
     }
@@ -405,13 +390,14 @@ test "a mirror that doesn't give the act ends the run, and never makes the act m
 }
 
 test "an unreadable copy on the mirror withholds its law, as it would from the repository" {
-  with_mirror(command => {
+  with_tool(command => {
     stage("repository", "fees", lasting(FakeResponse { body: "[]" }))
-    usual = run_command(command.replace("--out delivery", "--out usual"))
+    usual = run_command(mirrored(command).replace("--out delivery", "--out usual"))
 
     stage("repository", "fees", lasting(status(503)))
     stage("mirror", "fees", lasting(FakeResponse { body: "[]" }))
-    expect run_command(command) == CommandResult { ..usual, exit_code: 1, stderr: fees_line }
+    expect run_command(mirrored(command))
+      == CommandResult { ..usual, exit_code: 1, stderr: fees_line }
     expect read_file("delivery/withheld.txt") is some(list)
       and list.contains("\nharbor: because of fees\n")
       and read_file("usual/withheld.txt") == list
@@ -430,16 +416,12 @@ test "a bad address for the mirror exits with 2 before anything is fetched" {
 
 test "however long an outage lasts, each act gets all its attempts at both servers" {
   laws = List.filled_by(80, i => new_law("law-{i}"))
-  with_mirror(command => {
-    Peers.library = laws
+  Peers.library = laws
+  with_tool(anns_license(laws.map(law => law.id)), command => {
     for law in laws { stage("mirror", law.id, List.filled(3, status(502))) }
-    write_file(
-      "license.json",
-      license_json.replace(`["harbor", "bees"]`, json.encode(laws.map(law => law.id))),
-    )
     set_peer("repository", :status(503))
     since = checkpoint()
-    run = run_command(command)
+    run = run_command(mirrored(command))
     expect run.exit_code == 0 and run.stderr.lines().size == laws.size
     for peer in ["repository", "mirror"] {
       expect since.outgoing_calls("GET").count(call => call.peer == peer) == 4 * laws.size
@@ -452,12 +434,10 @@ test "whichever acts come from the mirror, the delivery is the model's" (
   down: [Bool; 8],
 ) {
   case = invented.case(seed)
-  model = Model { library: case.library, laws: case.license.laws.keys(), day: case.license.as_of }
-  expected = Map.of_pairs(model.delivery())
-  with_mirror(command => {
-    Peers.library = case.library
-    write_file("license.json", json.encode(case.license))
-    usual = run_command(without_mirror(command).replace("--out delivery", "--out usual"))
+  model = Model(case.library, case.license)
+  Peers.library = case.library
+  with_tool(case.license, command => {
+    usual = run_command(command.replace("--out delivery", "--out usual"))
 
     for index, act in case.library {
       if down[index % 8] {
@@ -466,12 +446,9 @@ test "whichever acts come from the mirror, the delivery is the model's" (
     }
 
     since = checkpoint()
-    run = run_command(command)
+    run = run_command(mirrored(command))
     expect run.exit_code == usual.exit_code and run.stdout == usual.stdout
-    names = case.library.flat_map(act => ["laws/{act.id}.txt", "histories/{act.id}.txt"])
-    for name in names + expected.keys() {
-      expect read_file("delivery/{name}") == expected.get(name)
-    }
+    expect_folder_of(model)
 
     // The mirror had one request for each act whose failures were all used, and no other.
     mirrored = case.library.filter(act => is_used_up("repository", act.id))
@@ -483,9 +460,9 @@ test "whichever acts come from the mirror, the delivery is the model's" (
 
 test "whatever fails at either server, a delivery that appears is the right one" {
   set_time_limit(120s)
-  with_mirror(command => {
+  with_tool(command => {
     stage("repository", "fees", List.filled(4, status(503)))
-    run = simulate(() => run_command(command))
+    run = simulate(() => run_command(mirrored(command)))
     if run.exit_code == 0 or read_file("delivery/withheld.txt") is not none {
       expect_harbor_delivered()
     }
@@ -496,7 +473,7 @@ test "whatever fails at either server, a delivery that appears is the right one"
 
 // Delivers harbor with this text, which fees amends.
 fn with_rewording(text: Text, find: acts.Words, put: Text, scene: fn(CommandResult)) {
-  with_mirror(command => {
+  with_tool(command => {
     Peers.library = [
       new_act("harbor", "2010-01-01", [:text(text)], ["fees"]),
       new_act("fees", "2015-01-01", [amend("harbor", "1", words(find, put))]),
@@ -549,10 +526,10 @@ fn in_gzip(is_page: Bool) -> FakeResponse {
 
 test "a compressed act or page ends the run, and isn't blamed on the act" {
   is_page = each(false, true)
-  with_mirror(command => {
+  with_tool(command => {
     stage("repository", "fees", [in_gzip(is_page)])
     since = checkpoint()
-    expect run_command(command)
+    expect run_command(mirrored(command))
       == CommandResult { exit_code: 3, stderr: "statutes: can't fetch fees: {gzip_reason}\n" }
     expect requests(since, "repository") == [1, 1, 0] and requests(since, "mirror") == [0, 0, 0]
     expect_no_folder(command)
@@ -561,10 +538,10 @@ test "a compressed act or page ends the run, and isn't blamed on the act" {
 
 test "so does one from the mirror" {
   is_page = each(false, true)
-  with_mirror(command => {
+  with_tool(command => {
     stage("repository", "fees", lasting(status(503)))
     stage("mirror", "fees", [in_gzip(is_page)])
-    expect run_command(command) == CommandResult {
+    expect run_command(mirrored(command)) == CommandResult {
       exit_code: 3,
       stderr: "statutes: can't fetch fees: the status was 503; from the mirror: {gzip_reason}\n",
     }
@@ -574,7 +551,7 @@ test "so does one from the mirror" {
 }
 
 test "an act that's readable as it stands is used, whatever encoding it's said to have" {
-  with_mirror(command => {
+  with_tool(command => {
     labeled = FakeResponse { ..usual_reply("fees"), headers: [("Content-Encoding", "utf-8")] }
     stage("repository", "fees", [labeled])
     since = checkpoint()
@@ -598,9 +575,9 @@ fn waits(since: Checkpoint, peer: Str) -> List<Int> {
 
 test "Retry-After holds an act for just 2 seconds at a time, if there's still a mirror to ask" {
   stage("repository", "fees", List.filled(4, unavailable("60")))
-  with_mirror(command => {
+  with_tool(command => {
     (since, start) = (checkpoint(), Clock.monotonic())
-    expect run_command(command) == CommandResult { stdout: summary, stderr: fees_line }
+    expect run_command(mirrored(command)) == CommandResult { stdout: summary, stderr: fees_line }
     expect waits(since, "repository") == [2, 2, 2] and (Clock.monotonic() - start).seconds() == 6
     expect_harbor_delivered()
   })
@@ -608,9 +585,9 @@ test "Retry-After holds an act for just 2 seconds at a time, if there's still a 
 
 test "a long Retry-After takes no attempt away" {
   stage("repository", "fees", [unavailable("300")])
-  with_mirror(command => {
+  with_tool(command => {
     since = checkpoint()
-    expect run_command(command) == CommandResult { stdout: summary }
+    expect run_command(mirrored(command)) == CommandResult { stdout: summary }
     expect waits(since, "repository") == [2] and requests(since, "mirror") == [0, 0, 0]
   })
 }
@@ -618,9 +595,9 @@ test "a long Retry-After takes no attempt away" {
 test "with no mirror, Retry-After is obeyed for up to 60 seconds" {
   (asked, wait) = each(("4", 4), ("300", 60))
   stage("repository", "fees", [unavailable(asked)])
-  with_mirror(command => {
+  with_tool(command => {
     since = checkpoint()
-    expect run_command(without_mirror(command)) == CommandResult { stdout: summary }
+    expect run_command(command) == CommandResult { stdout: summary }
     expect waits(since, "repository") == [wait]
   })
 }
@@ -628,10 +605,10 @@ test "with no mirror, Retry-After is obeyed for up to 60 seconds" {
 test "so is the mirror's own" {
   (asked, wait) = each(("4", 4), ("300", 60))
   stage("mirror", "fees", [unavailable(asked)])
-  with_mirror(command => {
+  with_tool(command => {
     stage("repository", "fees", lasting(status(503)))
     since = checkpoint()
-    expect run_command(command) == CommandResult { stdout: summary, stderr: fees_line }
+    expect run_command(mirrored(command)) == CommandResult { stdout: summary, stderr: fees_line }
     expect waits(since, "mirror") == [wait]
   })
 }
@@ -687,9 +664,9 @@ test "whatever the failures and their headers, each server gets its attempts and
 ) {
   stage("repository", "fees", replies_for(at_repository))
   stage("mirror", "fees", replies_for(at_mirror))
-  with_mirror(command => {
+  with_tool(command => {
     since = checkpoint()
-    run = run_command(if has_mirror { command } else { without_mirror(command) })
+    run = run_command(if has_mirror { mirrored(command) } else { command })
     expect_attempts(since, "repository", at_repository, if has_mirror { 2 } else { 60 })
     if has_mirror and at_repository.size >= 4 {
       expect_attempts(since, "mirror", at_mirror, 60)

@@ -5,8 +5,13 @@ import time { Date }
 import ./acts { Act, ActId, Content, Instruction, Provision, Replacement, SectionNumber }
 import ./days { Day }
 import ./helpers { amend, garbled, insert, words }
+import ./snapshot { License }
 
 pub data Model { library: List<Act>, laws: List<ActId>, day: Date }
+
+pub fn Model.new(library: [Act], license: License) -> Model {
+  Model { library, laws: license.laws.keys(), day: license.as_of }
+}
 
 // A section as it stands. `enacted` is the line that its history begins with, if it's an original.
 data Clause {
