@@ -143,7 +143,7 @@ test "a repeal cancels an instruction up to its own day, and no later" {
     == "1. A ship pays twenty crowns."
 }
 
-test "a spent repeal stands too" {
+test "a repeal of an instruction stands once the repeal itself is spent" {
   restore = new_act("restore", "2021-01-01", [amend("revision", "1", :repeal)])
   expect below_heading(delivery_after([revision("2014-01-01"), restore])[0].text)
     == harbor_as_enacted
