@@ -1,13 +1,16 @@
 // The command as a whole. replies.tests, attempts.tests and mirror.tests have servers that fail.
 import server/scenarios {
-  CommandResult, Peers, check_all_or_nothing, check_concurrent, checkpoint, read_file, run_command,
-  write_file,
+  CommandResult, Peers, check_all_or_nothing, check_concurrent, checkpoint, peer_address, read_file,
+  run_command, set_peer, write_file,
 }
-import ./acts
-import ./helpers { amend, anns_license, new_act, words }
+import ./acts { Act }
+import ./days
+import ./helpers { amend, anns_license, below_heading, day, insert, new_act, new_law, words }
 import ./invented
 import ./model { Model }
-import ./scenes { expect_folder_of, fake_servers, harbor_text, summary, with_tool, with_two_laws }
+import ./scenes {
+  expect_folder_of, expect_no_folder, fake_servers, harbor_text, summary, with_tool, with_two_laws,
+}
 
 with scenarios
 with Peers = fake_servers()
@@ -46,6 +49,125 @@ test "the folder and the summary are the model's, for an invented repository" (s
     }
 
     expect_folder_of(model)
+  })
+}
+
+test "a license for no laws gets just the two lists, and makes no request" {
+  with_tool(anns_license([]), command => {
+    since = checkpoint()
+    expect run_command(command)
+      == CommandResult { stdout: "As of 2022-01-01: 0 delivered, 0 withheld.\n" }
+    expect since.outgoing_calls("GET").is_empty()
+    expect delivered("contents.txt") == "None." and delivered("withheld.txt") == "None."
+    scenarios.main_host().edit_disk((edit disk) => {
+      expect disk.files.keys().filter(path => path.contains("delivery/")).size == 2
+    })
+  })
+}
+
+test "a server's address may have a path, with or without a slash at its end" {
+  path = each("/v1/books", "/v1/books/")
+  asked = each("repository", "mirror")
+  Peers.library = [new_law("harbor")]
+  Peers.folder = ["v1", "books", "acts"]
+  (repository, mirror) = (peer_address("repository"), peer_address("mirror"))
+  with_tool(command => {
+    var with_paths = command.replace(repository, repository + path)
+    if asked == "mirror" {
+      set_peer("repository", :status(503))
+      with_paths += " --mirror {mirror}{path}"
+    }
+
+    since = checkpoint()
+    expect run_command(with_paths).exit_code == 0
+    expect since.outgoing_calls("GET").filter(call => call.peer == asked) is [call]
+      and call.text.starts_with("GET /v1/books/acts/harbor.json ")
+  })
+}
+
+// What the delivery's file has below its heading.
+fn delivered(name: Str) -> Text {
+  below_heading(read_file("delivery/{name}") else panic("the delivery has the file"))
+}
+
+// ## Odd sources
+
+// Harbor and these amendments, with true indexes.
+fn harbor_with(amendments: [Act]) -> List<Act> {
+  sections: List<acts.Content> = [:text("A ship pays ten crowns."), :text("A pilot is needed.")]
+  invented.indexed([new_act("harbor", "2010-01-01", sections)] + amendments)
+}
+
+test "a staged instruction follows a section's number, even to another section" {
+  var sunset = new_act("sunset", "2012-01-01", [amend("harbor", "2", :repeal)])
+  sunset.sections["1"].effective = day("2020-01-01")
+  shuffle = new_act("shuffle", "2015-01-01", [
+    amend("harbor", "2", :renumber("3")),
+    amend("harbor", "1", :renumber("2")),
+  ])
+  Peers.library = harbor_with([sunset, shuffle])
+  with_tool(command => {
+    expect run_command(command).exit_code == 0
+    expect delivered("laws/harbor.txt") == "3. A pilot is needed."
+  })
+}
+
+fn lamps(effective: days.Day?) -> Act {
+  new_act("lamps", "2015-01-01", [
+    amend("harbor", "3", insert(:text("Show a lamp."), effective)),
+    amend("harbor", "3", :commence(day("2030-01-01"))),
+  ])
+}
+
+test "an order can't put off a section that was inserted with no day of its own" {
+  Peers.library = harbor_with([lamps(none)])
+  with_tool(command => {
+    expect run_command(command).exit_code == 1
+    expect delivered("withheld.txt")
+      .ends_with("  lamps s. 2 can't be applied to harbor: section 3 is already in force")
+  })
+}
+
+test "an order can commence a section that was inserted to wait for one" {
+  Peers.library = harbor_with([lamps(day("by order"))])
+  with_tool(command => {
+    expect run_command(command).exit_code == 0
+    expect delivered("laws/harbor.txt").ends_with("\n3. [Not in force until 2030-01-01.]")
+  })
+}
+
+fn early_fees() -> Act {
+  new_act("fees", "2009-01-01", [amend("harbor", "1", words("ten", "twenty"))])
+}
+
+test "an amendment may be older than the law that it changes" {
+  Peers.library = harbor_with([early_fees()])
+  with_tool(command => {
+    expect run_command(command).exit_code == 0
+    expect delivered("histories/harbor.txt").starts_with(`
+      Section 1
+        2010-01-01 enacted as section 1: "A ship pays ten crowns."
+        2009-01-01 fees s. 1: replace "ten" with "twenty" in section 1
+      `)
+  })
+}
+
+test "a law that isn't in force yet is withheld, and even its older amendments aren't fetched" {
+  Peers.library = harbor_with([early_fees()])
+  with_tool(anns_license(["harbor"], "2009-06-01"), command => {
+    since = checkpoint()
+    expect run_command(command).exit_code == 1
+    expect since.outgoing_calls("GET") is [call] and call.contains("/acts/harbor.json")
+    expect delivered("withheld.txt") == "harbor: not in force until 2010-01-01"
+  })
+}
+
+test "control characters reach a law's file as they are, and are escaped in its history" {
+  Peers.library = [new_act("harbor", "2010-01-01", [:text("Pay\tten\u{1b}.")])]
+  with_tool(command => {
+    expect run_command(command).exit_code == 0
+    expect delivered("laws/harbor.txt") == "1. Pay\tten\u{1b}."
+    expect delivered("histories/harbor.txt").ends_with(`enacted as section 1: "Pay\tten\u001b."`)
   })
 }
 
@@ -111,6 +233,26 @@ test "a bad request exits with 2 before anything is fetched" {
     write_file("delivery/earlier.txt", "kept")
     expect run_command(command).exit_code == 2 and read_file("delivery/earlier.txt") == "kept"
     expect since.outgoing_calls("GET").is_empty()
+  })
+}
+
+test "a doubtful license exits with 2 before anything is fetched" {
+  license = `{"customer": "Ann", "as_of": "2022-01-01", "laws": ["harbor"]}`
+  (good, bad) = each(
+    (`"harbor"`, `"harbor", "harbor"`),
+    (`"harbor"`, `"Harbor"`),
+    (`"Ann"`, `" "`),
+    (`"laws"`, `"expires": "2030-01-01", "laws"`),
+  )
+  with_tool(command => {
+    write_file("license.json", license.replace(good, bad))
+    since = checkpoint()
+    run = run_command(command)
+    expect run.exit_code == 2 and run.stderr.starts_with("statutes: can't read the license: ")
+    expect since.outgoing_calls("GET").is_empty()
+
+    write_file("license.json", license)
+    expect_no_folder(command)
   })
 }
 

@@ -29,10 +29,11 @@ pub fn mirrored(command: Str) -> Text { "{command} --mirror {peer_address("mirro
 
 // ## The servers
 
-// The repository and the mirror have the same acts. `staged` has the replies that are still to be
-// given, by server and by act.
+// The repository and the mirror have the same acts, in the same folder. `staged` has the replies
+// that are still to be given, by server and by act.
 pub shared type FakeServers {
   pub library: List<acts.Act>,
+  pub folder: List<Text> = ["acts"],
   staged: Map<(Text, Text), List<FakeResponse>> = Map(),
 }
 
@@ -51,7 +52,7 @@ pub fn fake_servers() -> FakeServers {
 
 pub FakeServers is Peers {
   fn respond(edit self, request: PeerRequest) -> FakeResponse {
-    act = copy @library.first_where(held => request.route == ["GET", "acts", "{held.id}.json"])
+    act = copy @library.first_where(held => request.route == ["GET"] + @folder + ["{held.id}.json"])
       else return status(404)
     if edit @staged.get((request.peer, act.id)) is some(replies) and not replies.is_empty() {
       return replies.remove(0)
