@@ -13,6 +13,12 @@ pub type Repository { site: web.Site, uses_tls: Bool, timeout: Duration, longest
 // be a wrong address or a lapsed account.
 pub data Outage { id: ActId, reason: Text, is_down: Bool = false }
 
+// What the end of an attempt says about the server.
+type Ending =
+  | final    // It gave an answer, or another attempt would fail in the same way.
+  | unclear  // Another attempt may do better, but the server may not be what's at fault.
+  | down     // It couldn't be reached, stopped answering, or said that it can't serve for now.
+
 const down_statuses: List<u16> = [408, 429, 500, 502, 503, 504]
 const max_attempts = 4
 
@@ -27,78 +33,19 @@ pub fn at(url: Url, timeout: Duration, has_mirror: Bool = false) -> Repository {
 }
 
 pub fn Repository.fetch(self, id: ActId) -> Source {
-  // Only the repository's own word makes an act missing.
-  claim if succeeds and result is :missing {
-    any Repository.ask(_, _) returned answer {
-      answer is :response(reply) and (reply.status == 404 or reply.status == 410)
-    }
-  }
-
-  // A page is never taken for an act, whether sound or unreadable.
-  claim if succeeds {
-    every Repository.ask(_, _) returned answer {
-      answer is not :response(reply) or reply.status != 200 or not begins_with_tag(reply.body)
-    }
-  }
-
-  // It's down just when its attempts ended in one of the ways that count.
-  claim if fails Outage(outage) {
-    outage.id == id
-      and any Repository.ask(_, _) returned answer { outage.is_down == @shows_down(answer) }
-  }
-
-  // A refusal or a page is never passed off as the repository being down.
-  claim if fails Outage(outage) and outage.is_down {
-    every Repository.ask(_, _) returned answer {
-      answer is not :response(reply) or is_down_status(reply.status)
-    }
-  }
-
-  // Nor is a request that wasn't sent, unless the server was out of reach.
-  claim if fails Outage(outage) and outage.is_down {
-    every Repository.ask(_, _) returned answer {
-      answer is not :not_sent(cause) or @was_out_of_reach(cause)
-    }
-  }
-
-  claim if succeeds {
-    every Repository.ask(_, _) returned answer { not @shows_down(answer) }
-  }
+  // Its outcome is what the last attempt gave, whatever came before.
+  claim last Repository.ask returned sent
+    and (if succeeds { identical(result, @source_in(id, sent)) })
+    and (if fails Outage(outage) { @source_in(id, sent) fails outage })
 
   // It's never down before its fourth attempt, and never gets a fifth.
   claim if fails Outage(outage) and outage.is_down { web.Http.send.calls.size == 4 }
   claim web.Http.send.calls.size <= 4
 
-  sent = @ask(id)
-  is_down = @shows_down(sent)
-  :response(response) = sent else fail Outage { id, reason: sent.describe(), is_down }
-  if response.lacks_body() {
-    fail Outage { id, reason: response.status_alone().describe(), is_down }
-  }
-
-  if response.status is 404 | 410 { return :missing }
-  if response.status != 200 {
-    fail Outage { id, reason: "the status was {response.status}", is_down }
-  }
-
-  source = acts.parse(id, response.body)
-  if source is :unreadable(_) and encoding_of(response) is some(encoding) {
-    fail Outage {
-      id,
-      reason: "the reply had the encoding {lines.quote(encoding)}, and wasn't a readable act",
-    }
-  }
-
-  if is_page(response.body) {
-    fail Outage { id, reason: "the reply was a web page, and not an act" }
-  }
-
-  if source is :unreadable(problem) and response.maybe_truncated and not is_json(response.body) {
-    fail Outage { id, reason: "the reply gave no length, and may have been cut short: {problem}" }
-  }
-
-  source
+  @source_in(id, @ask(id))
 }
+
+// ## Making the attempts
 
 // Returns how the last attempt ended. A `web.Retry` won't do for this, since it lets headers and
 // other acts' failures take attempts away, and may report an earlier attempt than the last.
@@ -106,14 +53,14 @@ fn Repository.ask(self, id: ActId) -> web.SendResult {
   claim (last Repository.attempt returned sent and identical(sent, result))
     or (result is :canceled(_) and wait_out returned false)
 
-  // It never gives up early on a failure that's tried again, as each way of being down is.
-  claim if is_tried_again(result) or @shows_down(result) { web.Http.send.calls.size == 4 }
+  // It never gives up early while another attempt may do better.
+  claim if @ending_of(result) is not :final { web.Http.send.calls.size == 4 }
   claim web.Http.send.calls.size <= 4
 
   var delays = backoff.Backoff.new(first_delay: 500ms, max_delay: 2s)
   for _ in 1..max_attempts {
     sent = @attempt(id)
-    if not is_tried_again(sent) { return sent }
+    if @ending_of(sent) is :final { return sent }
 
     asked = min(web.retry_wait(sent), @longest_wait)
     if not wait_out(max(delays.next_delay(), asked)) { return :canceled(none) }
@@ -144,35 +91,86 @@ fn Repository.attempt(self, id: ActId) -> web.SendResult {
   }
 }
 
-fn is_tried_again(sent: web.SendResult) -> Bool {
+fn Repository.ending_of(self, sent: web.SendResult) -> Ending {
+  claim if sent is :timed_out | :lost(_) { result is :down }
+  claim if sent is :not_sent(cause) { (result is :down) == @was_out_of_reach(cause) }
+  claim if sent is :response(reply) { (result is :down) == is_down_status(reply.status) }
+  claim if sent is :truncated(status, _) and status != 200 {
+    (result is :down) == is_down_status(status)
+  }
+
   match sent {
-    :timed_out | :lost(_) | :truncated(200..=399, _) => true
-    :not_sent(cause) => not cause.is_lasting()
-    :truncated(status, _) | :too_large(status, _) => down_statuses.has(status)
-    :response(response) =>
-      down_statuses.has(response.status) or (response.status == 507 and web.retry_wait(sent) > 0s)
-    :invalid(_) | :canceled(_) => false
+    :timed_out | :lost(_) | :not_sent(:refused(_) | :timed_out) => :down
+    // A refused TLS handshake looks just like a connection that was lost during it.
+    :not_sent(:peer_closed) => if @uses_tls { :unclear } else { :down }
+    :not_sent(cause) => if cause.is_lasting() { :final } else { :unclear }
+    :truncated(200, :ended_early | :stream_reset(_) | :unmarked_end) => :down
+    :truncated(200, :timed_out | :stalled | :out_of_time) => :down
+    :truncated(200..=399, _) => :unclear
+    // A 507 says that the server has run out of room, and by asking for a wait, that it expects to
+    // have some again. But it isn't among the statuses for which the mirror may be asked.
+    :response(reply) if reply.status == 507 and web.retry_wait(sent) > 0s => :unclear
+    :response(web.Response { status, .. })
+      | :truncated(status, _)
+      | :too_large(status, _) => if down_statuses.has(status) { :down } else { :final }
+    :invalid(_) | :canceled(_) => :final
   }
 }
 
-// Whether the attempts ended in a timeout, a connection that couldn't be made or was lost, or one
-// of the statuses that a server gives when it's down.
-fn Repository.shows_down(self, sent: web.SendResult) -> Bool {
-  claim if sent is :timed_out | :lost(_) | :not_sent(:refused(_) | :timed_out) { result }
-  claim if sent is :response(reply) { result == is_down_status(reply.status) }
-  claim if sent is :truncated(status, _) and status != 200 { result == is_down_status(status) }
+// ## Judging the last attempt
 
-  match sent {
-    :timed_out | :lost(_) => true
-    // A refused TLS handshake looks just like a connection that was lost during it.
-    :not_sent(:peer_closed) => not @uses_tls
-    :not_sent(cause) => cause is :refused(_) | :timed_out
-    :truncated(200, :ended_early | :stream_reset(_) | :unmarked_end) => true
-    :truncated(200, :timed_out | :stalled | :out_of_time) => true
-    :truncated(status, _) | :too_large(status, _) => down_statuses.has(status)
-    :response(response) => down_statuses.has(response.status)
-    :invalid(_) | :canceled(_) => false
+// Judges the status, and leaves the body of a 200 to `source_in_body`.
+fn Repository.source_in(self, id: ActId, sent: web.SendResult) -> Source {
+  // Only the server's own word makes an act missing.
+  claim if succeeds and result is :missing {
+    sent is :response(reply) and (reply.status == 404 or reply.status == 410)
   }
+
+  // A page is never taken for an act, whether sound or unreadable.
+  claim if sent is :response(reply) and reply.status == 200 and begins_with_tag(reply.body) {
+    fails
+  }
+
+  // The server is reported as down just when that's how the attempt ended.
+  claim (fails Outage(outage) and outage.is_down) == (@ending_of(sent) is :down)
+  claim if fails Outage(outage) { outage.id == id }
+
+  is_down = @ending_of(sent) is :down
+  :response(response) = sent else fail Outage { id, reason: sent.describe(), is_down }
+  if response.lacks_body() {
+    fail Outage { id, reason: response.status_alone().describe(), is_down }
+  }
+
+  match response.status {
+    200 => source_in_body(id, response)
+    404 | 410 => :missing
+    else => fail Outage { id, reason: "the status was {response.status}", is_down }
+  }
+}
+
+// An act is only called unreadable if the body is what the server holds for it. A body that may be
+// something else is an outage, though the server isn't down.
+fn source_in_body(id: ActId, response: web.Response) -> Source {
+  source = acts.parse(id, response.body)
+
+  // The encoding comes first, since encoded bytes may begin with `<` by chance. So the message
+  // names the encoding, which is certain, even if the body looks like a page.
+  if source is :unreadable(_) and encoding_of(response) is some(encoding) {
+    fail Outage {
+      id,
+      reason: "the reply had the encoding {lines.quote(encoding)}, and wasn't a readable act",
+    }
+  }
+
+  if is_page(response.body) {
+    fail Outage { id, reason: "the reply was a web page, and not an act" }
+  }
+
+  if source is :unreadable(problem) and response.maybe_truncated and not is_json(response.body) {
+    fail Outage { id, reason: "the reply gave no length, and may have been cut short: {problem}" }
+  }
+
+  source
 }
 
 // The request asks for no encoding, but a store of compressed files may send one anyway.
@@ -200,6 +198,8 @@ fn is_json(body: [u8]) -> Bool {
   _ = json.parse_with(body, options) catch _ { return false }
   true
 }
+
+// ## Terms for claims
 
 // Whether there's a `<` with nothing before it but a byte order mark and ASCII white space.
 spec fn begins_with_tag(body: [u8]) -> Bool {
