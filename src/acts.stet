@@ -39,7 +39,7 @@ pub type Change =
 
 pub data Replacement { find: Words, put: Text }
 
-// The repository's answer for an id.
+// A server's answer for an id.
 pub type Source = found(Frozen<Act>) | missing | unreadable(Text)
 
 // In JSON, a section's `effective` stands beside its `text` or `amend`.

@@ -9,7 +9,7 @@ import settings
 import system
 import ./delivery
 import ./mirror
-import ./repository { Outage, Repository }
+import ./servers { Outage, Server }
 import ./snapshot { License, Snapshot }
 import ./workers
 
@@ -49,11 +49,11 @@ fn read_license(path: Path) -> License {
   }
 }
 
-fn server_at(option: Str, address: cli.Setting, timeout: Duration, has_mirror: Bool) -> Repository {
+fn server_at(option: Str, address: cli.Setting, timeout: Duration, has_fallback: Bool) -> Server {
   url = settings.parse_url(address.setting())
     else fail Failure.bad_request("{option} must be an http or https address")
 
-  repository.at(url, timeout, has_mirror) catch e {
+  servers.at(url, timeout, has_fallback) catch e {
     fail Failure.bad_request("can't use {option}: {e.operator_message()}")
   }
 }
@@ -85,10 +85,10 @@ fn deliver(options: Options) -> Snapshot {
     "--repository",
     options.repository,
     options.timeout,
-    has_mirror: options.mirror is not none,
+    has_fallback: options.mirror is not none,
   )
   fallback = options.mirror.map(
-    address => server_at("--mirror", address, options.timeout, has_mirror: false)
+    address => server_at("--mirror", address, options.timeout, has_fallback: false)
   )
 
   // Each act is owed all its attempts, however many other acts' handshakes have stalled.

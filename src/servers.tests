@@ -26,7 +26,7 @@ test "a lasting failure is an outage, and not a missing act" {
   expect fetch_given(List.filled(4, reply)) fails Outage { id: "bees", .. }
 }
 
-test "of all the statuses, just six show that the repository is down" {
+test "of all the statuses, just six show that a server is down" {
   for status in u16(201)..600 {
     if status is 404 | 410 { continue }
     expected = status is 408 | 429 | 500 | 502 | 503 | 504
@@ -36,7 +36,7 @@ test "of all the statuses, just six show that the repository is down" {
   }
 }
 
-test "it's down after a timeout, or a connection that can't be made or is lost" {
+test "a server is down after a timeout, or a connection that can't be made or is lost" {
   reply: web.SendResult = each(
     :timed_out,
     :not_sent(:timed_out),
@@ -52,7 +52,7 @@ test "it's down after a timeout, or a connection that can't be made or is lost" 
   expect is_down_after(List.filled(4, reply))
 }
 
-test "it isn't down after any other failure, even one that follows a 503" {
+test "a server isn't down after a refusal or a bad reply, even one that follows a 503" {
   reply: web.SendResult = each(
     web.reply(403),
     web.reply(200, "<html>Sign in</html>"),
@@ -66,7 +66,7 @@ test "it isn't down after any other failure, even one that follows a 503" {
   expect not is_down_after([web.reply(503)] + List.filled(3, reply))
 }
 
-test "it isn't down if a setting or a certificate stands in the way" {
+test "a server isn't down if a setting or a certificate stands in the way" {
   cause: web.NotSent =
     each(:denied, :untrusted(:wrong_host), :tls_mismatch, :needs_client_certificate)
   expect not is_down_after([:not_sent(cause)])
@@ -78,13 +78,13 @@ test "a connection that's closed before the request is lost, unless that may be 
   expect fetch_given(closed[..3] + [web.reply(200, bees)]) is :found(_)
 }
 
-test "it isn't down because this program has run out of files" {
+test "a server isn't down because this program has run out of files" {
   unsent = List.filled(4, web.SendResult.not_sent(:too_many))
   expect not is_down_after(unsent)
   expect fetch_given(unsent[..3] + [web.reply(200, bees)]) is :found(_)
 }
 
-test "some failures that don't show it to be down are tried again too, and the rest aren't" {
+test "of the failures that don't show a server to be down, only some are tried again" {
   (reply, is_retried): (web.SendResult, Bool) = each(
     (:truncated(200, :bad_framing), true),
     (:truncated(302, :ended_early), true),
@@ -104,7 +104,7 @@ test "a header that says not to try again takes no attempt away" {
   expect fetch_given([refusal, web.reply(200, bees)]) is :found(_)
 }
 
-test "it isn't down if the last attempt met a bad certificate, whatever came before" {
+test "a server isn't down if the last attempt met a bad certificate, whatever came before" {
   expect not is_down_after([web.reply(503), :not_sent(:untrusted(:chain))])
 }
 

@@ -1,4 +1,5 @@
-// Fetches acts from the repository, which serves each one at acts/ID.json.
+// Fetches acts from one server, which may be the repository or its mirror. Either has each act at
+// acts/ID.json.
 import backoff
 import json
 import tasks
@@ -6,11 +7,11 @@ import web
 import ./acts { ActId, Source }
 import ./lines
 
-pub type Repository { site: web.Site, uses_tls: Bool, timeout: Duration, longest_wait: Duration }
+pub type Server { site: web.Site, uses_tls: Bool, timeout: Duration, longest_wait: Duration }
 
-// The repository neither sent an act nor said that it's missing. No law is withheld for this, since
-// that would make the delivery depend on luck. If the repository isn't simply down, the cause may
-// be a wrong address or a lapsed account.
+// The server neither sent an act nor said that it's missing. No law is withheld for this, since
+// that would make the delivery depend on luck. If the server isn't simply down, the cause may be a
+// wrong address or a lapsed account.
 pub data Outage { id: ActId, reason: Text, is_down: Bool = false }
 
 // What the end of an attempt says about the server.
@@ -22,19 +23,19 @@ type Ending =
 const down_statuses: List<u16> = [408, 429, 500, 502, 503, 504]
 const max_attempts = 4
 
-// A server that asks for a long wait gets less of it if there's still a mirror to ask.
-pub fn at(url: Url, timeout: Duration, has_mirror: Bool = false) -> Repository {
-  Repository {
+// A server that asks for a long wait gets less of it if there's another to fall back on.
+pub fn at(url: Url, timeout: Duration, has_fallback: Bool = false) -> Server {
+  Server {
     site: web.site(url),
     uses_tls: url.lower_ascii().starts_with("https:"),
     timeout,
-    longest_wait: if has_mirror { 2s } else { 60s },
+    longest_wait: if has_fallback { 2s } else { 60s },
   }
 }
 
-pub fn Repository.fetch(self, id: ActId) -> Source {
+pub fn Server.fetch(self, id: ActId) -> Source {
   // Its outcome is what the last attempt gave, whatever came before.
-  claim last Repository.ask returned sent
+  claim last Server.ask returned sent
     and (if succeeds { identical(result, @source_in(id, sent)) })
     and (if fails Outage(outage) { @source_in(id, sent) fails outage })
 
@@ -49,8 +50,8 @@ pub fn Repository.fetch(self, id: ActId) -> Source {
 
 // Returns how the last attempt ended. A `web.Retry` won't do for this, since it lets headers and
 // other acts' failures take attempts away, and may report an earlier attempt than the last.
-fn Repository.ask(self, id: ActId) -> web.SendResult {
-  claim (last Repository.attempt returned sent and identical(sent, result))
+fn Server.ask(self, id: ActId) -> web.SendResult {
+  claim (last Server.attempt returned sent and identical(sent, result))
     or (result is :canceled(_) and wait_out returned false)
 
   // It never gives up early while another attempt may do better.
@@ -75,7 +76,7 @@ fn wait_out(delay: Duration) -> Bool { tasks.sleep(delay) is :woke }
 // Sends one request. Without `is_retried`, which a `web.Client` only sets for its own retries, one
 // that's lost on a reused connection would be sent twice, and an error whose body broke off would
 // lose its Retry-After.
-fn Repository.attempt(self, id: ActId) -> web.SendResult {
+fn Server.attempt(self, id: ActId) -> web.SendResult {
   claim result is :invalid(_)
     or (last web.Http.send returned answer and match answer {
       :ok(sent) => identical(sent, result)
@@ -91,7 +92,7 @@ fn Repository.attempt(self, id: ActId) -> web.SendResult {
   }
 }
 
-fn Repository.ending_of(self, sent: web.SendResult) -> Ending {
+fn Server.ending_of(self, sent: web.SendResult) -> Ending {
   claim if sent is :timed_out | :lost(_) { result is :down }
   claim if sent is :not_sent(cause) { (result is :down) == @was_out_of_reach(cause) }
   claim if sent is :response(reply) { (result is :down) == is_down_status(reply.status) }
@@ -120,7 +121,7 @@ fn Repository.ending_of(self, sent: web.SendResult) -> Ending {
 // ## Judging the last attempt
 
 // Judges the status, and leaves the body of a 200 to `source_in_body`.
-fn Repository.source_in(self, id: ActId, sent: web.SendResult) -> Source {
+fn Server.source_in(self, id: ActId, sent: web.SendResult) -> Source {
   // Only the server's own word makes an act missing.
   claim if succeeds and result is :missing {
     sent is :response(reply) and (reply.status == 404 or reply.status == 410)
@@ -184,7 +185,7 @@ fn encoding_of(response: web.Response) -> Text? {
 
 const white_space = ascii_set(" \t\n\u{b}\u{c}\r")
 
-// A repository that's down may say so in a web page, with status 200.
+// A maintenance or sign-in page may come with status 200.
 fn is_page(body: [u8]) -> Bool {
   claim result == begins_with_tag(body)
 
@@ -212,6 +213,6 @@ spec fn begins_with_tag(body: [u8]) -> Bool {
 spec fn is_down_status(status: u16) -> Bool { status is 408 | 429 | 500 | 502 | 503 | 504 }
 
 // Whether the connection couldn't be made, or was lost where there's no handshake to refuse.
-spec fn Repository.was_out_of_reach(self, cause: web.NotSent) -> Bool {
+spec fn Server.was_out_of_reach(self, cause: web.NotSent) -> Bool {
   cause is :refused(_) | :timed_out or (cause is :peer_closed and not @uses_tls)
 }
