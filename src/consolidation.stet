@@ -12,7 +12,7 @@ pub type Consolidated {
   // What this act, as amended, does to each of the others.
   pub readonly steps_by_target: Map<ActId, List<Step>>,
 }
-  // The steps are the act's instructions, in force or spent, each once and with its own day.
+  // The steps are the act's instructions, current or spent, each once and with its own day.
   claim lists_instructions(@steps_by_target, @act, @sections)
 
 // The steps that an act's amendments have for it, split at the end of a day.
@@ -89,20 +89,21 @@ spec fn is_first_misfit(step: Step, enacted: Sections, due: [Step]) -> Bool {
 
 // Returns what the amendments do to the target by the end of the day, and what they'll do later.
 fn agenda(target: ActId, amendments: [Frozen<Consolidated>], day: Date) -> Agenda {
-  // A step is there once for each amendment in force that orders it, so no other step is.
+  // A step is there once for each amendment in force that instructs it, so no other step is.
   claim every step: Step {
     result.due.count_of(step) + result.pending.count_of(step) == amendments.count(
       amendment => amendment.act.effective <= day
-        and orders(amendment.act, amendment.sections, target, step)
+        and instructs(amendment.act, amendment.sections, target, step)
     )
   }
 
   claim every step in result.due {
-    step.effective is :on(date) and date <= day and is_ordered_by_any(amendments, target, step)
+    step.effective is :on(date) and date <= day and is_instructed_by_any(amendments, target, step)
   }
 
   claim every step in result.pending {
-    (step.effective is not :on(date) or date > day) and is_ordered_by_any(amendments, target, step)
+    (step.effective is not :on(date) or date > day)
+      and is_instructed_by_any(amendments, target, step)
   }
 
   claim every i in 1..result.due.size { may_precede(result.due[i - 1], result.due[i]) }
@@ -114,7 +115,7 @@ fn agenda(target: ActId, amendments: [Frozen<Consolidated>], day: Date) -> Agend
     invariant every step: Step {
       steps.count_of(step) == amendments[..at].count(
         earlier => earlier.act.effective <= day
-          and orders(earlier.act, earlier.sections, target, step)
+          and instructs(earlier.act, earlier.sections, target, step)
       )
     }
 
@@ -172,8 +173,12 @@ fn goes_before(a: Step, b: Step) -> Bool {
   a.source.former is some(i) and (b.source.former is not some(j) or i < j)
 }
 
-spec fn is_ordered_by_any(amendments: [Frozen<Consolidated>], target: ActId, step: Step) -> Bool {
-  any amendment in amendments { orders(amendment.act, amendment.sections, target, step) }
+spec fn is_instructed_by_any(
+  amendments: [Frozen<Consolidated>],
+  target: ActId,
+  step: Step,
+) -> Bool {
+  any amendment in amendments { instructs(amendment.act, amendment.sections, target, step) }
 }
 
 pub spec fn are_distinct(amendments: [Frozen<Consolidated>]) -> Bool {
@@ -193,31 +198,31 @@ pub proof fn order_of_amendments_is_ignored(
 
   claim agenda(target, a, day) == agenda(target, b, day)
 
-  // A section of an amendment, in force or former, holds just one instruction, so different steps
+  // A section of an amendment, current or former, holds just one instruction, so different steps
   // never tie.
   permutation_sorted(agenda(target, a, day).due, agenda(target, b, day).due, goes_before)
   permutation_sorted(agenda(target, a, day).pending, agenda(target, b, day).pending, goes_before)
 }
 
-// A repeal after an instruction's own day leaves its act ordering the same changes, in the same
+// A repeal after an instruction's own day leaves its act making the same changes, in the same
 // order.
 pub proof fn late_repeal_undoes_nothing(act: Act, was: Sections, repeal: Step, now: Sections) {
   require repeal.change is :repeal
-  require was.in_force.get(repeal.section) is some(section)
+  require was.current.get(repeal.section) is some(section)
     and section.day.is_before(repeal.effective)
   require identical(was.after_all([repeal]), some(now))
 
   claim every target: ActId {
     every step: Step {
-      not orders(act, was, target, step)
-        or orders(act, now, target, after_repeal(step, was, repeal))
+      not instructs(act, was, target, step)
+        or instructs(act, now, target, after_repeal(step, was, repeal))
     }
   }
 
   claim every target: ActId {
     every step: Step {
-      not orders(act, now, target, step) or any earlier: Step {
-        orders(act, was, target, earlier) and after_repeal(earlier, was, repeal) == step
+      not instructs(act, now, target, step) or any earlier: Step {
+        instructs(act, was, target, earlier) and after_repeal(earlier, was, repeal) == step
       }
     }
   }
@@ -225,7 +230,7 @@ pub proof fn late_repeal_undoes_nothing(act: Act, was: Sections, repeal: Step, n
   claim every target: ActId {
     every a: Step {
       every b: Step {
-        if orders(act, was, target, a) and orders(act, was, target, b) {
+        if instructs(act, was, target, a) and instructs(act, was, target, b) {
           may_precede(a, b)
             == may_precede(after_repeal(a, was, repeal), after_repeal(b, was, repeal))
         }
@@ -236,9 +241,9 @@ pub proof fn late_repeal_undoes_nothing(act: Act, was: Sections, repeal: Step, n
   prove now.repealed.size == was.repealed.size + 1
   prove every target: ActId {
     every step: Step {
-      if orders(act, now, target, step) and step.source.former == was.repealed.size {
+      if instructs(act, now, target, step) and step.source.former == was.repealed.size {
         earlier = Step { ..step, source: Citation { ..step.source, former: none } }
-        orders(act, was, target, earlier) and after_repeal(earlier, was, repeal) == step
+        instructs(act, was, target, earlier) and after_repeal(earlier, was, repeal) == step
       }
     }
   }
@@ -256,12 +261,12 @@ fn steps_of(act: Act, amended: Sections) -> Map<ActId, List<Step>> {
   claim lists_instructions(result, act, amended)
 
   var steps = Map<ActId, List<Step>>()
-  for number, section in amended.in_force {
+  for number, section in amended.current {
     invariant every _, listed in steps { not listed.is_empty() }
     invariant every target: ActId {
       every step: Step {
         steps_for(steps, target).count_of(step)
-          == if orders(act, amended, target, step)
+          == if instructs(act, amended, target, step)
               and step.source.former is none
               and not _rest.has(step.source.section) {
                 1
@@ -280,7 +285,7 @@ fn steps_of(act: Act, amended: Sections) -> Map<ActId, List<Step>> {
     invariant every target: ActId {
       every step: Step {
         steps_for(steps, target).count_of(step)
-          == if orders(act, amended, target, step)
+          == if instructs(act, amended, target, step)
               and (step.source.former is not some(i) or i < at) {
                 1
               } else {
@@ -320,7 +325,7 @@ spec fn lists_instructions(steps: Map<ActId, List<Step>>, act: Act, sections: Se
   (every _, listed in steps { not listed.is_empty() }) and every target: ActId {
     every step: Step {
       steps_for(steps, target).count_of(step)
-        == if orders(act, sections, target, step) { 1 } else { 0 }
+        == if instructs(act, sections, target, step) { 1 } else { 0 }
     }
   }
 }
@@ -330,7 +335,7 @@ spec fn steps_for(steps: Map<ActId, List<Step>>, target: ActId) -> [Step] {
 }
 
 // Whether the act, with these sections, tells the target to take the step.
-spec fn orders(act: Act, sections: Sections, target: ActId, step: Step) -> Bool {
+spec fn instructs(act: Act, sections: Sections, target: ActId, step: Step) -> Bool {
   step.source.act == act.id
     and standing(sections, step.source) is some(section)
     and step.effective == section.day
@@ -340,9 +345,9 @@ spec fn orders(act: Act, sections: Sections, target: ActId, step: Step) -> Bool 
     and instruction.change == step.change
 }
 
-// The cited section, if it's in force or was repealed after its own day.
+// The cited section, if it's current or was repealed after its own day.
 spec fn standing(sections: Sections, source: Citation) -> Section? {
-  at = source.former else return sections.in_force.get(source.section)
+  at = source.former else return sections.current.get(source.section)
   (number, section) = try sections.repealed.get(at)
   repeal = try section.history.last()
   if number == source.section and rank(repeal.effective) > rank(section.day) {

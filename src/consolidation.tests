@@ -9,7 +9,7 @@ fn harbor() -> Act { new_act("harbor", "2010-01-01", [:text("Pay 1.")]) }
 fn new_fee(from: Int, to: Int) -> acts.Content { amend("harbor", "1", words("{from}", "{to}")) }
 
 fn fee_as_of(day: Str, amendments: [Act]) -> acts.Content {
-  as_of(day, harbor(), amendments.map(act => as_of(day, act))).sections.in_force["1"].content
+  as_of(day, harbor(), amendments.map(act => as_of(day, act))).sections.current["1"].content
 }
 
 test "amendments apply by date, up to and including the chosen day" {
@@ -44,7 +44,7 @@ test "an amendment is read as altered, once the alteration is in force" {
 
   for (day, text) in [("2020-12-31", "Pay 20."), ("2021-01-01", expected)] {
     law = as_of(day, harbor(), [as_of(day, fees, [as_of(day, correction)])])
-    expect law.sections.in_force["1"].content == :text(text)
+    expect law.sections.current["1"].content == :text(text)
   }
 }
 

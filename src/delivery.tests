@@ -276,8 +276,7 @@ test "a late repeal of any instruction changes no other act's text, and only add
     )
     swept = rng.choice(amendments) else continue
     findings = findings_for(case.library, [swept.id], case.license.as_of)
-    numbers =
-      findings.consolidated[swept.id].sections.in_force.keys().filter(_ => rng.below(3) != 0)
+    numbers = findings.consolidated[swept.id].sections.current.keys().filter(_ => rng.below(3) != 0)
     sweep = new_act("sweep", "2030-01-01", numbers.map(number => amend(swept.id, number, :repeal)))
     library = case.library.map(act => {
       if sweep.amends.has(act.id) {

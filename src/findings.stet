@@ -30,7 +30,7 @@ pub fn Findings.targets(self, id: ActId) -> List<ActId> {
 
   var targets = Set<ActId>()
   for provision in act.sections.values() {
-    if provision.content is :amend(order) { targets.add(order.act) }
+    if provision.content is :amend(instruction) { targets.add(instruction.act) }
   }
 
   targets.keys()
@@ -111,7 +111,7 @@ pub spec fn Findings.instructs(self, id: ActId, target: ActId) -> Bool {
       done.steps_by_target.has(target)
     } else {
       any provision in act.sections.values() {
-        provision.content is :amend(order) and order.act == target
+        provision.content is :amend(instruction) and instruction.act == target
       }
     }
 }

@@ -121,8 +121,8 @@ fn Model.targets_of(self, act: Act) -> Set<ActId> {
     else => act.sections.values().map(provision => provision.content)
   }
 
-  Set.of(contents.filter_map(content => if content is :amend(order) {
-    some(order.act)
+  Set.of(contents.filter_map(content => if content is :amend(instruction) {
+    some(instruction.act)
   } else {
     none
   }))
@@ -135,14 +135,14 @@ fn Model.reading(self, id: ActId, path: [ActId] = []) -> Reading {
   listed = @amendments_of(id).filter_map(other => @act(other))
   if path.has(id) or listed.size < @amendments_of(id).size { return :unknown }
 
-  var ordered = List<(ActId, Event)>()
+  var events = List<(ActId, Event)>()
   for amendment in listed.sorted_by(other => (padded(other.id), other.id)) {
     if amendment.effective > @day { continue }
     :stands(standing) = @reading(amendment.id, path + [id]) else return :unknown
     for clause in standing.operative() {
       :amend(instruction) = clause.content else continue
       if instruction.act != id { continue }
-      ordered.push(
+      events.push(
         (
           amendment.id,
           Event {
@@ -156,11 +156,11 @@ fn Model.reading(self, id: ActId, path: [ActId] = []) -> Reading {
     }
   }
 
-  ordered.sort_by(((_, event)) => event.effective[..])
-  due = ordered.filter(((_, event)) => event.effective <= "{@day}")
+  events.sort_by(((_, event)) => event.effective[..])
+  due = events.filter(((_, event)) => event.effective <= "{@day}")
   var standing = Standing {
     act_date: act.effective,
-    to_come: ordered[due.size..].map(((_, event)) => event),
+    to_come: events[due.size..].map(((_, event)) => event),
     clauses: act.sections.map((number, provision) => Clause {
       number,
       content: provision.content,
@@ -247,7 +247,7 @@ fn Standing.after(self, event: Event) -> Standing {
 fn reword(content: Content, replacement: Replacement) -> Content {
   match content {
     :text(text) => :text(swap_words(text, replacement))
-    :amend(order) => amend(order.act, order.section, match order.change {
+    :amend(instruction) => amend(instruction.act, instruction.section, match instruction.change {
       :insert(inner) => insert(reword(inner.content, replacement), inner.effective)
       :replace(inner) => :replace(reword(inner, replacement))
       :replace_words(inner) => words(inner.find, swap_words(inner.put, replacement))

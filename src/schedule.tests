@@ -39,7 +39,7 @@ test "a law waits for its amended amendment, and an independent law doesn't" {
   schedule.finish_fetch("correction", source_in(library(), "correction"))
   _ = schedule.work()
   expect schedule.ledger.findings.consolidated.keys() == ["bees", "correction", "fees", "harbor"]
-  expect schedule.ledger.findings.consolidated["harbor"].sections.in_force["1"].content
+  expect schedule.ledger.findings.consolidated["harbor"].sections.current["1"].content
     == :text("Pay 12.")
   expect schedule.is_done()
 }

@@ -5,7 +5,7 @@ import ./days { Day, rank }
 import ./wording
 
 // A repealed section's number can be used again, so `former` gives its place among the act's
-// repealed sections. It's none for a section that's in force.
+// repealed sections. It's none for a current section.
 pub data Citation { act: ActId, section: SectionNumber, former: Size? = none }
 
 // A change to one section, with the section of the amendment that makes it, and that section's day.
@@ -16,7 +16,8 @@ pub data Section { content: Content, day: Day, history: List<Step> = [] }
 
 pub type Sections {
   pub readonly act_date: Date,
-  pub readonly in_force: Map<SectionNumber, Section>,
+  // Those that haven't been repealed, whether or not their day has come.
+  pub readonly current: Map<SectionNumber, Section>,
   pub readonly repealed: List<(SectionNumber, Section)> = [],
 }
 
@@ -31,23 +32,23 @@ pub type Misfit =
 
 pub fn Sections.as_enacted(act_date: Date, provisions: Map<SectionNumber, Provision>) -> Sections {
   claim result.act_date == act_date
-  claim result.repealed.is_empty() and every number, _ in result.in_force { provisions.has(number) }
+  claim result.repealed.is_empty() and every number, _ in result.current { provisions.has(number) }
   claim every number, provision in provisions {
-    result.in_force.get(number) is some(section)
+    result.current.get(number) is some(section)
       and section.content == provision.content
       and is_day_given(section.day, provision.effective, act_date)
       and section.history.is_empty()
   }
 
-  var in_force = Map<SectionNumber, Section>()
+  var current = Map<SectionNumber, Section>()
   for number, provision in provisions {
-    in_force[number] = Section {
+    current[number] = Section {
       content: provision.content,
       day: day_given(provision.effective, act_date),
     }
   }
 
-  Sections { act_date, in_force }
+  Sections { act_date, current }
 }
 
 // No section takes effect before the act in which it stands.
@@ -64,7 +65,7 @@ spec fn is_day_given(day: Day, effective: Day?, act_date: Date) -> Bool {
 }
 
 pub fn Sections.cited(self, citation: Citation) -> read Section {
-  if citation.former is some(at) { @repealed[at].1 } else { @in_force[citation.section] }
+  if citation.former is some(at) { @repealed[at].1 } else { @current[citation.section] }
 }
 
 pub fn Sections.apply(edit self, step: Step) {
@@ -87,7 +88,7 @@ pub fn Sections.apply(edit self, step: Step) {
   }
 
   claim if succeeds and step.change is :renumber(number) {
-    @content_of(number) == (old self).content_of(step.section) and not @in_force.has(step.section)
+    @content_of(number) == (old self).content_of(step.section) and not @current.has(step.section)
   }
 
   claim if succeeds and step.change is :commence(given) {
@@ -109,21 +110,21 @@ pub fn Sections.apply(edit self, step: Step) {
   }
 
   // No other section is changed, overwritten or lost, and none appears from nowhere.
-  claim every number, section in old @in_force {
-    number == step.section or @in_force.get(number) == section
+  claim every number, section in old @current {
+    number == step.section or @current.get(number) == section
   }
 
-  claim every number, _ in @in_force { (old @in_force).has(number) or number == step.destination() }
+  claim every number, _ in @current { (old @current).has(number) or number == step.destination() }
 
   // The step goes at the end of the section's history, wherever the section ends up.
   claim if succeeds and step.change is not :repeal {
     @repealed == old @repealed
-      and @in_force.get(step.destination()) is some(section)
+      and @current.get(step.destination()) is some(section)
       and section.history == (old self).history_of(step.section) + [step]
   }
 
   claim if succeeds and step.change is :repeal {
-    not @in_force.has(step.section)
+    not @current.has(step.section)
       and @repealed.last() is some(entry)
       and @repealed == old @repealed + [entry]
       and entry.0 == step.section
@@ -133,13 +134,13 @@ pub fn Sections.apply(edit self, step: Step) {
   }
 
   var section = Section { content: @content_after(step), day: @day_after(step) }
-  if @in_force.swap_remove(step.section) is some(earlier) { section.history = earlier.history }
+  if @current.swap_remove(step.section) is some(earlier) { section.history = earlier.history }
   section.history.push(step)
 
   match step.change {
     :repeal => @repealed.push((step.section, section))
-    :renumber(number) => @in_force[number] = section
-    :insert(_) | :replace(_) | :replace_words(_) | :commence(_) => @in_force[step.section] = section
+    :renumber(number) => @current[number] = section
+    :insert(_) | :replace(_) | :replace_words(_) | :commence(_) => @current[step.section] = section
   }
 }
 
@@ -162,7 +163,7 @@ pub spec fn Sections.fits(self, step: Step) -> Bool {
   match step.change {
     :insert(_) => false
     :replace(_) | :repeal => true
-    :renumber(number) => not @in_force.has(number)
+    :renumber(number) => not @current.has(number)
     :replace_words(replacement) => can_reword(content, replacement.find)
     :commence(given) => @day_of(step.section) is some(day)
       and rank(day) >= rank(step.effective)
@@ -201,10 +202,10 @@ spec fn is_reworded(was: Content, replacement: Replacement, now: Content) -> Boo
 }
 
 spec fn Sections.content_of(self, number: SectionNumber) -> Content? {
-  @in_force.get(number)?.content
+  @current.get(number)?.content
 }
 
-spec fn Sections.day_of(self, number: SectionNumber) -> Day? { @in_force.get(number)?.day }
+spec fn Sections.day_of(self, number: SectionNumber) -> Day? { @current.get(number)?.day }
 
 // The section's number after the step.
 pub fn Step.destination(self) -> SectionNumber {
@@ -212,22 +213,22 @@ pub fn Step.destination(self) -> SectionNumber {
 }
 
 spec fn Sections.history_of(self, number: SectionNumber) -> [Step] {
-  if @in_force.get(number) is some(section) { section.history } else { [] }
+  if @current.get(number) is some(section) { section.history } else { [] }
 }
 
 // Returns what the step's section will say, or fails if the step doesn't fit.
 fn Sections.content_after(self, step: Step) -> Content {
-  current = @in_force.get(step.section) else {
+  section = @current.get(step.section) else {
     :insert(provision) = step.change else fail Misfit.no_such_section
     return provision.content
   }
 
   match step.change {
     :insert(_) => fail Misfit.number_taken(step.section)
-    :renumber(number) if @in_force.has(number) => fail Misfit.number_taken(number)
-    :renumber(_) | :repeal | :commence(_) => current.content
+    :renumber(number) if @current.has(number) => fail Misfit.number_taken(number)
+    :renumber(_) | :repeal | :commence(_) => section.content
     :replace(new_content) => new_content
-    :replace_words(replacement) => reworded(current.content, replacement)
+    :replace_words(replacement) => reworded(section.content, replacement)
   }
 }
 
@@ -235,9 +236,9 @@ fn Sections.content_after(self, step: Step) -> Content {
 fn Sections.day_after(self, step: Step) -> Day {
   if step.change is :insert(provision) { return day_given(provision.effective, @act_date) }
 
-  current = @in_force.get(step.section) else fail Misfit.no_such_section
-  :commence(given) = step.change else return current.day
-  if current.day.is_before(step.effective) { fail Misfit.already_in_force }
+  section = @current.get(step.section) else fail Misfit.no_such_section
+  :commence(given) = step.change else return section.day
+  if section.day.is_before(step.effective) { fail Misfit.already_in_force }
 
   day = day_given(given, @act_date)
   if day.is_before(step.effective) { fail Misfit.in_the_past }

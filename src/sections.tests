@@ -29,7 +29,7 @@ test "a section's history follows it from insertion to repeal" {
   var sections = copy original
   for next in steps { sections.apply(next) }
 
-  expect sections.in_force == original.in_force
+  expect sections.current == original.current
   expect sections.repealed == [
     (
       "3",
@@ -49,7 +49,7 @@ test "a repealed section's number can be used again, with a history of its own" 
 
   insertion = step("1", insert(:text("New.")))
   sections.apply(insertion)
-  expect sections.in_force["1"]
+  expect sections.current["1"]
     == Section { content: :text("New."), day: day("2010-01-01"), history: [insertion] }
 }
 
@@ -77,7 +77,7 @@ test "in an instruction, only the words that it would put are replaced" {
   index = each(0..4)
   var sections = starting_with(instructions_that_put("ten crowns")[index])
   sections.apply(step("1", words("ten", "six")))
-  expect sections.in_force["1"].content == instructions_that_put("six crowns")[index]
+  expect sections.current["1"].content == instructions_that_put("six crowns")[index]
 }
 
 test "a repeal has no words to replace" {
@@ -101,6 +101,6 @@ test "an order needs a section, then one that isn't in force, and then a day tha
 
   for new_day in ["2020-01-01", "9999-12-31", "by order", "2020-01-01"].map(day) {
     sections.apply(step("3", :commence(new_day)))
-    expect sections.in_force["3"].day == new_day
+    expect sections.current["3"].day == new_day
   }
 }

@@ -10,7 +10,7 @@ import ./sections { Citation, Section, Step }
 pub fn law_text(law: Consolidated, today: Date) -> Text {
   var text = ""
   for number in numbers_in_order(law) {
-    text.add("\n{number}. {lines.indented(wording(law.sections.in_force[number], today))}\n")
+    text.add("\n{number}. {lines.indented(wording(law.sections.current[number], today))}\n")
   }
 
   text
@@ -39,7 +39,7 @@ pub fn history_text(law: Consolidated, findings: Findings) -> Text {
   var text = ""
   for number in numbers_in_order(law) {
     text.add("\nSection {number}\n")
-    text.add(section_history(law.act, number, law.sections.in_force[number], findings))
+    text.add(section_history(law.act, number, law.sections.current[number], findings))
   }
 
   for (number, section) in law.sections.repealed {
@@ -55,9 +55,9 @@ pub fn history_text(law: Consolidated, findings: Findings) -> Text {
 }
 
 fn numbers_in_order(law: Consolidated) -> List<SectionNumber> {
-  claim is_permutation(result, law.sections.in_force.keys())
+  claim is_permutation(result, law.sections.current.keys())
 
-  law.sections.in_force.keys().sorted_by(number => acts.section_order(number))
+  law.sections.current.keys().sorted_by(number => acts.section_order(number))
 }
 
 fn section_history(act: Act, number: SectionNumber, section: Section, findings: Findings) -> Text {
@@ -87,15 +87,15 @@ fn entries(steps: [Step], findings: Findings) -> Text {
 // Lists what was done to an amendment's section, then what was done to the sections that did that,
 // and so on. The list is flat, since such a chain can be any length.
 fn alterations(source: Citation, findings: Findings) -> Text {
-  var text = "", pending = Deque<Citation>()
-  pending.push_back(source)
-  while pending.pop_front() is some(altered) {
+  var text = "", to_list = Deque<Citation>()
+  to_list.push_back(source)
+  while to_list.pop_front() is some(altered) {
     for step in findings.consolidated[altered.act].sections.cited(altered).history {
       // An instruction that a repeal cancelled made no change, so it's never listed.
       effect = if step.change is :repeal { "not undone" } else { "as altered" }
       change = describe(step.section, step.change)
       text.add("    {effect} {step.effective} by {cite(step.source)}: in {altered.act}, {change}\n")
-      pending.push_back(step.source)
+      to_list.push_back(step.source)
     }
   }
 

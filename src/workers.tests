@@ -40,7 +40,7 @@ test "a chain of amendments is followed while a slow law is still being fetched"
   findings =
     gather_slowly(library, ["bees", "harbor"], 2, id => if id == "bees" { 10s } else { 3s })
   expect (Clock.monotonic() - start).seconds() == 10
-  expect findings.consolidated["harbor"].sections.in_force["1"].content == :text("Pay 12.")
+  expect findings.consolidated["harbor"].sections.current["1"].content == :text("Pay 12.")
 }
 
 test "many tasks find just what one would" (seed: u32, delays: [u8; 8]) {
