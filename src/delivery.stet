@@ -119,8 +119,9 @@ fn describe_fault(fault: Fault) -> Text {
       "s. {conflict.step.source.section} can't be applied to {target}: {reason}"
     }
     :circular => "amends itself, directly or through other acts"
-    :omits_amendment(other) => "doesn't list {other}, which says that it amends it"
-    :overlooks(other) => "doesn't list {other}, which has an instruction for it"
+    :omits_amendment(other, :says_so) => "doesn't list {other}, which says that it amends it"
+    :omits_amendment(other, :has_instruction) =>
+      "doesn't list {other}, which has an instruction for it"
     :lists_unrelated(other) => "lists {other}, which doesn't say that it amends it"
     :omits_target(other) => "has an instruction for {other}, but doesn't say that it amends it"
   }

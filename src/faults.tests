@@ -35,7 +35,7 @@ test "a law and an amendment have to agree that one amends the other" {
   fees = new_act("fees", "2020-01-01", [amend("mills", "1", :repeal)])
   library = [new_law("harbor", ["fees"]), new_law("mills"), fees]
   expect faults_in(library, ["harbor", "mills"])
-    == [("harbor", :lists_unrelated("fees")), ("mills", :omits_amendment("fees"))]
+    == [("harbor", :lists_unrelated("fees")), ("mills", :omits_amendment("fees", :says_so))]
   expect faults_in(library, ["harbor", "mills"], day: "2019-12-31").is_empty()
 }
 
