@@ -1,28 +1,9 @@
 // Looks up the acts that depend directly on an amendment.
 import ./acts { ActId }
-import ./findings { Findings }
 
-pub type Dependents { by_amendment: Map<ActId, Set<ActId>> = Map() }
+pub type Dependents { by_amendment: Map<ActId, Set<ActId>> }
 
-pub fn Dependents.new(findings: Findings) -> Dependents {
-  claim every id: ActId {
-    every amendment: ActId { result.has(id, amendment) == findings.needs(id, amendment) }
-  }
-
-  var dependents = Dependents {}
-  ids = findings.sources.keys()
-  for at, id in ids {
-    invariant every a: ActId {
-      every b: ActId {
-        dependents.has(a, b) == (ids[..at].has(a) and findings.needs(a, b))
-      }
-    }
-
-    dependents.add(id, findings.prerequisites(id))
-  }
-
-  dependents
-}
+pub fn Dependents.new() -> Dependents { Dependents { by_amendment: Map() } }
 
 pub spec fn Dependents.has(self, id: ActId, amendment: ActId) -> Bool {
   @by_amendment.get(amendment) is some(ids) and ids.has(id)
@@ -34,7 +15,7 @@ pub fn Dependents.on(self, amendment: ActId) -> List<ActId> {
   @by_amendment.get(amendment)?.keys() else []
 }
 
-fn Dependents.add(edit self, id: ActId, amendments: [ActId]) {
+pub fn Dependents.add(edit self, id: ActId, amendments: [ActId]) {
   claim every a: ActId {
     every b: ActId {
       @has(a, b) == ((old self).has(a, b) or (a == id and amendments.has(b)))
@@ -50,4 +31,14 @@ fn Dependents.add(edit self, id: ActId, amendments: [ActId]) {
 
     @by_amendment.get_or_insert(amendment, Set()).add(id)
   }
+}
+
+// Forgets the amendment, and returns the acts that depended on it.
+pub fn Dependents.remove(edit self, amendment: ActId) -> List<ActId> {
+  claim every id: ActId { result.has(id) == (old self).has(id, amendment) }
+  claim every a: ActId {
+    every b: ActId { @has(a, b) == ((old self).has(a, b) and b != amendment) }
+  }
+
+  @by_amendment.swap_remove(amendment)?.keys() else []
 }

@@ -110,7 +110,7 @@ fn spoiled_acts(at_fault: Faults, findings: Findings) -> Set<ActId> {
     }
   }
 
-  index = Dependents(findings)
+  index = dependents_in(findings)
   spoiled = graph.reachable(at_fault.keys(), id => index.on(id))
 
   prove every amendment in spoiled.keys() {
@@ -136,6 +136,26 @@ fn spoiled_acts(at_fault: Faults, findings: Findings) -> Set<ActId> {
   }
 
   spoiled
+}
+
+fn dependents_in(findings: Findings) -> Dependents {
+  claim every id: ActId {
+    every amendment: ActId { result.has(id, amendment) == findings.needs(id, amendment) }
+  }
+
+  var index = Dependents()
+  ids = findings.sources.keys()
+  for at, id in ids {
+    invariant every a: ActId {
+      every b: ActId {
+        index.has(a, b) == (ids[..at].has(a) and findings.needs(a, b))
+      }
+    }
+
+    index.add(id, findings.prerequisites(id))
+  }
+
+  index
 }
 
 // Whether it starts at the law, and each act but the last is in force and is amended by the next.
