@@ -1,3 +1,4 @@
+import graph
 import random
 import ./acts { Act, Words }
 import ./helpers { amend, anns_license, new_act, new_law, snapshot_for, words }
