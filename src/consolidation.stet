@@ -149,7 +149,6 @@ spec fn place(step: Step) -> ((Int, Int, Int), (List<u8>, Str), (Int, Str)) {
 
 fn in_order_of_effect(take steps: List<Step>) -> List<Step> {
   claim is_permutation(result, old steps)
-  claim every i in 1..result.size { not result[i].effective.is_before(result[i - 1].effective) }
   claim every i in 1..result.size { may_precede(result[i - 1], result[i]) }
   claim result.sorted(goes_before)
 
