@@ -1,48 +1,31 @@
-#!/usr/bin/env python3
+#!/usr/bin/env -S python3 -B
 """Runs the built program on repositories that are large in each way: test/large.py [SIZE]"""
-import json
-import os
-import subprocess
+import functools
 import sys
 import time
 from pathlib import Path
 
-sys.dont_write_bytecode = True
-sys.path.insert(0, str(Path(__file__).resolve().parent.parent / "sample"))
-import serve
+from harness import Server, amend, deliver
 
 SIZE = int(sys.argv[1]) if len(sys.argv) > 1 else 2000
 
-
-def publish(act_id, contents, amended_by=(), effective="2020-01-01"):
-    act = {
-        "id": act_id,
-        "title": act_id,
-        "effective": effective,
-        "amends": sorted({content["amend"]["act"] for content in contents if "amend" in content}),
-        "amended_by": list(amended_by),
-        "sections": {str(number): content for number, content in enumerate(contents, 1)},
-    }
-    Path(f"acts/{act_id}.json").write_text(json.dumps(act))
+server = Server()
+publish = functools.partial(server.publish, effective="2020-01-01")
 
 
 def replace(act_id, find, put, section=1):
-    change = {"replace_words": {"find": str(find), "put": str(put)}}
-    return {"amend": {"act": act_id, "section": str(section), "change": change}}
+    return amend(act_id, section, {"replace_words": {"find": str(find), "put": str(put)}})
 
 
 def check(name, laws, last_line):
-    Path("license.json").write_text(json.dumps({"customer": "Ann", "as_of": "2022-01-01", "laws": laws}))
     start = time.monotonic()
-    command = [os.environ["PROGRAM"], "license.json", "--repository", os.environ["URL"], "-o", name]
-    subprocess.run(command, check=True, timeout=300)
+    run = deliver(name, laws, server.url, timeout=300)
+    assert run.returncode == 0, run
     print(f"{name}: {time.monotonic() - start:.1f} s", flush=True)
     for law in laws:
         assert Path(f"{name}/laws/{law}.txt").read_text().splitlines()[-1] == last_line, law
 
 
-Path("acts").mkdir()
-serve.start(".", int(os.environ["PORT"]), max_delay=0)
 fee = {"text": "Pay 0."}
 
 laws = [f"law-{i}" for i in range(SIZE)]
@@ -68,7 +51,7 @@ publish("spent", [replace("tariff", 0, 1)], ["churn"])
 changes = ["repeal"]
 for i in range(1, 10 * SIZE):
     changes += [{"insert": replace("tariff", i, i + 1)}, "repeal"]
-churn = [{"amend": {"act": "spent", "section": "1", "change": change}} for change in changes]
+churn = [amend("spent", 1, change) for change in changes]
 publish("churn", churn, effective="2021-01-01")
 check("many-repeals", ["tariff"], f"1. Pay {10 * SIZE}.")
 
@@ -82,6 +65,6 @@ publish("staged", [fee for _ in sections], ["stages"])
 stages = [{**replace("staged", 0, 1, section), "effective": "by order"} for section in sections]
 publish("stages", stages, ["order"])
 changes = {section: {"commence": f"{2021 + section % 2 * 9}-01-01"} for section in sections}
-publish("order", [{"amend": {"act": "stages", "section": str(n), "change": changes[n]}} for n in sections])
+publish("order", [amend("stages", n, changes[n]) for n in sections])
 check("many-orders", ["staged"], f"{sections[-1]}. Pay 1.")
 assert Path("many-orders/histories/staged.txt").read_text().count("\n  2030-01-01 stages") == 5 * SIZE

@@ -1,14 +1,6 @@
-#!/usr/bin/env python3
+#!/usr/bin/env -S python3 -B
 """Runs the built program on the sample, whose acts arrive in a different order each time."""
-import os
-import subprocess
-import sys
-from pathlib import Path
-
-SAMPLE = Path(__file__).resolve().parent.parent / "sample"
-sys.dont_write_bytecode = True
-sys.path.insert(0, str(SAMPLE))
-import serve
+from harness import SAMPLE, files_in, run_program, serve_sample, summary
 
 HARBOR_ACT = """\
 Harbor Act
@@ -36,21 +28,19 @@ Acts at fault
 """
 
 
-def deliver(jobs):
-    out = Path(f"delivery-{jobs}")
-    command = [os.environ["PROGRAM"], SAMPLE / "license.json", "--repository", os.environ["URL"]]
-    run = subprocess.run([*command, "-o", out, "-j", str(jobs)], capture_output=True, text=True)
-    summary = "As of 2022-01-01: 3 delivered, 2 withheld.\n"
-    assert (run.returncode, run.stdout, run.stderr) == (1, summary, ""), run
-    return {str(path.relative_to(out)): path.read_text() for path in out.rglob("*") if path.is_file()}
+def deliver_sample(jobs):
+    out = f"delivery-{jobs}"
+    run = run_program(SAMPLE / "license.json", out, repository, "-j", str(jobs))
+    assert (run.returncode, run.stdout, run.stderr) == (1, summary(3, withheld=2), ""), run
+    return files_in(out)
 
 
-serve.start(SAMPLE / "repository", int(os.environ["PORT"]), max_delay=0.1)
-files = deliver(jobs=1)
+repository = serve_sample(max_delay=0.1)
+files = deliver_sample(jobs=1)
 laws = ["beekeeping-act", "harbor-act", "lighthouse-act"]
 texts = [f"{folder}/{law}.txt" for folder in ["histories", "laws"] for law in laws]
 assert sorted(files) == ["contents.txt", *texts, "withheld.txt"], sorted(files)
 assert files["laws/harbor-act.txt"] == HARBOR_ACT, files
 assert files["withheld.txt"] == WITHHELD, files
 for jobs in [2, 8, 1000]:
-    assert deliver(jobs) == files, f"the delivery is different with {jobs} jobs"
+    assert deliver_sample(jobs) == files, f"the delivery is different with {jobs} jobs"
