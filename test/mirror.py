@@ -1,21 +1,12 @@
-#!/usr/bin/env python3
+#!/usr/bin/env -S python3 -B
 """Runs the built program with a mirror, on a repository that fails in ways that need real sockets."""
-import http.server
-import json
-import os
 import resource
 import socket
-import socketserver
-import subprocess
-import sys
-import threading
 import time
 from concurrent.futures import ThreadPoolExecutor
 from pathlib import Path
 
-sys.dont_write_bytecode = True
-sys.path.insert(0, str(Path(__file__).resolve().parent.parent / "sample"))
-import serve
+from harness import Server, Stall, deliver, files_in, listen, serve_sample
 
 OK = b"HTTP/1.1 200 OK\r\n"
 CHUNKED = OK + b"Transfer-Encoding: chunked\r\n\r\n"
@@ -26,7 +17,7 @@ DOWN = {
     "cut-headers": OK + b"Content-Le",
     "cut-body": OK + b"Content-Length: 99\r\n\r\n{",
     "cut-chunk": CHUNKED + b"99\r\n{",
-    "stalled-body": OK + b"Content-Length: 99\r\n\r\n{",
+    "stalled-body": Stall(OK + b"Content-Length: 99\r\n\r\n{"),
     "cut-503": b"HTTP/1.1 503 Down\r\nContent-Length: 99\r\n\r\n<",
 }
 NOT_DOWN = {
@@ -46,52 +37,33 @@ REFUSALS = {
 }
 MANY = [f"law-{i}" for i in range(2000)]
 
-
-class Repository(http.server.BaseHTTPRequestHandler):
-    def do_GET(self):
-        law = Path(self.path).stem
-        self.wfile.write({**DOWN, **NOT_DOWN}.get(law, b""))
-        if law == "stalled-body":
-            time.sleep(3)
-
-
-def start(handler):
-    server = serve.Server(("127.0.0.1", 0), handler)
-    threading.Thread(target=server.serve_forever, daemon=True).start()
-    return server.server_port
+mirror = Server([*DOWN, *NOT_DOWN, *REFUSALS, "harbor", *MANY])
+failing = Server(failure=lambda law, _: {**DOWN, **NOT_DOWN}.get(law, b""))
+MIRROR = ["--mirror", mirror.url]
 
 
 def answering(reply, delay=0):
-    class Handler(socketserver.BaseRequestHandler):
-        def handle(self):
-            self.request.recv(65536)
-            time.sleep(delay)
-            self.request.sendall(reply)
+    """Starts a server that sends the reply whatever it's sent, and returns its host:port."""
 
-    return Handler
+    def answer(reader, writer):
+        reader.read1()
+        time.sleep(delay)
+        writer.write(reply)
 
-
-def deliver(name, laws, *options, **how):
-    Path(f"{name}.json").write_text(json.dumps({"customer": "Ann", "as_of": "2022-01-01", "laws": laws}))
-    command = [os.environ["PROGRAM"], f"{name}.json", "-o", name, *options]
-    return subprocess.run(command, capture_output=True, text=True, timeout=120, **how)
-
-
-def files_in(name):
-    return {path.relative_to(name): path.read_bytes() for path in Path(name).rglob("*.txt")}
+    return listen(answer)
 
 
 def check_down(name, laws, repository, *options):
-    run = deliver(name, laws, "--repository", repository, *MIRROR, *options)
-    usual = deliver(f"{name}-usual", laws, "--repository", os.environ["URL"])
+    run = deliver(name, laws, repository, *MIRROR, *options)
+    usual = deliver(f"{name}-usual", laws, mirror.url)
     assert (run.returncode, run.stdout) == (0, usual.stdout), run
     lines = [f"statutes: {law} came from the mirror" for law in laws]
     assert sorted(run.stderr.splitlines()) == sorted(lines), run
     assert files_in(name) == files_in(f"{name}-usual"), name
 
 
-def check_not_down(law, repository):
-    run = deliver(law, [law], "--repository", repository, *MIRROR)
+def check_not_down(law, repository, options=MIRROR):
+    run = deliver(law, [law], repository, *options)
     assert run.returncode == 3 and "mirror" not in run.stderr and not Path(law).exists(), run
 
     # The runtime adds a warning of its own about a failed handshake.
@@ -100,29 +72,20 @@ def check_not_down(law, repository):
 
 
 def check_out_of_files():
-    slow = f"http://localhost:{start(answering(b'', delay=30))}"
-    options = ["--repository", slow, *MIRROR, "--jobs", "300"]
-    run = deliver("few-files", MANY[:300], *options,
+    slow = f"http://{answering(b'', delay=30)}".replace("127.0.0.1", "localhost")
+    run = deliver("few-files", MANY[:300], slow, *MIRROR, "--jobs", "300",
                   preexec_fn=lambda: resource.setrlimit(resource.RLIMIT_NOFILE, (256, 256)))
     assert run.returncode == 3 and "mirror" not in run.stderr, run
 
 
-Path("acts").mkdir()
-for law in [*DOWN, *NOT_DOWN, *REFUSALS, "harbor", *MANY]:
-    act = {"id": law, "title": law, "effective": "2010-01-01", "sections": {"1": {"text": "Pay 10."}}}
-    Path(f"acts/{law}.json").write_text(json.dumps(act))
-
-serve.start(".", int(os.environ["PORT"]), max_delay=0)
-MIRROR = ["--mirror", os.environ["URL"]]
-failing = f"http://127.0.0.1:{start(Repository)}"
-
-check_down("down", list(DOWN), failing, "--timeout", "2s")
+check_down("down", list(DOWN), failing.url, "--timeout", "2s")
 for law in NOT_DOWN:
-    check_not_down(law, failing)
-check_down("many", MANY, failing, "--jobs", "400")
+    check_not_down(law, failing.url)
+check_not_down("huge", failing.url, options=[])
+check_down("many", MANY, failing.url, "--jobs", "400")
 
-check_not_down("harbor", os.environ["URL"].replace("http:", "https:"))
-refusing = [f"HTTPS://127.0.0.1:{start(answering(refusal))}" for refusal in REFUSALS.values()]
+check_not_down("harbor", serve_sample(max_delay=0).replace("http:", "https:"))
+refusing = [f"HTTPS://{answering(refusal)}" for refusal in REFUSALS.values()]
 with ThreadPoolExecutor() as pool:
     list(pool.map(check_not_down, REFUSALS, refusing))
 with socket.socket() as not_listening:
