@@ -1,6 +1,8 @@
 #!/usr/bin/env -S python3 -B
 """Runs the built program on the sample, whose acts arrive in a different order each time."""
-from harness import SAMPLE, files_in, run_program, serve_sample, summary
+import textwrap
+
+from harness import PROJECT, SAMPLE, files_in, run_program, serve_sample, summary
 
 HARBOR_ACT = """\
 Harbor Act
@@ -44,3 +46,7 @@ assert files["laws/harbor-act.txt"] == HARBOR_ACT, files
 assert files["withheld.txt"] == WITHHELD, files
 for jobs in [2, 8, 1000]:
     assert deliver_sample(jobs) == files, f"the delivery is different with {jobs} jobs"
+
+readme = (PROJECT / "README.md").read_text(encoding="utf-8")
+for name in ["laws/harbor-act.txt", "histories/harbor-act.txt", "withheld.txt"]:
+    assert textwrap.indent(files[name], "    ") in readme, f"README.md doesn't show {name} as it is"
